@@ -1,0 +1,31 @@
+# Notes
+
+## Open questions for the owner
+- **Does the span's last day count?** We say yes. First contact is day 0, so with a span of 30 days a join on day 30 counts and one on day 31 doesn't. Someone who is exactly 30 days old isn't "newer than the span", so they're counted from that morning, while they're still on the call list. A share can therefore rise during the day.
+- **May the front desk see the comparison?** We say yes. They can also look at it with another span, which changes nothing for anyone else.
+- **Is someone who comes back a year later a new newcomer?** We say no. They keep their first contact and their source, so their join is a late one.
+- **Does a newcomer ever have to be erased?** Nothing is deleted today, so that corrections stay visible. Their contact details can be blanked, but their history keeps earlier names and the notes from calls.
+
+## Rules that must always hold
+Who may see and do what:
+- A stranger sees nothing and changes nothing. The only way in is an owner's invitation.
+- The front desk sees every newcomer, the call list and the comparison. They enter newcomers, mend their details and dates, and log calls.
+- An owner can do all of that too. Only an owner can manage the sources, choose the span and the other settings, correct a saved source, set an entry aside, download the spreadsheet and manage the team.
+
+The comparison:
+- A source's share is those who joined within the span of their first contact, out of all its newcomers who are at least as old as the span.
+- Someone newer than the span is left out of both sides of the fraction, even if they've already joined or declined.
+- Joining after the span doesn't count within it. That person stays in the bottom of the fraction.
+
+The call list:
+- It has every undecided person who is nearing the end of the span, unless they've asked not to be called.
+- Nobody who has joined or declined is on it.
+
+The records:
+- Only an owner can correct a saved source.
+- A correction stays visible for good: what the source was, what it became, who changed it, when and why.
+- No newcomer or source is ever deleted, and a newcomer's history is never rewritten.
+- A newcomer is only ever given a source that's on the owner's list.
+- Nobody visits, joins or declines before their first contact, and no date is entered before it has come.
+
+## Other rules that a user would notice
