@@ -1,0 +1,42 @@
+// The frame around the screens that need an account.
+import avatar { Avatar }
+import icons { Icon }
+import router
+import widgets/dialog
+import widgets/toasts
+import ../../src/account
+import ./layout { Layout }
+
+pub view Shell(children: view()) in Layout {
+  live me = await Server.account.me()
+
+  // Several people work at once, so every screen follows what the others do.
+  task live { await Server.follow_changes() }
+
+  <div class="shell side">
+    <header>
+      <a class="brand" href="/"><Icon name={icons.hourglass}/>"Same Age"</a>
+      <nav>
+        if @me.is_owner {
+          <a href="/settings" aria-current={current("settings")}>
+            <Icon name={icons.sliders_horizontal}/>"Settings"
+          </a>
+          <a href="/people" aria-current={current("people")}><Icon name={icons.id_card}/>"Team"</a>
+        }
+      </nav>
+      <div class="row me">
+        <a href="/account" aria-label="Your account">
+          <Avatar name={@me.name}/><span class="wide-only">{@me.name}</span>
+        </a>
+        <button class="ghost small" on.click={Server.sign_out("/")}>"Sign out"</button>
+      </div>
+    </header>
+    <main class="flow">children()</main>
+  </div>
+  <dialog.ConfirmDialog/>
+  <toasts.ToastList/>
+}
+
+fn current(section: Str) -> Literal? {
+  if (router.segments().first() else "") == section { "page" } else { none }
+}

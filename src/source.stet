@@ -1,0 +1,18 @@
+// A way that people hear of the studio, as it's saved.
+import unicode
+import server/store
+
+pub type SourceName = Text
+  where not it.is_blank() and it.char_count() <= 40, "Enter a name of up to 40 characters."
+
+// A retired source isn't offered for new people, but keeps the ones it has. Former names are kept
+// so that renaming a source can't quietly change where its people came from.
+pub data Source { name: SourceName, former_names: List<Text> = [], is_retired: Bool = false }
+
+pub data SourceIndexes { name: store.Index<Text> }
+
+pub SourceIndexes is store.Indexes<Text, Source> {
+  fn add_keys(edit self, _id: Text, source: Source) {
+    @name.add_unique(unicode.name_key(source.name))
+  }
+}

@@ -1,0 +1,52 @@
+import test_tabs { css }
+import server/scenarios
+import ./account { joined, signed_in }
+import ./main { play }
+
+with scenarios
+
+test "the owner adds, renames, retires and restores sources" with test_tabs {
+  play(() => {
+    tab = signed_in("owner").open_tab("/settings")
+    tab.click("Add Instagram")
+    tab.type("New source", " Flyer ")
+    tab.click("Add source")
+    expect tab.texts(css(".sources .name")) == ["Flyer", "Instagram"]
+    expect not tab.is_visible("Add Instagram")
+
+    tab.click("Rename Flyer")
+    tab.type("New name", "Door flyer")
+    tab.click("Save name")
+    expect tab.is_visible("Formerly Flyer")
+
+    tab.click("Retire Door flyer")
+    expect tab.texts(css(".sources .name")) == ["Instagram", "Door flyer"]
+    expect tab.is_visible("Retired")
+    tab.click("Restore Door flyer")
+    expect not tab.is_visible("Retired")
+  })
+}
+
+test "two sources can't share a name, however it's typed" {
+  play(() => {
+    owner = signed_in("owner")
+    _ = owner.send(Server.sources.add("Café poster"))
+    flyer = owner.send(Server.sources.add("Flyer"))
+    refusal = "There's already a source called Café poster."
+    expect owner.send(Server.sources.add(" CAFÉ poster")) fails e and e.message == refusal
+    expect owner.send(Server.sources.rename(flyer, Edit.of("Flyer", "café poster"))) fails e
+      and e.message == refusal
+    expect owner.send(Server.sources.rename(flyer, Edit.of("Flyer", "FLYER"))) == "FLYER"
+  })
+}
+
+test "the front desk can't change the list" {
+  play(() => {
+    (ann, flyer) = (joined("ann"), signed_in("owner").send(Server.sources.add("Flyer")))
+    refusal = "Only the owner can change the list of sources."
+    expect ann.send(Server.sources.add("Radio")) fails e and e.message == refusal
+    expect ann.send(Server.sources.rename(flyer, Edit.of("Flyer", "Radio"))) fails e
+      and e.message == refusal
+    expect ann.send(Server.sources.set_retired(flyer, true)) fails e and e.message == refusal
+  })
+}
