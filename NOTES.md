@@ -29,3 +29,6 @@ The records:
 - Nobody visits, joins or declines before their first contact, and no date is entered before it has come.
 
 ## Other rules that a user would notice
+- The span is 30 days and the notice for calls is 7, until the owner chooses others from 1 to 365. A new span applies to everyone who has ever been entered.
+- "Today" is the date in the studio's time zone, which is UTC until the owner chooses one.
+- No two sources share a name, whatever its case. A renamed source shows its former names. A retired one keeps its people, and isn't offered for new ones.

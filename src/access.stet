@@ -8,6 +8,7 @@ import ./state { State }
 
 pub table OwnerAction | words: Str {
   manage_sources      | "change the list of sources"
+  change_settings     | "change the settings"
 }
 
 pub fn is_owner(user: User) -> Bool { user.role >= Role.owner.rank() }

@@ -31,3 +31,9 @@ test "only an owner can change the list of sources, and nobody can delete one" {
   expect who_may(db => db.sources.put("flyer", Source { name: "Poster" })) == [:owner]
   expect who_may(db => db.sources.remove("flyer")) == []
 }
+
+test "only an owner can change the settings" {
+  expect who_may(db => { db.span = 14 }) == [:owner]
+  expect who_may(db => { db.notice = 3 }) == [:owner]
+  expect who_may(db => { db.zone = "Europe/Oslo" }) == [:owner]
+}
