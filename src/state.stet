@@ -1,11 +1,14 @@
-// What the server saves, and the rules that every change has to follow.
+// What the server saves. Every change to it has to follow rules.stet.
 import time { Date }
 import tzdata
 import server/members
-import server/saved_state
+import server/private_rows { Private }
+import server/saved_state { Tx }
 import server/store
 import ../share/spans { Span }
+import ./lead { Contact, Entry, Lead }
 import ./roles { Role }
+import ./rules
 import ./source { Source, SourceIndexes }
 
 // A form shows the message that follows each `where`.
@@ -18,6 +21,11 @@ pub type State {
   pub zone: Text? = none,
   pub names: store.Table<Text, UserName> = store.Table(),  // The team's names, by user id.
   pub sources: store.Table<Text, Source, store.InMemory, SourceIndexes> = store.Table(),
+  pub leads: store.Table<Text, Lead> = store.Table(),
+
+  // These have names, phone numbers and notes, so only access.stet can look inside their rows.
+  pub contacts: store.Table<Text, Private<Contact>> = store.Table(),       // By lead id.
+  pub history: store.Table<(Text, Text), Private<Entry>> = store.Table(),  // By lead and entry id.
 }
 
 pub State is store.Tables
@@ -45,31 +53,71 @@ pub State is saved_state.Stored {
   keeps_jobs = true
   staff_role = Role.owner.rank()  // To the library, `Staff` are those who manage accounts.
 
-  // This runs after every change. If a rule is broken, nothing is saved, and each `proved require`
-  // shows that no mutation can break it.
-  fn rules(before: State, after: State, edit tx: saved_state.Tx) {
-    State { span, notice, zone, names, sources } = after
+  // This runs after every change. If a rule is broken, nothing is saved. Each `proved require`
+  // shows that no mutation can break that rule, including any that's added later.
+  fn rules(before: State, after: State, edit tx: Tx) {
+    // A new field won't compile until it's listed here, which is the time to give it a rule.
+    State { span: _, notice: _, zone: _, names: _, sources: _, leads: _, contacts: _, history: _ } =
+      after
     is_owner = tx.role >= Role.owner.rank()
 
-    only_own_name = names.all_changes(before.names, (member_id, _, _) => member_id == tx.user_id)
-    tx.guard_rule("only an owner can set someone else's name", only_own_name or is_owner)
+    only_own_name = after.names.all_changes(before.names, (id, _, _) => id == tx.user_id)
+    tx.guard_rule("only an owner can set someone else's name", is_owner or only_own_name)
 
-    owner_chooses_settings = tx.keeps_rule(
+    kept_settings = tx.keeps_rule(
       "only an owner can change the settings",
-      is_owner or (span == before.span and notice == before.notice and zone == before.zone),
+      is_owner or rules.same_settings(before, after),
     )
-    proved require owner_chooses_settings
+    proved require kept_settings
 
-    owner_manages_sources = tx.keeps_rule(
+    kept_source_list = tx.keeps_rule(
       "only an owner can change the list of sources",
-      is_owner or sources.all_changes(before.sources, (_, _, _) => false),
+      is_owner or rules.same_source_list(before, after),
     )
-    proved require owner_manages_sources
+    proved require kept_source_list
 
-    sources_stay = tx.keeps_rule(
-      "no source is deleted",
-      sources.all_changes(before.sources, (_, _, source) => source is not none),
+    kept_source = tx.keeps_rule(
+      "only an owner can correct a saved source",
+      is_owner or rules.no_source_corrected(before, after),
     )
-    proved require sources_stay
+    proved require kept_source
+
+    kept_counted = tx.keeps_rule(
+      "only an owner can set an entry aside",
+      is_owner or rules.same_set_aside(before, after),
+    )
+    proved require kept_counted
+
+    kept_rows =
+      tx.keeps_rule("no newcomer or source is deleted", rules.nothing_deleted(before, after))
+    proved require kept_rows
+
+    kept_corrections =
+      tx.keeps_rule("no correction is hidden or forged", rules.corrections_stay(before, after, tx))
+    proved require kept_corrections
+
+    kept_listed =
+      tx.keeps_rule("a newcomer's source is on the list", rules.sources_are_listed(before, after))
+    proved require kept_listed
+
+    kept_order = tx.keeps_rule(
+      "nothing happens before the first contact",
+      rules.dates_are_in_order(before, after),
+    )
+    proved require kept_order
+
+    kept_past = tx.keeps_rule(
+      "no date is entered before it has come",
+      rules.dates_have_come(before, after, tx.now),
+    )
+    proved require kept_past
+
+    kept_noted =
+      tx.keeps_rule("the history misses no change of date", rules.changes_are_noted(before, after))
+    proved require kept_noted
+
+    kept_history =
+      tx.keeps_rule("the history is never rewritten", rules.history_only_grows(before, after))
+    proved require kept_history
   }
 }

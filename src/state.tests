@@ -1,17 +1,38 @@
-// These tests break each rule in `State.rules` on purpose. The mutations never do, so nothing else
+// These tests break each rule in rules.stet on purpose. The mutations never do, so nothing else
 // would notice if a rule were weakened or removed.
+import ./lead { Correction, Timeline }
+
+const now = january(20).start_of_day()
+
+fn january(day: Int) -> Date { Date.of(2027, 1, day) else panic("January has no such day") }
+
+fn correction(source_id: Text, author_id: Text = "ann") -> Correction {
+  Correction { source_id, reason: "Misheard", author_id, at: now }
+}
+
+fn entry(author_id: Text) -> Private<Entry> {
+  Private("team", Entry { happening: :details_changed, author_id, at: now })
+}
 
 fn saved_studio() -> State {
   var saved = State {}
   saved.sources.insert("flyer", Source { name: "Flyer" })
   saved.sources.insert("radio", Source { name: "Radio" })
+  saved.sources.insert("fair", Source { name: "Fair", is_retired: true })
+  saved.leads.insert("1", Lead {
+    entered_source_id: "flyer",
+    corrections: [correction("radio", "bo")],
+    dates: Timeline { first_contact: january(10) },
+  })
+
+  saved.history.insert(("1", "a"), entry("bo"))
   saved
 }
 
 // Returns whether the rules let Ann make this edit, if she has this role.
 fn is_allowed(role: Role, make_edit: fn(edit State)) -> Bool {
   before = saved_studio()
-  var after = copy before, tx = saved_state.fake_tx("ann", Moment.epoch(), role.rank())
+  var after = copy before, tx = saved_state.fake_tx("ann", now, role.rank())
   make_edit(edit after)
   saved_state.run_rules(before, after, edit tx)
   tx.broken_rule is none
@@ -19,6 +40,21 @@ fn is_allowed(role: Role, make_edit: fn(edit State)) -> Bool {
 
 fn who_may(make_edit: fn(edit State)) -> List<Role> {
   Role.all.filter(role => is_allowed(role, make_edit))
+}
+
+// The change is noted in the history, so that it's only the change itself that may be refused.
+fn who_may_change_lead(change: fn(edit Lead)) -> List<Role> {
+  who_may(db => {
+    _ = db.leads.update("1", change)
+    db.history.insert(("1", "b"), entry("ann"))
+  })
+}
+
+fn who_may_add(added: Lead) -> List<Role> {
+  who_may(db => {
+    db.leads.insert("2", added)
+    db.history.insert(("2", "a"), entry("ann"))
+  })
 }
 
 test "only an owner can set someone else's name" {
@@ -36,4 +72,52 @@ test "only an owner can change the settings" {
   expect who_may(db => { db.span = 14 }) == [:owner]
   expect who_may(db => { db.notice = 3 }) == [:owner]
   expect who_may(db => { db.zone = "Europe/Oslo" }) == [:owner]
+}
+
+test "only an owner can correct a source, and only in their own name, at the real time" {
+  expect who_may_change_lead(it => it.corrections.push(correction("flyer"))) == [:owner]
+  expect who_may_change_lead(it => it.corrections.push(correction("flyer", "bo"))) == []
+  backdated = Correction { ..correction("flyer"), at: now - 1h }
+  expect who_may_change_lead(it => it.corrections.push(backdated)) == []
+}
+
+test "nobody can hide a correction" {
+  expect who_may_change_lead(it => { it.entered_source_id = "radio" }) == []
+  expect who_may_change_lead(it => it.corrections.clear()) == []
+  expect who_may_change_lead(it => { it.corrections[0] = correction("flyer") }) == []
+  expect who_may(db => {
+    db.leads.remove("1")
+    db.history.insert(("1", "b"), entry("ann"))
+  }) == []
+}
+
+test "a newcomer's source is on the list" {
+  dates = Timeline { first_contact: january(20) }
+  expect who_may_add(Lead { entered_source_id: "flyer", dates }) == [:front_desk, :owner]
+  expect who_may_add(Lead { entered_source_id: each("fair", "unknown"), dates }) == []
+  expect who_may_add(Lead { entered_source_id: "flyer", corrections: [correction("radio")], dates })
+    == []
+  expect who_may_change_lead(it => it.corrections.push(correction("unknown"))) == []
+}
+
+test "only an owner can set an entry aside" {
+  expect who_may_change_lead(it => { it.is_set_aside = true }) == [:owner]
+}
+
+test "each date is from the first contact to today" {
+  (day, is_fine) = each((9, false), (10, true), (20, true), (21, false))
+  allowed: List<Role> = if is_fine { [:front_desk, :owner] } else { [] }
+  expect who_may_change_lead(it => it.dates.visits.push(january(day))) == allowed
+  expect who_may_change_lead(it => { it.dates.joined = january(day) }) == allowed
+  expect who_may_change_lead(it => { it.dates.declined = january(day) }) == allowed
+  expect who_may_change_lead(it => { it.dates.first_contact = january(21) }) == []
+}
+
+test "the history misses no change of date, and can't be rewritten" {
+  expect who_may(db => {
+    _ = db.leads.update("1", it => { it.dates.joined = january(15) })
+  }) == []
+
+  expect who_may(db => db.history.remove(("1", "a"))) == []
+  expect who_may(db => db.history.put(("1", "a"), entry("ann"))) == []
 }

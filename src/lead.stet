@@ -1,0 +1,43 @@
+// A newcomer, as they're saved. A Lead has what the figures need, and who they are is in a Contact.
+import time { Date }
+import ../share/happenings { Happening, Status }
+
+pub data Timeline { first_contact: Date, visits: List<Date> = [], declined: Date? = none, joined: Date? = none }
+
+// Someone who declined may still change their mind and join.
+pub fn Timeline.status(self) -> Status {
+  if @joined is not none { :joined } else if @declined is not none { :declined } else { :undecided }
+}
+
+pub fn Timeline.are_in_order(self) -> Bool {
+  @visits.all(day => day >= @first_contact)
+    and (@declined else @first_contact) >= @first_contact
+    and (@joined else @first_contact) >= @first_contact
+}
+
+// Whether each of these dates has come, or else was saved before. A change of time zone can leave a
+// saved date a day ahead.
+pub fn Timeline.have_come(self, today: Date, saved: Timeline) -> Bool {
+  (@first_contact <= today or @first_contact == saved.first_contact)
+    and @visits.all(day => day <= today or saved.visits.has(day))
+    and ((@declined else today) <= today or @declined == saved.declined)
+    and ((@joined else today) <= today or @joined == saved.joined)
+}
+
+pub data Correction { source_id: Text, reason: Text, author_id: Text, at: Moment }
+
+// The source isn't a field to overwrite. It's the one that was entered, or else the last
+// correction's, so it can't change without leaving a trace.
+pub data Lead {
+  entered_source_id: Text,
+  corrections: List<Correction> = [],
+  dates: Timeline,
+  is_set_aside: Bool = false,  // A duplicate or a mistake, which is left out of every figure.
+}
+
+pub fn Lead.source_id(self) -> Text { @corrections.last()?.source_id else @entered_source_id }
+
+pub data Contact { name: Text, phone: Text, email: Text, note: Text, wants_no_calls: Bool }
+
+// One line of a newcomer's history.
+pub data Entry { happening: Happening, author_id: Text, at: Moment }

@@ -1,0 +1,82 @@
+// What `State.rules` asks about each change, given the State as it was before and after.
+import server/saved_state { Tx }
+import ./lead { Lead, Timeline }
+import ./state { State }
+
+pub fn same_settings(before: State, after: State) -> Bool {
+  after.span == before.span and after.notice == before.notice and after.zone == before.zone
+}
+
+pub fn same_source_list(before: State, after: State) -> Bool {
+  after.sources.all_changes(before.sources, (_, _, _) => false)
+}
+
+pub fn no_source_corrected(before: State, after: State) -> Bool {
+  after.leads.all_changes(before.leads, (_, old_lead, new_lead) => {
+    was = old_lead else return true
+    new_lead is some(lead) and lead.source_id() == was.source_id() and lead.corrections.size == was.corrections.size
+  })
+}
+
+pub fn same_set_aside(before: State, after: State) -> Bool {
+  after.leads.all_changes(before.leads, (_, was, lead) => {
+    (lead?.is_set_aside else false) == (was?.is_set_aside else false)
+  })
+}
+
+pub fn nothing_deleted(before: State, after: State) -> Bool {
+  after.sources.all_changes(before.sources, (_, _, source) => source is not none)
+    and after.leads.all_changes(before.leads, (_, _, lead) => lead is not none)
+    and after.contacts.all_changes(before.contacts, (_, _, contact) => contact is not none)
+}
+
+pub fn corrections_stay(before: State, after: State, tx: Tx) -> Bool {
+  after.leads.all_changes(before.leads, (_, old_lead, new_lead) => {
+    lead = new_lead else return false
+    was = old_lead else return lead.corrections.is_empty()
+    keeps_trail(was, lead, tx)
+  })
+}
+
+// All that can happen to a source's trail is one more correction, which says who made it and when.
+fn keeps_trail(was: Lead, lead: Lead, tx: Tx) -> Bool {
+  if lead.entered_source_id != was.entered_source_id { return false }
+  if lead.corrections == was.corrections { return true }
+  added = lead.corrections.last() else return false
+  lead.corrections[..lead.corrections.size - 1] == was.corrections
+    and added.author_id == tx.user_id
+    and added.at == tx.now
+}
+
+// A correction may choose a retired source, since that may be where someone really came from.
+pub fn sources_are_listed(before: State, after: State) -> Bool {
+  is_offered = after.leads.all_new_values(
+    before.leads,
+    lead => lead.entered_source_id,
+    id => after.sources.get(id) is some(source) and not source.is_retired,
+  )
+  is_offered and after.leads.all_new_values(before.leads, lead => lead.source_id(), id => after.sources.has(id))
+}
+
+pub fn dates_are_in_order(before: State, after: State) -> Bool {
+  after.leads.all_new_values(before.leads, lead => lead.dates, dates => dates.are_in_order())
+}
+
+pub fn dates_have_come(before: State, after: State, now: Moment) -> Bool {
+  today = before.today(now)
+  after.leads.all_changes(before.leads, (_, was, new_lead) => {
+    lead = new_lead else return true
+    lead.dates.have_come(today, was?.dates else Timeline { first_contact: today })
+  })
+}
+
+pub fn changes_are_noted(before: State, after: State) -> Bool {
+  after.leads.all_changes(before.leads, (id, was, lead) => {
+    (lead?.dates == was?.dates and lead?.is_set_aside == was?.is_set_aside)
+      or after.history.count_under(id) > before.history.count_under(id)
+  })
+}
+
+pub fn history_only_grows(before: State, after: State) -> Bool {
+  after.history.all_old_rows(before.history, _ => false)
+}
