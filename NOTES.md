@@ -32,3 +32,5 @@ The records:
 - The span is 30 days and the notice for calls is 7, until the owner chooses others from 1 to 365. A new span applies to everyone who has ever been entered.
 - "Today" is the date in the studio's time zone, which is UTC until the owner chooses one.
 - No two sources share a name, whatever its case. A renamed source shows its former names. A retired one keeps its people, and isn't offered for new ones.
+- Someone with the same name and the same phone or email as an earlier entry is refused as a duplicate. A phone and an email are both optional.
+- A date before the year 2000 is refused as a typing mistake.

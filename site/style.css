@@ -17,3 +17,18 @@ h1, h2, .list > li { overflow-wrap: anywhere }
 .sign-in-again > .row { order: -1 }
 .sign-in-again::backdrop { background: var(--background) }
 fieldset[name=code] { display: contents }
+.roomy { --gap: 2rem }
+.roomy > * { --gap: initial }
+.note { white-space: pre-line; overflow-wrap: anywhere }
+
+.newcomer-form { max-width: 42rem }
+.pair { display: grid; grid-template-columns: repeat(auto-fill, minmax(14rem, 1fr)); gap: 1rem }
+
+/* Radio buttons that are large enough to tap on the desk's tablet. */
+.choices { display: grid; gap: 0.5rem }
+.choices > div { display: flex; flex-wrap: wrap; gap: 0.5rem }
+.choices label { padding: 0.55rem 0.85rem; border: 1px solid var(--border); border-radius: var(--radius); cursor: pointer }
+.choices label:has(:checked) { border-color: var(--primary); background: color-mix(in srgb, var(--primary) 10%, transparent) }
+
+.contact-links { display: grid; gap: 0.25rem; justify-items: start; overflow-wrap: anywhere }
+.contact-links a { display: inline-flex; align-items: center; gap: 0.5rem; text-decoration: none }

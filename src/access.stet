@@ -2,6 +2,8 @@
 // a function here that takes a User and doesn't test it is open to the whole team.
 import calls
 import server/backend { User }
+import server/private_rows { Private }
+import ./lead { Contact, Entry, Lead }
 import ./roles { Role }
 import ./source { Source }
 import ./state { State }
@@ -23,7 +25,51 @@ pub fn permit(user: User, action: OwnerAction) {
 
 pub fn sources(db: State, _user: User) -> Map<Text, Source> { db.sources.all().to_map() }
 
+pub fn source(db: State, _user: User, id: Str) -> Source {
+  db.sources.get(id) else fail calls.not_found("There's no such source.")
+}
+
 pub fn source_to_change(db: State, user: User, id: Str) -> Source {
   permit(user, :manage_sources)
-  db.sources.get(id) else fail calls.not_found("There's no such source.")
+  source(db, user, id)
+}
+
+// ## Newcomers
+
+pub data Newcomer { id: Text, lead: Lead, contact: Contact }
+
+const no_such_newcomer = "There's no such newcomer."
+
+pub fn lead(db: State, _user: User, id: Str) -> Lead {
+  db.leads.get(id) else fail calls.not_found(no_such_newcomer)
+}
+
+pub fn contact(db: State, user: User, id: Str) -> Contact {
+  opened(user, db.contacts.get(id) else fail calls.not_found(no_such_newcomer))
+}
+
+// They're in the order in which they were entered.
+pub fn newcomers(db: State, user: User) -> List<Newcomer> {
+  var everyone = List<Newcomer>()
+  for row in db.leads.all() {
+    id = row.key()
+    everyone.push(Newcomer { id, lead: row.value(), contact: contact(db, user, id) })
+  }
+
+  everyone
+}
+
+pub fn history(db: State, user: User, id: Str) -> List<Entry> {
+  db.history.all().under(id).map(row => opened(user, row.value()))
+}
+
+// ## Private rows
+
+const team = "team"
+
+pub fn for_the_team<T>(take row: T) -> Private<T> { Private(team, row) }
+
+// This takes a User, so an export that's open to visitors can't call it for one.
+pub fn opened<T: Copy + Owned>(_user: User, stored: Private<T>) -> T {
+  stored.read(private_rows.read_as(team)) else panic("every private row is the team's")
 }

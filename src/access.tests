@@ -11,12 +11,7 @@ import ./studio
 // if the front desk can use one that's only for owners.
 test "each route is only for those who may use it" with scenarios {
   set_time_limit(5m)
-  access_test.run(play, set_up_users, [
-    :shared("/_calls/account/join"),
-    :shared("/_calls/reset/*"),
-    :shared("/_calls/sources/list"),
-    :shared("/_calls/studio/zones"),
-  ])
+  access_test.run(play, set_up_users, [:shared("/*")])  // The whole team shares its records.
 }
 
 // This plays a scene twice, changing only a secret, and fails if any route then sends an outsider
@@ -25,6 +20,7 @@ test "only an owner can tell what a colleague's email address is" with scenarios
   set_time_limit(5m)
   two_worlds.run(play, worlds => {
     (owner, (bo, _)) = (signed_in("owner"), invited("bo"))
+    change_settings(owner)
     _ = worlds.secretly_either(
       owner: owner,
       outsiders: [bo, anonymous()],
@@ -34,24 +30,32 @@ test "only an owner can tell what a colleague's email address is" with scenarios
   })
 }
 
-const only_for_owners: List<Text> = [
-  "/_calls/people/*",
-  "/_calls/sources/* except /_calls/sources/list",
-  "/_calls/studio/* except /_calls/studio/current /_calls/studio/zones",
-]
+// These list what may be used after `except`, so that a route that's added later is refused too.
+const not_for_outsiders = """
+  /_calls/* except /_calls/account/join /_calls/account/sign_in /_calls/reset/* /_calls/sign_out
+  """
+
+const not_for_the_front_desk = """
+  /_calls/* except /_calls/account/* /_calls/reset/* /_calls/sign_out /_calls/sources/list
+  /_calls/session /_calls/studio/current /_calls/studio/zones /_calls/newcomers/* /_calls/profile/*
+  """
 
 // This is called for each of two users, on one server.
 fn set_up_users(name: Str) -> Customer {
-  (user, signed_out, owner) = (joined(name), joined("old-{name}"), signed_in("owner"))
+  (desk, signed_out, owner) = (joined(name), joined("old-{name}"), signed_in("owner"))
   expect signed_out.post("/_calls/sign_out", "").status() == 204
   (leaver, leaver_id) = invited("left-{name}", :owner)
+  owner.send(Server.people.set_disabled(leaver_id, true))
   change_settings(owner)
   Customer {
-    people: [user],
-    staff: [copy owner],
-    staff_only: only_for_owners,
-    refused: [(signed_out, "/_calls/account/me")],
-    leavers: [(leaver, owner.new_call(Server.people.set_disabled(leaver_id, true)))],
+    people: [copy desk],
+    staff: [owner],
+    staff_only: [not_for_the_front_desk],
+    refused: [
+      (signed_out, not_for_outsiders),
+      (leaver, not_for_outsiders),
+      (desk, not_for_the_front_desk),
+    ],
   }
 }
 

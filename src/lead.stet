@@ -1,8 +1,14 @@
 // A newcomer, as they're saved. A Lead has what the figures need, and who they are is in a Contact.
 import time { Date }
+import ../share/details { EmailAddress, Note, PersonName, Phone }
 import ../share/happenings { Happening, Status }
 
-pub data Timeline { first_contact: Date, visits: List<Date> = [], declined: Date? = none, joined: Date? = none }
+pub data Timeline {
+  first_contact: Date,
+  visits: List<Date> = [],
+  declined: Date? = none,
+  joined: Date? = none,
+}
 
 // Someone who declined may still change their mind and join.
 pub fn Timeline.status(self) -> Status {
@@ -37,7 +43,13 @@ pub data Lead {
 
 pub fn Lead.source_id(self) -> Text { @corrections.last()?.source_id else @entered_source_id }
 
-pub data Contact { name: Text, phone: Text, email: Text, note: Text, wants_no_calls: Bool }
+pub data Contact {
+  name: PersonName,
+  phone: Phone,
+  email: EmailAddress,
+  note: Note,
+  wants_no_calls: Bool,
+}
 
 // One line of a newcomer's history.
 pub data Entry { happening: Happening, author_id: Text, at: Moment }

@@ -3,11 +3,13 @@ import server/backend
 import server/http
 import ./account
 import ./account_mail
-import ./sources
-import ./studio
+import ./newcomers
 import ./people
+import ./profile
 import ./reset
+import ./sources
 import ./state { database }
+import ./studio
 
 pub fn config() -> http.Config {
   http.Config {
@@ -18,7 +20,9 @@ pub fn config() -> http.Config {
 // A file's add_routes serves its queries and mutations.
 pub fn add(edit router: backend.Router) {
   account.add_routes(edit router)
+  newcomers.add_routes(edit router)
   people.add_routes(edit router)
+  profile.add_routes(edit router)
   reset.add_routes(edit router)
   sources.add_routes(edit router)
   studio.add_routes(edit router)

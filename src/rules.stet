@@ -14,7 +14,9 @@ pub fn same_source_list(before: State, after: State) -> Bool {
 pub fn no_source_corrected(before: State, after: State) -> Bool {
   after.leads.all_changes(before.leads, (_, old_lead, new_lead) => {
     was = old_lead else return true
-    new_lead is some(lead) and lead.source_id() == was.source_id() and lead.corrections.size == was.corrections.size
+    new_lead is some(lead)
+      and lead.source_id() == was.source_id()
+      and lead.corrections.size == was.corrections.size
   })
 }
 
@@ -55,7 +57,12 @@ pub fn sources_are_listed(before: State, after: State) -> Bool {
     lead => lead.entered_source_id,
     id => after.sources.get(id) is some(source) and not source.is_retired,
   )
-  is_offered and after.leads.all_new_values(before.leads, lead => lead.source_id(), id => after.sources.has(id))
+  is_offered
+    and after.leads.all_new_values(
+      before.leads,
+      lead => lead.source_id(),
+      id => after.sources.has(id),
+    )
 }
 
 pub fn dates_are_in_order(before: State, after: State) -> Bool {

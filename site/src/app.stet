@@ -2,9 +2,11 @@
 // import that file here.
 import calls { CallError }
 import site
-import ./layout { Plain }
 import ./account_screen
+import ./add_screen
+import ./layout { Plain }
 import ./people_screen
+import ./profile_screen
 import ./reset_screens
 import ./settings_screen
 import ./sign_in { SignInForm }

@@ -1,0 +1,55 @@
+// Where the front desk enters a newcomer.
+import router
+import time { Date }
+import ../../src/newcomers
+import ../../src/sources { ListedSource }
+import ../../src/studio
+import ./layout { Field }
+import ./shell { Shell }
+
+view AddScreen() at "/add" in Shell {
+  live listed = await Server.sources.list()
+  live current = await Server.studio.current()
+  live offered = @listed.filter(source => not source.is_retired)
+
+  <title>"Add a newcomer"</title>
+  <header><h1>"Add a newcomer"</h1></header>
+  if @offered.is_empty() {
+    <p class="empty">"There's no source to choose yet. The owner can add some in Settings."</p>
+  } else {
+    <NewcomerForm offered={@offered} today={@current.today}/>
+  }
+}
+
+view NewcomerForm(offered: List<ListedSource>, today: Date) {
+  <form
+    class="card newcomer-form"
+    on.submit={
+      id = await Server.newcomers.add(form)
+      router.push("/newcomers/{id}")
+    }
+  >
+    <Field label="Name" name="name" required autofocus autocomplete="off"/>
+    <div class="pair">
+      <Field label="Phone" name="phone" type="tel" autocomplete="off"/>
+      <Field label="Email" name="email" type="email" autocomplete="off"/>
+    </div>
+    <fieldset name="source_id" class="choices">
+      <legend>"How did they hear of us?"</legend>
+      <div>
+        for source in offered {
+          <label>
+            <input type="radio" name="source_id" value={source.id} required/>{source.name}
+          </label>
+        }
+      </div>
+      <small class="muted">"Once this is saved, only the owner can correct it."</small>
+    </fieldset>
+    <div class="pair">
+      <Field label="First contact" name="first_contact" type="date" value={today} required/>
+    </div>
+    <label><input type="checkbox" name="has_visited"/>"They visited that day"</label>
+    <label>"Note" <textarea name="note" placeholder="Goals, good times to call…"></textarea></label>
+    <footer><button class="primary">"Save newcomer"</button></footer>
+  </form>
+}

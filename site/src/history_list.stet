@@ -1,0 +1,51 @@
+// A newcomer's history, put into words.
+import locale
+import ../../share/happenings { CallResult, Happening, Milestone }
+import ../../src/history { HistoryLine }
+
+pub view HistoryList(lines: List<HistoryLine>) {
+  <section class="history">
+    <h2>"History"</h2>
+    <ol class="list">
+      for i, line in lines key lines.size - i {
+        <li>
+          <div>
+            <p class="note">{describe(line.happening)}</p>
+            <small>"{line.author} · {locale.date_time(line.at)}"</small>
+          </div>
+        </li>
+      }
+    </ol>
+  </section>
+}
+
+pub fn describe(happening: Happening) -> Text {
+  match happening {
+    :entered(source_name) => "Entered, with the source {source_name}"
+    :renamed(was, now) => "Changed the name from {was} to {now}"
+    :details_changed => "Changed the contact details"
+    :first_contact_moved(was, now) =>
+      "Moved the first contact from {locale.date(was)} to {locale.date(now)}"
+    :recorded(milestone, day) => "Recorded a {noun(milestone)} on {locale.date(day)}"
+    :taken_back(milestone, day) => "Removed the {noun(milestone)} on {locale.date(day)}"
+    :called(outcome, note) => if note.is_empty() {
+      call_label(outcome)
+    } else {
+      "{call_label(outcome)}: {note}"
+    }
+    :set_aside(reason) => "Set this entry aside: {reason}"
+    :restored => "Brought this entry back"
+  }
+}
+
+pub table noun(milestone: Milestone) -> Str {
+  :visited  => "visit"
+  :joined   => "join"
+  :declined => "decline"
+}
+
+pub table call_label(outcome: CallResult) -> Str {
+  :spoke        => "Spoke to them"
+  :left_message => "Left a message"
+  :no_answer    => "No answer"
+}

@@ -1,0 +1,22 @@
+// Each newcomer's history, which says who did what to their record.
+import server/backend { Tx, User }
+import ../share/happenings { Happening }
+import ./access
+import ./account
+import ./lead { Entry }
+import ./state { State }
+
+pub data HistoryLine { happening: Happening, author: Text, at: Moment }
+
+pub fn note(edit db: State, edit tx: Tx, lead_id: Str, take happening: Happening) {
+  entry = Entry { happening, author_id: tx.user_id, at: tx.now }
+  db.history.insert((lead_id, tx.new_id()), access.for_the_team(entry))
+}
+
+pub fn newest_first(db: State, user: User, lead_id: Str) -> List<HistoryLine> {
+  access.history(db, user, lead_id).reversed().map(entry => HistoryLine {
+    happening: entry.happening,
+    author: account.name_of(db, entry.author_id),
+    at: entry.at,
+  })
+}

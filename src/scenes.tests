@@ -1,0 +1,26 @@
+// What the scenes share. Each begins on Monday, March 1, 2027.
+import time { Date }
+import server/scenarios { TestClient }
+import ../share/details { Details }
+import ./account { joined, signed_in }
+import ./newcomers
+import ./sources
+
+// A studio that has an owner, Ann at the front desk, and the ids of its two sources.
+pub data TestStudio { owner: TestClient, ann: TestClient, flyer: Text, radio: Text }
+
+pub fn open_studio() -> TestStudio {
+  owner = signed_in("owner")
+  (flyer, radio) =
+    (owner.send(Server.sources.add("Flyer")), owner.send(Server.sources.add("Radio")))
+  TestStudio { owner, ann: joined("ann"), flyer, radio }
+}
+
+pub fn days_ago(days: Int) -> Date {
+  Date.of(2027, 3, 1)?.plus_days(-days) else panic("that's outside the calendar")
+}
+
+// Has Ann enter someone whose first contact was `age` days ago, and returns their id.
+pub fn TestStudio.enter(self, name: Str, source_id: Str, age: Int) -> Text {
+  @ann.send(Server.newcomers.add(Details { name }, source_id, days_ago(age), false))
+}
