@@ -44,6 +44,12 @@ pub fn lead(db: State, _user: User, id: Str) -> Lead {
   db.leads.get(id) else fail calls.not_found(no_such_newcomer)
 }
 
+pub fn lead_to_change(db: State, user: User, id: Str) -> Lead {
+  saved = lead(db, user, id)
+  if saved.is_set_aside { fail calls.invalid("The owner has set this entry aside.") }
+  saved
+}
+
 pub fn contact(db: State, user: User, id: Str) -> Contact {
   opened(user, db.contacts.get(id) else fail calls.not_found(no_such_newcomer))
 }

@@ -15,6 +15,11 @@ pub fn Timeline.status(self) -> Status {
   if @joined is not none { :joined } else if @declined is not none { :declined } else { :undecided }
 }
 
+// How many days after their first contact `day` is. The first contact itself is day 0.
+pub fn Timeline.age_on(self, day: Date) -> Int {
+  Int(day.day_number()) - @first_contact.day_number()
+}
+
 pub fn Timeline.are_in_order(self) -> Bool {
   @visits.all(day => day >= @first_contact)
     and (@declined else @first_contact) >= @first_contact

@@ -2,16 +2,22 @@
 import time { Date }
 import server/backend { Now, User }
 import ../share/details { Details }
+import ../share/happenings { Milestone, Status }
 import ./access
 import ./history { HistoryLine }
+import ./lead { Timeline }
 import ./newcomers
 import ./state { State }
+
+pub data Step { milestone: Milestone, day: Date, age: Int }
 
 pub data Profile {
   id: Text,
   details: Details,
   source_name: Text,
   first_contact: Date,
+  steps: List<Step>,
+  status: Status,
   today: Date,
   history: List<HistoryLine>,
 }
@@ -23,7 +29,18 @@ export query of(user: User, db: State, now: Now, id: Text) -> Profile {
     details: newcomers.details_of(access.contact(db, user, id)),
     source_name: access.source(db, user, lead.source_id()).name,
     first_contact: lead.dates.first_contact,
+    steps: steps(lead.dates),
+    status: lead.dates.status(),
     today: db.today(now),
     history: history.newest_first(db, user, id),
   }
+}
+
+fn steps(dates: Timeline) -> List<Step> {
+  var found = dates.visits.map(day => (Milestone.visited, day))
+  if dates.declined is some(day) { found.push((:declined, day)) }
+  if dates.joined is some(day) { found.push((:joined, day)) }
+  found
+    .map(((milestone, day)) => Step { milestone, day, age: dates.age_on(day) })
+    .sorted_by(step => step.age)
 }

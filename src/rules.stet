@@ -65,8 +65,11 @@ pub fn sources_are_listed(before: State, after: State) -> Bool {
     )
 }
 
+// A new lead's dates are in order, and every change leaves them so.
 pub fn dates_are_in_order(before: State, after: State) -> Bool {
-  after.leads.all_new_values(before.leads, lead => lead.dates, dates => dates.are_in_order())
+  after.leads.all_changes(before.leads, (_, was, lead) => {
+    was?.dates.are_in_order() == false or lead?.dates.are_in_order() != false
+  })
 }
 
 pub fn dates_have_come(before: State, after: State, now: Moment) -> Bool {

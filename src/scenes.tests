@@ -2,7 +2,9 @@
 import time { Date }
 import server/scenarios { TestClient }
 import ../share/details { Details }
+import ../share/happenings { Milestone }
 import ./account { joined, signed_in }
+import ./dates
 import ./newcomers
 import ./sources
 
@@ -23,4 +25,9 @@ pub fn days_ago(days: Int) -> Date {
 // Has Ann enter someone whose first contact was `age` days ago, and returns their id.
 pub fn TestStudio.enter(self, name: Str, source_id: Str, age: Int) -> Text {
   @ann.send(Server.newcomers.add(Details { name }, source_id, days_ago(age), false))
+}
+
+// Has Ann record something that happened `days` ago.
+pub fn TestStudio.record(self, id: Str, milestone: Milestone, days: Int) {
+  @ann.send(Server.dates.record(id, milestone, days_ago(days)))
 }

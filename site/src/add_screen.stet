@@ -25,6 +25,7 @@ view NewcomerForm(offered: List<ListedSource>, today: Date) {
   <form
     class="card newcomer-form"
     on.submit={
+      // allow(unchecked-edit): The form only suggests today's date.
       id = await Server.newcomers.add(form)
       router.push("/newcomers/{id}")
     }
@@ -49,6 +50,7 @@ view NewcomerForm(offered: List<ListedSource>, today: Date) {
       <Field label="First contact" name="first_contact" type="date" value={today} required/>
     </div>
     <label><input type="checkbox" name="has_visited"/>"They visited that day"</label>
+    <label><input type="checkbox" name="wants_no_calls"/>"They've asked not to be called"</label>
     <label>"Note" <textarea name="note" placeholder="Goals, good times to call…"></textarea></label>
     <footer><button class="primary">"Save newcomer"</button></footer>
   </form>

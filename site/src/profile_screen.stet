@@ -2,6 +2,7 @@
 import locale
 import ../../src/profile
 import ./contact_card { ContactCard }
+import ./date_list { DateList }
 import ./history_list { HistoryList }
 import ./shell { Shell }
 
@@ -17,6 +18,7 @@ view ProfileScreen(id: Text) at "/newcomers/{id}" in Shell {
   </header>
   <div class="columns">
     <div class="wide stack roomy">
+      <DateList person={@person}/>
       <HistoryList lines={@person.history}/>
     </div>
     <div class="stack">
