@@ -34,3 +34,6 @@ The records:
 - No two sources share a name, whatever its case. A renamed source shows its former names. A retired one keeps its people, and isn't offered for new ones.
 - Someone with the same name and the same phone or email as an earlier entry is refused as a duplicate. A phone and an email are both optional.
 - A date before the year 2000 is refused as a typing mistake.
+- Someone who declined can still join later. A saved date is never overwritten: remove it and record the right one. A person has at most one visit a day.
+- A correction needs a reason, may choose a retired source, and moves the person's figures to their new source.
+- An entry that the owner has set aside is left out of the comparison and the call list, and its dates and source can't be changed until it's brought back.

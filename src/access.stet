@@ -11,6 +11,8 @@ import ./state { State }
 pub table OwnerAction | words: Str {
   manage_sources      | "change the list of sources"
   change_settings     | "change the settings"
+  correct_source      | "correct a saved source"
+  set_aside           | "set an entry aside or bring one back"
 }
 
 pub fn is_owner(user: User) -> Bool { user.role >= Role.owner.rank() }

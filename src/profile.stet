@@ -4,6 +4,7 @@ import server/backend { Now, User }
 import ../share/details { Details }
 import ../share/happenings { Milestone, Status }
 import ./access
+import ./corrections { SavedSource, ShownCorrection }
 import ./history { HistoryLine }
 import ./lead { Timeline }
 import ./newcomers
@@ -14,7 +15,11 @@ pub data Step { milestone: Milestone, day: Date, age: Int }
 pub data Profile {
   id: Text,
   details: Details,
+  source: SavedSource,
   source_name: Text,
+  corrections: List<ShownCorrection>,
+  may_correct: Bool,
+  is_set_aside: Bool,
   first_contact: Date,
   steps: List<Step>,
   status: Status,
@@ -27,7 +32,11 @@ export query of(user: User, db: State, now: Now, id: Text) -> Profile {
   Profile {
     id,
     details: newcomers.details_of(access.contact(db, user, id)),
+    source: SavedSource(id, lead),
     source_name: access.source(db, user, lead.source_id()).name,
+    corrections: corrections.trail(db, user, lead),
+    may_correct: access.is_owner(user),
+    is_set_aside: lead.is_set_aside,
     first_contact: lead.dates.first_contact,
     steps: steps(lead.dates),
     status: lead.dates.status(),

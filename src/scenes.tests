@@ -1,11 +1,15 @@
 // What the scenes share. Each begins on Monday, March 1, 2027.
+import calls { Seen }
+import test_tabs { BrowserTab, css }
 import time { Date }
 import server/scenarios { TestClient }
 import ../share/details { Details }
 import ../share/happenings { Milestone }
 import ./account { joined, signed_in }
+import ./corrections
 import ./dates
 import ./newcomers
+import ./profile
 import ./sources
 
 // A studio that has an owner, Ann at the front desk, and the ids of its two sources.
@@ -30,4 +34,16 @@ pub fn TestStudio.enter(self, name: Str, source_id: Str, age: Int) -> Text {
 // Has Ann record something that happened `days` ago.
 pub fn TestStudio.record(self, id: Str, milestone: Milestone, days: Int) {
   @ann.send(Server.dates.record(id, milestone, days_ago(days)))
+}
+
+pub fn TestStudio.correct(self, id: Str, source_id: Str, reason: Str) {
+  seen = Seen.of(@owner.send(Server.profile.of(id)).source)
+  @owner.send(Server.corrections.correct_source(seen, source_id, reason))
+}
+
+// Reads the first few cells of each row of the screen's table.
+pub fn table_rows(tab: BrowserTab, cells: Int) -> List<Text> {
+  List.filled_by(tab.count(css("tbody tr")), i => {
+    tab.texts(css("tbody tr:nth-child({i + 1}) > *"))[..cells].join(" | ")
+  })
 }

@@ -18,7 +18,8 @@ pub view DateList(person: Profile) {
     <header class="row">
       <h2>"Dates"</h2>
       <div class="row end">
-        for milestone in Milestone.all if can_follow(milestone, person.status) {
+        for milestone in Milestone.all
+            if not person.is_set_aside and can_follow(milestone, person.status) {
           <button
             class.primary={milestone is :joined}
             aria-label="Record that they {milestone.name}"

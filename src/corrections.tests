@@ -1,0 +1,101 @@
+import test_tabs { css }
+import server/scenarios { becomes_true, kill, start, wait }
+import ./main { play }
+import ./profile
+import ./scenes { open_studio, table_rows }
+
+with scenarios
+
+test "the owner corrects a source, and the front desk sees what it was" with test_tabs {
+  play(() => {
+    studio = open_studio()
+    address = "/newcomers/{studio.enter("Mia", studio.flyer, 3)}"
+    (office, desk) = (studio.owner.open_tab(address), studio.ann.open_tab(address))
+    office.click("Correct source")
+    office.type("The right source", "Flyer")
+    office.type("Why?", "She heard the advert")
+    office.click("Save correction")
+    expect office.is_visible("Their source is already Flyer.")
+    office.type("The right source", "Radio")
+    office.click("Save correction")
+
+    expect becomes_true(5s, () => desk.is_visible("Corrected"))
+    expect desk.texts(css(".source strong")) == ["Radio"]
+    expect desk.texts(css(".correction p")) == ["Flyer → Radio", "She heard the advert"]
+    expect desk.has_text(css(".correction small"), "Owner · Mar 1, 2027")
+  })
+}
+
+test "a correction stays visible after it's reversed, set aside and restarted" with test_tabs {
+  play(() => {
+    studio = open_studio()
+    id = studio.enter("Mia", studio.flyer, 3)
+    studio.correct(id, studio.radio, "Misheard")
+    studio.correct(id, studio.flyer, "Right the first time")
+    studio.owner.send(Server.corrections.set_aside(id, "A test"))
+    kill()
+    start([])
+
+    tab = studio.ann.open_tab("/corrections")
+    expect table_rows(tab, 5) == [
+      "Mia | Radio | Flyer | Right the first time | Owner",
+      "Mia | Flyer | Radio | Misheard | Owner",
+    ]
+    tab.visit("/newcomers/{id}")
+    expect tab.texts(css(".correction del")) == ["Flyer", "Radio"]
+  })
+}
+
+test "the front desk can't correct a source or set an entry aside" with test_tabs {
+  play(() => {
+    studio = open_studio()
+    (ann, id) = (studio.ann, studio.enter("Mia", studio.flyer, 3))
+    tab = ann.open_tab("/newcomers/{id}")
+    expect not tab.is_visible("Correct source") and not tab.is_visible("Set aside…")
+
+    seen = Seen.of(ann.send(Server.profile.of(id)).source)
+    expect ann.send(Server.corrections.correct_source(seen, studio.radio, "Oops")) fails e
+      and e.message == "Only the owner can correct a saved source."
+    expect ann.send(Server.corrections.set_aside(id, "Oops")) fails e and e.kind is :forbidden
+    expect ann.send(Server.corrections.bring_back(id)) fails e and e.kind is :forbidden
+  })
+}
+
+test "an owner is stopped once if the source was corrected while they typed" with test_tabs {
+  play(() => {
+    studio = open_studio()
+    id = studio.enter("Mia", studio.flyer, 3)
+    seen = Seen.of(studio.owner.send(Server.profile.of(id)).source)
+    tab = studio.owner.open_tab("/newcomers/{id}")
+    tab.click("Correct source")
+    tab.type("The right source", "Radio")
+    tab.type("Why?", "Misheard")
+    studio.correct(id, studio.radio, "Misheard")
+    studio.correct(id, studio.flyer, "Right the first time")
+    wait(5s)
+    tab.click("Save correction")
+    expect tab.has_text(css("body"), "has changed since")
+    expect studio.owner.send(Server.corrections.correct_source(seen, studio.radio, "Late")) fails e
+      and e.code == "changed_elsewhere"
+
+    tab.click("Save correction")
+    expect tab.count(css(".correction")) == 3
+  })
+}
+
+test "an entry that's set aside takes no more dates until it's brought back" with test_tabs {
+  play(() => {
+    studio = open_studio()
+    id = studio.enter("Mia", studio.flyer, 3)
+    tab = studio.owner.open_tab("/newcomers/{id}")
+    tab.click("Set aside…")
+    tab.type("Why?", "Entered twice")
+    tab.click("Set aside")
+    expect tab.is_visible("Set this entry aside: Entered twice")
+    expect not tab.is_visible("Record that they joined")
+    expect studio.record(id, :joined, 0) fails e
+      and e.message == "The owner has set this entry aside."
+    tab.click("Bring back")
+    studio.record(id, :joined, 0)
+  })
+}
