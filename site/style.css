@@ -32,3 +32,4 @@ fieldset[name=code] { display: contents }
 
 .contact-links { display: grid; gap: 0.25rem; justify-items: start; overflow-wrap: anywhere }
 .contact-links a { display: inline-flex; align-items: center; gap: 0.5rem; text-decoration: none }
+.standing progress { width: 100% }

@@ -20,6 +20,8 @@ pub fn Timeline.age_on(self, day: Date) -> Int {
   Int(day.day_number()) - @first_contact.day_number()
 }
 
+pub fn Timeline.age_at_joining(self) -> Int? { @joined.map(day => @age_on(day)) }
+
 pub fn Timeline.are_in_order(self) -> Bool {
   @visits.all(day => day >= @first_contact)
     and (@declined else @first_contact) >= @first_contact

@@ -3,7 +3,9 @@ import time { Date }
 import server/backend { Now, User }
 import ../share/details { Details }
 import ../share/happenings { Milestone, Status }
+import ../share/spans { Span, Standing }
 import ./access
+import ./cohort
 import ./corrections { SavedSource, ShownCorrection }
 import ./history { HistoryLine }
 import ./lead { Timeline }
@@ -23,12 +25,16 @@ pub data Profile {
   first_contact: Date,
   steps: List<Step>,
   status: Status,
+  age: Int,
+  span: Span,
+  standing: Standing,
   today: Date,
   history: List<HistoryLine>,
 }
 
 export query of(user: User, db: State, now: Now, id: Text) -> Profile {
   lead = access.lead(db, user, id)
+  today = db.today(now)
   Profile {
     id,
     details: newcomers.details_of(access.contact(db, user, id)),
@@ -40,7 +46,10 @@ export query of(user: User, db: State, now: Now, id: Text) -> Profile {
     first_contact: lead.dates.first_contact,
     steps: steps(lead.dates),
     status: lead.dates.status(),
-    today: db.today(now),
+    age: lead.dates.age_on(today),
+    span: db.span,
+    standing: cohort.standing(lead, db.span, today),
+    today,
     history: history.newest_first(db, user, id),
   }
 }

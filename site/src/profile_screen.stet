@@ -1,12 +1,13 @@
 // One newcomer's page.
 import locale
-import ../../src/profile
+import ../../src/profile { Profile }
 import ./contact_card { ContactCard }
 import ./date_list { DateList }
 import ./history_list { HistoryList }
 import ./set_aside { SetAsideButton }
 import ./shell { Shell }
 import ./source_card { SourceCard }
+import ./standings { StatusBadge }
 
 view ProfileScreen(id: Text) at "/newcomers/{id}" in Shell {
   live person = await Server.profile.of(id)
@@ -21,11 +22,7 @@ view ProfileScreen(id: Text) at "/newcomers/{id}" in Shell {
       <SetAsideButton id={id} is_set_aside={@person.is_set_aside}/>
     }
   </header>
-  if @person.is_set_aside {
-    <p class="alert warning">
-      "The owner has set this entry aside, so it's left out of every figure."
-    </p>
-  }
+  <StandingCard person={@person}/>
   <div class="columns">
     <div class="wide stack roomy">
       <DateList person={@person}/>
@@ -36,4 +33,20 @@ view ProfileScreen(id: Text) at "/newcomers/{id}" in Shell {
       <SourceCard person={@person}/>
     </div>
   </div>
+}
+
+view StandingCard(person: Profile) {
+  explanation = standings.explain(person.standing, person.age, person.span)
+  if person.is_set_aside {
+    <p class="alert warning">{explanation}</p>
+  } else {
+    <div class="card stack standing">
+      <p class="row">
+        <strong>if person.age <= person.span { "Day {person.age} of {person.span}" } else { "Day {person.age}" }</strong>
+        <StatusBadge status={person.status}/>
+        <span class="muted">{explanation}</span>
+      </p>
+      <progress aria-label="How much of the span has passed" max={person.span} value={min(person.age, person.span)}></progress>
+    </div>
+  }
 }
