@@ -37,3 +37,4 @@ The records:
 - Someone who declined can still join later. A saved date is never overwritten: remove it and record the right one. A person has at most one visit a day.
 - A correction needs a reason, may choose a retired source, and moves the person's figures to their new source.
 - An entry that the owner has set aside is left out of the comparison and the call list, and its dates and source can't be changed until it's brought back.
+- A source with fewer than 10 people counted is marked "Few people", and listed after the rest. One is only called clearly ahead of another if their likely ranges (95%) don't meet. Shares are rounded to a whole percent.

@@ -42,6 +42,8 @@ pub data Newcomer { id: Text, lead: Lead, contact: Contact }
 
 const no_such_newcomer = "There's no such newcomer."
 
+pub fn leads(db: State, _user: User) -> List<Lead> { db.leads.all().values() }
+
 pub fn lead(db: State, _user: User, id: Str) -> Lead {
   db.leads.get(id) else fail calls.not_found(no_such_newcomer)
 }

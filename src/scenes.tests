@@ -36,6 +36,13 @@ pub fn TestStudio.record(self, id: Str, milestone: Milestone, days: Int) {
   @ann.send(Server.dates.record(id, milestone, days_ago(days)))
 }
 
+// Enters someone who is `age` days old, and who joined when they were `joined_on` days old.
+pub fn TestStudio.enter_joiner(self, name: Str, source_id: Str, age: Int, joined_on: Int) -> Text {
+  id = @enter(name, source_id, age)
+  @record(id, :joined, age - joined_on)
+  id
+}
+
 pub fn TestStudio.correct(self, id: Str, source_id: Str, reason: Str) {
   seen = Seen.of(@owner.send(Server.profile.of(id)).source)
   @owner.send(Server.corrections.correct_source(seen, source_id, reason))

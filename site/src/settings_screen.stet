@@ -101,5 +101,3 @@ fn matching_zones(names: [Text], search: Str) -> List<combobox.Option> {
   found.truncate(50)
   found
 }
-
-view Home() at "/" in Shell { <h1>"Leads of the Same Age"</h1> }

@@ -17,6 +17,7 @@ pub view Shell(children: view()) in Layout {
     <header>
       <a class="brand" href="/"><Icon name={icons.hourglass}/>"Same Age"</a>
       <nav>
+        <a href="/" aria-current={current("")}><Icon name={icons.chart_bar}/>"Compare"</a>
         <a href="/add" aria-current={current("add")}><Icon name={icons.user_plus}/>"Add"</a>
         if @me.is_owner {
           <a href="/settings" aria-current={current("settings")}>

@@ -1,0 +1,49 @@
+// Each source's share, with the counts behind it.
+import extra/data_table
+import ../../src/comparison { Comparison, SourceFigures }
+import ../../src/shares { Share }
+
+pub view SourceTable(compared: Comparison) {
+  live columns = [
+    data_table.column("name", "Source"),
+    data_table.column("share.percent", "Joined in time"),
+    data_table.column("tally.counted", "People"),
+    data_table.column("share.low", "Likely range"),
+    data_table.column("tally.joined_late", "Joined later"),
+    data_table.column("tally.too_new", "Too new"),
+  ]
+  live table = data_table.table(compared.sources, source => source.id, @columns)
+
+  <data_table.Table table={@table} label="Sources">
+    view cell(source, field) {
+      match (field, source.share) {
+        ("name", _) => <SourceName source={source}/>
+        ("share.percent", some(share)) => <ShareBar share={share} is_faint={not source.has_enough}/>
+        ("share.percent", none) => <span class="muted">"Nobody to count yet"</span>
+        ("tally.counted", some(_)) => "{source.tally.joined} of {source.tally.counted}"
+        ("share.low", some(share)) => "{share.low}–{share.high}%"
+        ("tally.counted" | "share.low", none) => "–"
+        else => "{@table.cell_text(source, field)}"
+      }
+    }
+  </data_table.Table>
+  if @table.page_count > 1 { <data_table.Footer table={@table}/> }
+}
+
+view SourceName(source: SourceFigures) {
+  <span>
+    <strong>{source.name}</strong>
+    if source.is_retired { " " <span class="badge">"Retired"</span> }
+    if source.share is not none and not source.has_enough { " " <span class="badge warning">"Few people"</span> }
+  </span>
+}
+
+view ShareBar(share: Share, is_faint: Bool) {
+  <div class="share" class.faint={is_faint}>
+    <div class="track">
+      <div class="fill" style.width="{share.percent}%"></div>
+      <div class="range" style.left="{share.low}%" style.width="{share.high - share.low}%"></div>
+    </div>
+    <strong>"{share.percent}%"</strong>
+  </div>
+}

@@ -1,0 +1,126 @@
+import test_tabs { css }
+import server/scenarios { becomes_true, wait }
+import ./account { signed_in }
+import ./corrections
+import ./main { play }
+import ./scenes { TestStudio, open_studio, table_rows }
+import ./sources
+
+with scenarios
+
+// Of all the people they've brought, the old flyer has had 3 of 4 join and the new radio advert 2
+// of
+// 4. At thirty days it's the other way round, with 1 of 4 against 1 of 2.
+fn flyer_and_radio() -> TestStudio {
+  studio = open_studio()
+  _ = studio.enter_joiner("Al", studio.flyer, 200, 30)
+  _ = studio.enter_joiner("Bea", studio.flyer, 100, 31)
+  _ = studio.enter_joiner("Cal", studio.flyer, 80, 70)
+  studio.record(studio.enter("Dee", studio.flyer, 60), :declined, 58)
+  _ = studio.enter_joiner("Eve", studio.radio, 31, 3)
+  _ = studio.enter("Fay", studio.radio, 30)
+  _ = studio.enter_joiner("Gus", studio.radio, 29, 1)
+  _ = studio.enter("Hal", studio.radio, 2)
+  studio
+}
+
+test "a new source and an old one are compared at the same age" with test_tabs {
+  play(() => {
+    tab = flyer_and_radio().ann.open_tab("/")
+    expect table_rows(tab, 6) == [
+      "Radio Few people | 50% | 1 of 2 | 9–91% | 0 | 2",
+      "Flyer Few people | 25% | 1 of 4 | 5–70% | 2 | 0",
+    ]
+    expect tab.texts(css(".stats dt + dd")) == ["33%", "2", "2"]
+      and tab.is_visible("2 of 6 counted")
+    expect tab.has_text(css("main > header"), "on or before Jan 30, 2027")
+    expect tab.attribute(css("tr:first-child .fill"), "style") == "width: 50%;"
+    expect tab.attribute(css("tr:first-child .range"), "style") == "left: 9%; width: 82%;"
+  })
+}
+
+test "anyone can try another span, and the owner can keep it" with test_tabs {
+  play(() => {
+    studio = flyer_and_radio()
+    desk = studio.ann.open_tab("/")
+    desk.click("60 days")
+    expect table_rows(desk, 6) == [
+      "Flyer Few people | 50% | 2 of 4 | 15–85% | 1 | 0",
+      "Radio | Nobody to count yet | – | – | 0 | 4",
+    ]
+    expect desk.is_visible("The studio's span is 30 days.")
+      and not desk.is_visible("Make it 60 days")
+    desk.click("30 days")
+
+    studio.owner.open_tab("/?span=14").click("Make it 14 days")
+    expect becomes_true(5s, () => desk.is_visible("Who joins within 14 days?"))
+    expect table_rows(desk, 3)
+      == ["Radio Few people | 67% | 2 of 3", "Flyer Few people | 0% | 0 of 4"]
+  })
+}
+
+test "a period leaves out earlier first contacts" with test_tabs {
+  play(() => {
+    studio = flyer_and_radio()
+    _ = studio.enter("December 1", studio.flyer, 90)
+    _ = studio.enter("November 30", studio.flyer, 91)
+    tab = studio.ann.open_tab("/")
+    tab.type("First contact", "The last 3 months")
+    expect table_rows(tab, 3)
+      == ["Radio Few people | 50% | 1 of 2", "Flyer Few people | 0% | 0 of 3"]
+  })
+}
+
+test "someone is counted once they've come of age, with nothing more entered" {
+  play(() => {
+    studio = flyer_and_radio()
+    wait(24h)
+    radio = copy studio.ann.send(Server.comparison.of_sources(none, :all_time)).sources[0]
+    expect radio.tally == Tally { joined: 2, counted: 3, joined_late: 0, too_new: 1 }
+  })
+}
+
+test "a correction moves a person, setting aside drops one, and retiring drops nobody"
+    with test_tabs {
+  play(() => {
+    studio = flyer_and_radio()
+    studio.correct(studio.enter_joiner("Ida", studio.flyer, 40, 5), studio.radio, "Misheard")
+    studio.owner.send(
+      Server.corrections.set_aside(studio.enter("Al", studio.radio, 50), "Entered twice")
+    )
+    studio.owner.send(Server.sources.set_retired(studio.flyer, true))
+    tab = studio.ann.open_tab("/")
+    expect table_rows(tab, 3)
+      == ["Radio Few people | 67% | 2 of 3", "Flyer Retired Few people | 25% | 1 of 4"]
+    expect tab.is_visible("The source was corrected for 1 person.")
+  })
+}
+
+test "a source is only called ahead when chance doesn't explain it" with test_tabs {
+  play(() => {
+    studio = open_studio()
+    _ = studio.enter_joiner("Lucky", studio.flyer, 40, 1)
+    expect studio.ann.open_tab("/").has_text(css(".verdict"), "too early to rank")
+    for (name, joins) in [("Search", 1), ("Friends", 9), ("Posters", 6)] {
+      source_id = studio.owner.send(Server.sources.add(name))
+      for i in 0..10 {
+        _ = studio.enter_joiner("Someone", source_id, 40, if i < joins { 5 } else { 35 })
+      }
+    }
+
+    tab = studio.ann.open_tab("/")
+    expect table_rows(tab, 1) == ["Friends", "Posters", "Search", "Flyer Few people", "Radio"]
+    expect tab.texts(css(".verdict"))
+      == ["Friends is clearly ahead of Search. It's too close to call between Friends and Posters."]
+  })
+}
+
+test "a new studio's owner is shown where to begin" with test_tabs {
+  play(() => {
+    tab = signed_in("owner").open_tab("/")
+    tab.click("List your sources")
+    tab.click("Add Google")
+    tab.click("Compare")
+    expect tab.texts(css(".stats dt + dd")) == ["–", "0", "0"]
+  })
+}
