@@ -4,17 +4,17 @@ pub type Span = Int where 1 <= it <= 365, "Choose from 1 to 365 days."
 
 // Where someone stands in the comparison. Those who are counted make up the bottom of the fraction.
 pub table Standing | is_counted: Bool {
-  joined_in_time | true
-  joined_late | true
-  not_joined | true
-  too_new | false
-  set_aside | false
+  joined_in_time   | true
+  joined_late      | true
+  not_joined       | true
+  too_new          | false
+  set_aside        | false
 }
 
 // How far back the first contacts in a comparison go.
 pub table Period | months: Int? | label: Str {
-  all_time | none | "Any time"
-  year | 12 | "The last 12 months"
-  half_year | 6 | "The last 6 months"
-  quarter | 3 | "The last 3 months"
+  all_time       | none         | "Any time"
+  year           | 12           | "The last 12 months"
+  half_year      | 6            | "The last 6 months"
+  quarter        | 3            | "The last 3 months"
 }

@@ -2,7 +2,7 @@
 import fields
 import time { Date }
 import server/backend { Now, User }
-import ../share/spans { Period, Span }
+import ../share/spans { Period, Span, Standing }
 import ./access
 import ./cohort { Tally }
 import ./lead { Lead }
@@ -15,11 +15,13 @@ const enough_people = 10
 // `share` is none while nobody is old enough to count.
 pub data SourceFigures {
   key id: Text,
+  number: Int,  // This never changes, so nor does the source's color in the chart.
   name: Text,
   is_retired: Bool,
   tally: Tally,
   share: Share?,
   has_enough: Bool,
+  percent_by_day: List<Int>,
 }
 
 pub SourceFigures is fields.Fields
@@ -63,17 +65,26 @@ fn is_in(lead: Lead, period: Period, today: Date) -> Bool {
 
 fn by_source(db: State, user: User, leads: [Lead], span: Span, today: Date) -> List<SourceFigures> {
   var figures = List<SourceFigures>()
-  for id, source in access.sources(db, user) {
+  sources = access.sources(db, user)
+  for number, id in sources.keys() {
+    source = sources[id]
     its_leads = leads.filter(lead => lead.source_id() == id)
     if source.is_retired and its_leads.is_empty() { continue }
     tally = cohort.tally(its_leads, span, today)
     figures.push(SourceFigures {
       id,
+      number,
       name: source.name,
       is_retired: source.is_retired,
       tally,
       share: shares.of(tally.joined, tally.counted),
       has_enough: tally.counted >= enough_people,
+      percent_by_day: if tally.counted == 0 {
+        []
+      } else {
+        cohort.joined_by_day(its_leads, span, today)
+          .map(joined => shares.percent(joined, tally.counted))
+      },
     })
   }
 
@@ -83,4 +94,45 @@ fn by_source(db: State, user: User, leads: [Lead], span: Span, today: Date) -> L
 // One out of one shouldn't top the list, so sources with too few people come after the rest.
 fn best_first(figures: [SourceFigures]) -> List<SourceFigures> {
   figures.sorted_by(it => (not it.has_enough, -(it.share?.percent else -1), -it.tally.counted))
+}
+
+// ## The people behind a fraction
+
+pub data CountedPerson {
+  id: Text,
+  name: Text,
+  first_contact: Date,
+  age: Int,
+  age_at_joining: Int?,
+  standing: Standing,
+}
+
+pub CountedPerson is fields.Fields
+
+pub data SourcePeople { name: Text, span: Span, tally: Tally, people: List<CountedPerson> }
+
+export query people_from(
+  user: User,
+  db: State,
+  now: Now,
+  source_id: Text,
+  tried_span: Span?,
+  period: Period,
+) -> SourcePeople {
+  (span, today) = (tried_span else db.span, db.today(now))
+  found = access.newcomers(db, user)
+    .filter(it => it.lead.source_id() == source_id and is_in(it.lead, period, today))
+  SourcePeople {
+    name: access.source(db, user, source_id).name,
+    span,
+    tally: cohort.tally(found.map(it => it.lead), span, today),
+    people: found.map(it => CountedPerson {
+      id: it.id,
+      name: it.contact.name,
+      first_contact: it.lead.dates.first_contact,
+      age: it.lead.dates.age_on(today),
+      age_at_joining: it.lead.dates.age_at_joining(),
+      standing: cohort.standing(it.lead, span, today),
+    }),
+  }
 }

@@ -39,6 +39,31 @@ test "a new source and an old one are compared at the same age" with test_tabs {
   })
 }
 
+test "the chart draws the same people, day by day" with test_tabs {
+  play(() => {
+    // At four days, Gus and Eve have joined on days 1 and 3, out of the radio's three.
+    tab = flyer_and_radio().ann.open_tab("/?span=4")
+    expect tab.texts(css(".scale span")) == ["80%", "60%", "40%", "20%", "0%"]
+    expect tab.attribute(css("polyline.series-1"), "points") == "0,80 1,47 2,47 3,13 4,13"
+    expect tab.texts(css(".legend p")) == ["Radio 67%", "Flyer 0%"]
+    tab.type("Day to read", "2")
+    expect tab.texts(css(".legend p")) == ["Radio 33%", "Flyer 0%"]
+  })
+}
+
+test "a source's page lists the people behind its fraction" with test_tabs {
+  play(() => {
+    tab = flyer_and_radio().ann.open_tab("/?span=65&period=half_year")
+    tab.click(css("a", text: "Flyer"))
+    expect tab.has_text(css("main > header"), "1 of 2 joined in time, leaving out 1 too new")
+    expect table_rows(tab, 5) == [
+      "Dee | Dec 31, 2026 | 60 |  | Too new",
+      "Cal | Dec 11, 2026 | 80 | 70 | Joined later",
+      "Bea | Nov 21, 2026 | 100 | 31 | Joined in time",
+    ]
+  })
+}
+
 test "anyone can try another span, and the owner can keep it" with test_tabs {
   play(() => {
     studio = flyer_and_radio()

@@ -1,5 +1,6 @@
 // What the scenes share. Each begins on Monday, March 1, 2027.
 import calls { Seen }
+import random
 import test_tabs { BrowserTab, css }
 import time { Date }
 import server/scenarios { TestClient }
@@ -53,4 +54,46 @@ pub fn table_rows(tab: BrowserTab, cells: Int) -> List<Text> {
   List.filled_by(tab.count(css("tbody tr")), i => {
     tab.texts(css("tbody tr:nth-child({i + 1}) > *"))[..cells].join(" | ")
   })
+}
+
+// ## A studio with a year of newcomers, for screenshots
+
+const first_names: [Str] = [
+  "Amara", "Ben", "Chloe", "Diego", "Elif", "Femi", "Grace", "Hiro", "Inès", "Jonas", "Priya",
+  "Tom",
+]
+
+const last_names: [Str] = [
+  "Okafor", "Lindqvist", "Martin", "Reyes", "Yilmaz", "Nakamura", "O'Brien", "Kowalski", "Shah",
+]
+
+// Each has a name, how many people it brought, over how many days, their chance of joining, and
+// the most days that they take to.
+const busy_sources: List<(Str, Int, Int, F64, Int)> = [
+  ("A friend", 40, 200, 0.7, 35),
+  ("Google", 55, 300, 0.5, 90),
+  ("Instagram", 36, 60, 0.45, 22),
+  ("Walked past", 24, 250, 0.35, 60),
+  ("Winter fair", 7, 45, 0.5, 20),
+]
+
+pub fn busy_studio() -> TestClient {
+  owner = signed_in("owner")
+  var rng = random.new(7)
+  for (source, people, days, chance, slowest) in busy_sources {
+    source_id = owner.send(Server.sources.add(source))
+    for _ in 0..people {
+      name = "{first_names[rng.below(first_names.size)]} {last_names[rng.below(last_names.size)]}"
+      details = Details { name, phone: "(555) 010-{rng.below(10_000).zero_pad(4)}" }
+      age = rng.below(days)
+      id = owner.send(Server.newcomers.add(details, source_id, days_ago(age), rng.chance(0.7)))
+      decided = age - rng.below(slowest)
+      outcome: Milestone = if rng.chance(chance) { :joined } else { :declined }
+      if decided >= 0 and (outcome is :joined or rng.chance(0.4)) {
+        owner.send(Server.dates.record(id, outcome, days_ago(decided)))
+      }
+    }
+  }
+
+  owner
 }

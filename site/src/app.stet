@@ -12,6 +12,7 @@ import ./profile_screen
 import ./reset_screens
 import ./settings_screen
 import ./sign_in { SignInForm }
+import ./source_screen
 
 // The page's settings.
 const config = site.Config {}

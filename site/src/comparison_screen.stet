@@ -5,6 +5,7 @@ import ../../share/spans { Period, Span }
 import ../../src/account
 import ../../src/comparison { Comparison }
 import ../../src/studio { Timing }
+import ./ripening_chart { RipeningChart }
 import ./shell { Shell }
 import ./source_table { SourceTable }
 import ./standings { days }
@@ -19,16 +20,27 @@ view ComparisonScreen(edit span: Span? = none, edit period: Period = :all_time) 
   <header>
     <hgroup>
       <h1>"Who joins within {days(@compared.span)}?"</h1>
-      <p>"Counting people whose first contact was on or before {locale.date(@compared.cutoff)}, so that each has had the same time."</p>
+      <p>
+        "Counting people whose first contact was on or before {locale.date(@compared.cutoff)}, so that each has had the same time."
+      </p>
     </hgroup>
   </header>
   if @me.is_owner and @current.zone is none {
-    <p class="alert"><span>"Days change at midnight UTC until you " <a href="/settings">"choose the studio's time zone"</a> "."</span></p>
+    <p class="alert">
+      <span>
+        "Days change at midnight UTC until you "
+        <a href="/settings">"choose the studio's time zone"</a> "."
+      </span>
+    </p>
   }
   if @compared.sources.is_empty() {
     <div class="empty">
-      <p>"There are no sources yet. Once the owner has listed them, the front desk can enter newcomers."</p>
-      if @me.is_owner { <a class="button primary" href="/settings">"List your sources"</a> }
+      <p>
+        "There are no sources yet. Once the owner has listed them, the front desk can enter newcomers."
+      </p>
+      if @me.is_owner {
+        <a class="button primary" href="/settings">"List your sources"</a>
+      }
     </div>
   } else {
     <div class="row">
@@ -40,7 +52,7 @@ view ComparisonScreen(edit span: Span? = none, edit period: Period = :all_time) 
         </select>
       </label>
     </div>
-    <Figures compared={@compared}/>
+    <Figures compared={@compared} period={@period}/>
   }
 }
 
@@ -52,7 +64,12 @@ view SpanPicker(timing: Timing, edit tried: Span?, may_choose: Bool) {
 
   <div class="segmented" role="group" aria-label="Span">
     for span in 1..=365 if usual_spans.has(span) or span == timing.span or span == @shown {
-      <button aria-pressed={span == @shown} on.click={@tried = if span == timing.span { none } else { span }}>{days(span)}</button>
+      <button
+        aria-pressed={span == @shown}
+        on.click={@tried = if span == timing.span { none } else { span }}
+      >
+        {days(span)}
+      </button>
     }
   </div>
   if @shown != timing.span {
@@ -71,29 +88,44 @@ view SpanPicker(timing: Timing, edit tried: Span?, may_choose: Bool) {
   }
 }
 
-view Figures(compared: Comparison) {
+view Figures(compared: Comparison, period: Period) {
   <Totals compared={compared}/>
   <section class="stack">
-    <hgroup><h2>"Sources at day {compared.span}"</h2><p class="verdict">{verdict.of(compared.sources)}</p></hgroup>
-    <SourceTable compared={compared}/>
+    <hgroup>
+      <h2>"Sources at day {compared.span}"</h2><p class="verdict">{verdict.of(compared.sources)}</p>
+    </hgroup>
+    <SourceTable compared={compared} period={period}/>
     <small class="muted">
       "The thin line is the likely range: chance alone could have moved a share that far. "
       if compared.corrected_people > 0 {
-        <a href="/corrections">"The source was corrected for {compared.corrected_people.with_noun("person", "people")}."</a>
+        <a href="/corrections">
+          "The source was corrected for {compared.corrected_people.with_noun("person", "people")}."
+        </a>
       }
     </small>
   </section>
+
+  drawn = compared.sources.filter(source => source.share is not none)
+
+  if not drawn.is_empty() {
+    <RipeningChart key={compared.span} sources={drawn} span={compared.span}/>
+  }
 }
 
 view Totals(compared: Comparison) {
   overall = compared.overall
+
   <dl class="stats">
     <div>
       <dt>"Joined in time"</dt>
-      <dd>if compared.overall_share is some(share) { "{share.percent}%" } else { "–" }</dd>
+      <dd>
+        if compared.overall_share is some(share) { "{share.percent}%" } else { "–" }
+      </dd>
       <dd>"{overall.joined} of {overall.counted} counted"</dd>
     </div>
-    <div><dt>"Joined later"</dt><dd>{overall.joined_late}</dd><dd>"Counted as not joining"</dd></div>
+    <div>
+      <dt>"Joined later"</dt><dd>{overall.joined_late}</dd><dd>"Counted as not joining"</dd>
+    </div>
     <div><dt>"Too new"</dt><dd>{overall.too_new}</dd><dd>"Not counted either way"</dd></div>
   </dl>
 }

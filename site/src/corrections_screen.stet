@@ -1,4 +1,5 @@
 // Every correction to a source, for the whole team to see.
+import locale
 import extra/data_table { DataTable }
 import ../../src/corrections
 import ./shell { Shell }
@@ -26,6 +27,7 @@ view CorrectionsScreen() at "/corrections" in Shell {
     view cell(row, field) {
       match field {
         "name" => <a class="row-link" href="/newcomers/{row.lead_id}">{row.name}</a>
+        "correction.at" => "{locale.date_time(row.correction.at)}"
         else => "{@table.cell_text(row, field)}"
       }
     }

@@ -37,16 +37,27 @@ view ProfileScreen(id: Text) at "/newcomers/{id}" in Shell {
 
 view StandingCard(person: Profile) {
   explanation = standings.explain(person.standing, person.age, person.span)
+
   if person.is_set_aside {
     <p class="alert warning">{explanation}</p>
   } else {
     <div class="card stack standing">
       <p class="row">
-        <strong>if person.age <= person.span { "Day {person.age} of {person.span}" } else { "Day {person.age}" }</strong>
+        <strong>
+          if person.age <= person.span {
+            "Day {person.age} of {person.span}"
+          } else {
+            "Day {person.age}"
+          }
+        </strong>
         <StatusBadge status={person.status}/>
         <span class="muted">{explanation}</span>
       </p>
-      <progress aria-label="How much of the span has passed" max={person.span} value={min(person.age, person.span)}></progress>
+      <progress
+        aria-label="How much of the span has passed"
+        max={person.span}
+        value={min(person.age, person.span)}
+      ></progress>
     </div>
   }
 }

@@ -1,9 +1,10 @@
 // Each source's share, with the counts behind it.
 import extra/data_table
+import ../../share/spans { Period }
 import ../../src/comparison { Comparison, SourceFigures }
 import ../../src/shares { Share }
 
-pub view SourceTable(compared: Comparison) {
+pub view SourceTable(compared: Comparison, period: Period) {
   live columns = [
     data_table.column("name", "Source"),
     data_table.column("share.percent", "Joined in time"),
@@ -17,7 +18,10 @@ pub view SourceTable(compared: Comparison) {
   <data_table.Table table={@table} label="Sources">
     view cell(source, field) {
       match (field, source.share) {
-        ("name", _) => <SourceName source={source}/>
+        ("name", _) => <SourceName
+          source={source}
+          href="/sources/{source.id}?span={compared.span}&period={period.name}"
+        />
         ("share.percent", some(share)) => <ShareBar share={share} is_faint={not source.has_enough}/>
         ("share.percent", none) => <span class="muted">"Nobody to count yet"</span>
         ("tally.counted", some(_)) => "{source.tally.joined} of {source.tally.counted}"
@@ -30,11 +34,13 @@ pub view SourceTable(compared: Comparison) {
   if @table.page_count > 1 { <data_table.Footer table={@table}/> }
 }
 
-view SourceName(source: SourceFigures) {
+view SourceName(source: SourceFigures, href: Href) {
   <span>
-    <strong>{source.name}</strong>
+    <a class="row-link" href={href}>{source.name}</a>
     if source.is_retired { " " <span class="badge">"Retired"</span> }
-    if source.share is not none and not source.has_enough { " " <span class="badge warning">"Few people"</span> }
+    if source.share is not none and not source.has_enough {
+      " " <span class="badge warning">"Few people"</span>
+    }
   </span>
 }
 

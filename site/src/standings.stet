@@ -6,12 +6,22 @@ pub fn days(count: Int) -> Text { count.with_noun("day", "days") }
 
 pub table status_label(status: Status) -> Str {
   :undecided => "Undecided"
-  :joined => "Joined"
-  :declined => "Declined"
+  :joined    => "Joined"
+  :declined  => "Declined"
 }
 
 pub view StatusBadge(status: Status) {
-  <span class="badge" class.success={status is :joined} class.primary={status is :undecided}>{status_label(status)}</span>
+  <span class="badge" class.success={status is :joined} class.primary={status is :undecided}>
+    {status_label(status)}
+  </span>
+}
+
+pub table standing_label(standing: Standing) -> Str {
+  :joined_in_time => "Joined in time"
+  :joined_late    => "Joined later"
+  :not_joined     => "Hasn't joined"
+  :too_new        => "Too new"
+  :set_aside      => "Set aside"
 }
 
 pub fn explain(standing: Standing, age: Int, span: Int) -> Text {

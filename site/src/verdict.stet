@@ -5,7 +5,9 @@ import ../../src/comparison { SourceFigures }
 // `sources` has the best first. One is only called clearly ahead if the likely ranges don't meet.
 pub fn of(sources: [SourceFigures]) -> Text {
   judged = sources.filter(source => source.has_enough)
-  if judged.size < 2 { return "It's too early to rank them, until two have enough people counted." }
+  if judged.size < 2 {
+    return "It's too early to rank them, until two have enough people counted."
+  }
 
   best = judged[0]
   var behind = List<Text>(), close = List<Text>()
