@@ -38,3 +38,4 @@ The records:
 - A correction needs a reason, may choose a retired source, and moves the person's figures to their new source.
 - An entry that the owner has set aside is left out of the comparison and the call list, and its dates and source can't be changed until it's brought back.
 - A source with fewer than 10 people counted is marked "Few people", and listed after the rest. One is only called clearly ahead of another if their likely ranges (95%) don't meet. Shares are rounded to a whole percent.
+- Logging a call, even one with no answer, moves that person to "Called today" until midnight. People leave the call list after their span's last day.

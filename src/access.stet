@@ -59,14 +59,16 @@ pub fn contact(db: State, user: User, id: Str) -> Contact {
 }
 
 // They're in the order in which they were entered.
-pub fn newcomers(db: State, user: User) -> List<Newcomer> {
-  var everyone = List<Newcomer>()
+pub fn newcomers_where(db: State, user: User, is_wanted: fn(Lead) -> Bool) -> List<Newcomer> {
+  var found = List<Newcomer>()
   for row in db.leads.all() {
-    id = row.key()
-    everyone.push(Newcomer { id, lead: row.value(), contact: contact(db, user, id) })
+    (id, saved) = (row.key(), row.value())
+    if is_wanted(saved) {
+      found.push(Newcomer { id, lead: saved, contact: contact(db, user, id) })
+    }
   }
 
-  everyone
+  found
 }
 
 pub fn history(db: State, user: User, id: Str) -> List<Entry> {

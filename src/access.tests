@@ -38,7 +38,7 @@ const not_for_outsiders = """
 const not_for_the_front_desk = """
   /_calls/* except /_calls/account/* /_calls/reset/* /_calls/sign_out /_calls/sources/list
   /_calls/session /_calls/studio/current /_calls/studio/zones /_calls/newcomers/* /_calls/profile/*
-  /_calls/dates/* /_calls/comparison/* /_calls/corrections/log
+  /_calls/dates/* /_calls/call_list/* /_calls/comparison/* /_calls/corrections/log
   """
 
 // This is called for each of two users, on one server.

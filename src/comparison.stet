@@ -120,8 +120,10 @@ export query people_from(
   period: Period,
 ) -> SourcePeople {
   (span, today) = (tried_span else db.span, db.today(now))
-  found = access.newcomers(db, user)
-    .filter(it => it.lead.source_id() == source_id and is_in(it.lead, period, today))
+  found = access.newcomers_where(db, user, lead => {
+    lead.source_id() == source_id and is_in(lead, period, today)
+  })
+
   SourcePeople {
     name: access.source(db, user, source_id).name,
     span,

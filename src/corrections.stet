@@ -82,7 +82,7 @@ pub LoggedCorrection is fields.Fields
 // Every correction that has been made, newest first.
 export query log(user: User, db: State) -> List<LoggedCorrection> {
   var logged = List<LoggedCorrection>()
-  for newcomer in access.newcomers(db, user) {
+  for newcomer in access.newcomers_where(db, user, lead => not lead.corrections.is_empty()) {
     for number, correction in trail(db, user, newcomer.lead) {
       logged.push(LoggedCorrection {
         lead_id: newcomer.id,

@@ -82,8 +82,8 @@ fn as_contact(typed: Details) -> Contact {
 
 // Entering someone twice would count them twice, perhaps under another source.
 fn check_is_new(db: State, user: User, contact: Contact) {
-  for other in access.newcomers(db, user) {
-    if not other.lead.is_set_aside and is_same_person(contact, other.contact) {
+  for other in access.newcomers_where(db, user, lead => not lead.is_set_aside) {
+    if is_same_person(contact, other.contact) {
       fail calls.invalid(
         "{other.contact.name} has already been entered, with the same phone or email.",
         field: "name",

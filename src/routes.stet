@@ -3,6 +3,7 @@ import server/backend
 import server/http
 import ./account
 import ./account_mail
+import ./call_list
 import ./comparison
 import ./corrections
 import ./dates
@@ -23,6 +24,7 @@ pub fn config() -> http.Config {
 // A file's add_routes serves its queries and mutations.
 pub fn add(edit router: backend.Router) {
   account.add_routes(edit router)
+  call_list.add_routes(edit router)
   comparison.add_routes(edit router)
   corrections.add_routes(edit router)
   dates.add_routes(edit router)

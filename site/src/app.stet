@@ -4,6 +4,7 @@ import calls { CallError }
 import site
 import ./account_screen
 import ./add_screen
+import ./calls_screen
 import ./comparison_screen
 import ./corrections_screen
 import ./layout { Plain }

@@ -1,6 +1,7 @@
 // One newcomer's page.
 import locale
 import ../../src/profile { Profile }
+import ./call_dialog { CallDialog }
 import ./contact_card { ContactCard }
 import ./date_list { DateList }
 import ./history_list { HistoryList }
@@ -11,6 +12,7 @@ import ./standings { StatusBadge }
 
 view ProfileScreen(id: Text) at "/newcomers/{id}" in Shell {
   live person = await Server.profile.of(id)
+  var is_logging_call = false
 
   <title>{@person.details.name}</title>
   <header>
@@ -18,10 +20,16 @@ view ProfileScreen(id: Text) at "/newcomers/{id}" in Shell {
       <h1>{@person.details.name}</h1>
       <p>"{@person.source_name} · first contact {locale.date(@person.first_contact)}"</p>
     </hgroup>
+    if not @person.is_set_aside {
+      <button on.click={@is_logging_call = true}>"Log call"</button>
+    }
     if @person.may_correct {
       <SetAsideButton id={id} is_set_aside={@person.is_set_aside}/>
     }
   </header>
+  if @is_logging_call {
+    <CallDialog id={id} name={@person.details.name} on.close={@is_logging_call = false}/>
+  }
   <StandingCard person={@person}/>
   <div class="columns">
     <div class="wide stack roomy">

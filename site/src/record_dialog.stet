@@ -24,6 +24,7 @@ pub view MilestoneIcon(milestone: Milestone) {
 pub view RecordDialog(id: Text, name: Text, milestone: Milestone, today: Date, on.close) {
   <dialog.Dialog aria-label="Record a date" on.close={on.close()}>
     <form
+      key="{id} {milestone.name}"
       on.submit={
         // allow(unchecked-edit): The form only suggests today's date.
         await Server.dates.record(id, milestone, form)

@@ -5,10 +5,12 @@ import router
 import widgets/dialog
 import widgets/toasts
 import ../../src/account
+import ../../src/call_list
 import ./layout { Layout }
 
 pub view Shell(children: view()) in Layout {
   live me = await Server.account.me()
+  live calls_due = await Server.call_list.count()
 
   // Several people work at once, so every screen follows what the others do.
   task live { await Server.follow_changes() }
@@ -18,6 +20,11 @@ pub view Shell(children: view()) in Layout {
       <a class="brand" href="/"><Icon name={icons.hourglass}/>"Same Age"</a>
       <nav>
         <a href="/" aria-current={current("")}><Icon name={icons.chart_bar}/>"Compare"</a>
+        <a href="/calls" aria-current={current("calls")}>
+          <Icon name={icons.phone}/>
+          "Calls"
+          if @calls_due > 0 { <span class="badge primary">{@calls_due}</span> }
+        </a>
         <a href="/add" aria-current={current("add")}><Icon name={icons.user_plus}/>"Add"</a>
         if @me.is_owner {
           <a href="/settings" aria-current={current("settings")}>

@@ -1,0 +1,87 @@
+import calls { Edit }
+import test_tabs { css }
+import server/scenarios { becomes_true, wait }
+import ./corrections
+import ./main { play }
+import ./scenes { days_ago, open_studio }
+import ./studio { Timing }
+
+with scenarios
+
+test "the list has just the undecided who are nearing the end, most urgent first" with test_tabs {
+  play(() => {
+    studio = open_studio()
+    expect studio.ann.open_tab("/calls").is_visible("There's nobody to call today.")
+    for age in [22, 23, 31, 30] { _ = studio.enter("Aged {age}", studio.flyer, age) }
+    visitor = studio.enter("Aged 29", studio.radio, 29)
+    for days in [3, 20] { studio.record(visitor, :visited, days) }
+    studio.record(studio.enter("Joiner", studio.flyer, 25), :joined, 1)
+    studio.record(studio.enter("Decliner", studio.flyer, 25), :declined, 1)
+    studio.owner.send(
+      Server.corrections.set_aside(studio.enter("Twin", studio.flyer, 25), "Entered twice")
+    )
+    quiet = Details { name: "Quiet", wants_no_calls: true }
+    _ = studio.ann.send(Server.newcomers.add(quiet, studio.flyer, days_ago(25), false))
+
+    tab = studio.ann.open_tab("/calls")
+    expect tab.texts(css(".to-call .name")) == ["Aged 30", "Aged 29", "Aged 23"]
+    expect tab.texts(css(".days-left")) == ["Last day", "1 day left", "7 days left"]
+    expect tab.is_visible("Radio · 2 visits, last on Feb 26")
+    expect tab.texts(css("nav .badge")) == ["3"]
+  })
+}
+
+test "the list follows the owner's span and notice" {
+  play(() => {
+    studio = open_studio()
+    for age in [11, 12, 14, 15, 29] { _ = studio.enter("Aged {age}", studio.flyer, age) }
+    _ = studio.owner.send(
+      Server.studio.set_timing(
+        Edit.of(Timing { span: 30, notice: 7 }, Timing { span: 14, notice: 2 })
+      )
+    )
+    listed = studio.ann.send(Server.call_list.current()).to_call
+    expect listed.map(it => "{it.details.name}: {it.days_left}") == ["Aged 14: 0", "Aged 12: 2"]
+  })
+}
+
+test "two people work through the list together" with test_tabs {
+  play(() => {
+    studio = open_studio()
+    _ = (studio.enter("Mia", studio.flyer, 28), studio.enter("Noor", studio.flyer, 27))
+    (desk, office) = (studio.ann.open_tab("/calls"), studio.owner.open_tab("/calls"))
+    desk.click("Log a call to Mia")
+    desk.click("Left a message")
+    desk.type("Note", "Try after six")
+    desk.click("Save")
+    expect becomes_true(5s, () => office.texts(css(".called .name")) == ["Mia"])
+    expect office.has_text(css(".last-call"), "Left a message: Try after six (ann, Mar 1")
+    expect office.texts(css("nav .badge")) == ["1"]
+
+    // Noor joins at the office while Ann is still writing up her call.
+    wait(1s)
+    desk.click("Log a call to Noor")
+    desk.click("Spoke to them")
+    office.click("Record a date for Noor")
+    office.click("Joined")
+    office.click("Save")
+    wait(5s)
+    desk.click("Save")
+    expect desk.is_visible("That's everyone called for today.")
+    expect desk.texts(css("li .name")) == ["Mia"]
+  })
+}
+
+test "someone who was called is back on the list after the studio's midnight" {
+  play(() => {
+    // It's just after 23:00 on February 28 in Hawaii.
+    studio = open_studio()
+    _ = studio.owner.send(Server.studio.set_zone(Edit.of(none, "Pacific/Honolulu")))
+    studio.ann.send(
+      Server.call_list.log_call(studio.enter("Mia", studio.flyer, 28), :no_answer, "")
+    )
+    expect studio.ann.send(Server.call_list.current()).called_today.map(it => it.days_left) == [3]
+    wait(1h)
+    expect studio.ann.send(Server.call_list.current()).to_call.map(it => it.days_left) == [2]
+  })
+}
