@@ -22,6 +22,8 @@ fieldset[name=code] { display: contents }
 .note { white-space: pre-line; overflow-wrap: anywhere }
 
 .newcomer-form { max-width: 42rem }
+.namesakes { display: grid; gap: 0.25rem; padding: 0.75rem 1rem; border-radius: var(--radius); background: var(--muted) }
+.namesakes p { margin: 0 }
 .pair { display: grid; grid-template-columns: repeat(auto-fill, minmax(14rem, 1fr)); gap: 1rem }
 
 /* Radio buttons that are large enough to tap on the desk's tablet. */

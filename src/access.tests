@@ -39,6 +39,7 @@ const not_for_the_front_desk = """
   /_calls/* except /_calls/account/* /_calls/reset/* /_calls/sign_out /_calls/sources/list
   /_calls/session /_calls/studio/current /_calls/studio/zones /_calls/newcomers/* /_calls/profile/*
   /_calls/dates/* /_calls/call_list/* /_calls/comparison/* /_calls/corrections/log
+  /_calls/directory/*
   """
 
 // This is called for each of two users, on one server.

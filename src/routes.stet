@@ -7,6 +7,7 @@ import ./call_list
 import ./comparison
 import ./corrections
 import ./dates
+import ./directory
 import ./newcomers
 import ./people
 import ./profile
@@ -28,6 +29,7 @@ pub fn add(edit router: backend.Router) {
   comparison.add_routes(edit router)
   corrections.add_routes(edit router)
   dates.add_routes(edit router)
+  directory.add_routes(edit router)
   newcomers.add_routes(edit router)
   people.add_routes(edit router)
   profile.add_routes(edit router)

@@ -1,6 +1,10 @@
 // Where the front desk enters a newcomer.
+import calls
+import locale
 import router
 import time { Date }
+import extra/data_table { Query }
+import ../../src/directory
 import ../../src/newcomers
 import ../../src/sources { ListedSource }
 import ../../src/studio
@@ -22,6 +26,8 @@ view AddScreen() at "/add" in Shell {
 }
 
 view NewcomerForm(offered: List<ListedSource>, today: Date) {
+  var typed_name = ""
+
   <form
     class="card newcomer-form"
     on.submit={
@@ -30,7 +36,14 @@ view NewcomerForm(offered: List<ListedSource>, today: Date) {
       router.push("/newcomers/{id}")
     }
   >
-    <Field label="Name" name="name" required autofocus autocomplete="off"/>
+    <Field
+      label="Name"
+      name="name"
+      required
+      autofocus
+      autocomplete="off"
+      on.input={@typed_name = value}
+    />
     <div class="pair">
       <Field label="Phone" name="phone" type="tel" autocomplete="off"/>
       <Field label="Email" name="email" type="email" autocomplete="off"/>
@@ -52,6 +65,26 @@ view NewcomerForm(offered: List<ListedSource>, today: Date) {
     <label><input type="checkbox" name="has_visited"/>"They visited that day"</label>
     <label><input type="checkbox" name="wants_no_calls"/>"They've asked not to be called"</label>
     <label>"Note" <textarea name="note" placeholder="Goals, good times to call…"></textarea></label>
+    if @typed_name.trim().size >= 3 { <Namesakes name={@typed_name}/> }
     <footer><button class="primary">"Save newcomer"</button></footer>
   </form>
+}
+
+// Someone who phoned last week may not say so when they walk in.
+view Namesakes(name: Text) {
+  live latest = Server.directory.page(Query { search: name, page_size: 3 })
+  live found = calls.keep_previous(@latest?.rows)
+
+  if @found.value is some(people) and not people.is_empty() {
+    <div class="namesakes" role="status">
+      <strong>"Could it be someone who's already here?"</strong>
+      for person in people {
+        <p>
+          <a href="/newcomers/{person.id}">{person.name}</a>
+          " · {locale.date(person.first_contact)}"
+          if not person.phone.is_empty() { " · {person.phone}" }
+        </p>
+      }
+    </div>
+  }
 }

@@ -1,0 +1,79 @@
+// Everyone who has been entered, a page at a time.
+import fields
+import text_search
+import time { Date }
+import extra/data_table { Query, ServerPage }
+import extra/text_order
+import server/backend { User }
+import ../share/details { digits }
+import ../share/happenings { Status }
+import ./access { Newcomer }
+import ./lead { Contact }
+import ./state { State }
+
+pub data ListedNewcomer {
+  key id: Text,
+  name: Text,
+  phone: Text,
+  source: Text,
+  is_corrected: Bool,
+  first_contact: Date,
+  visits: Int,
+  status: Status,
+  is_set_aside: Bool,
+}
+
+pub ListedNewcomer is fields.Fields
+
+export query page(user: User, db: State, query: Query) -> ServerPage<ListedNewcomer> {
+  (source_ids, statuses) = (query.filter_values("source"), query.filter_values("status"))
+  filtered = access.newcomers_where(db, user, lead => {
+    status = if lead.is_set_aside { "set_aside" } else { lead.dates.status().name }
+    (source_ids.is_empty() or source_ids.has(lead.source_id()))
+      and (statuses.is_empty() or statuses.has(status))
+  })
+
+  words = query.search_words()
+  var rows = List<ListedNewcomer>()
+  for newcomer in filtered {
+    if words.all(word => mentions(newcomer.contact, word)) { rows.push(listed(db, user, newcomer)) }
+  }
+
+  sort(edit rows, query.order("-first_contact"))
+  query.page_of(rows)
+}
+
+// A phone number is found however it's punctuated.
+fn mentions(contact: Contact, word: Str) -> Bool {
+  is_number = word.bytes.all(byte => byte is '0'..='9' | '(' | ')' | '+' | '-' | '.')
+  text_search.contains(contact.name, word)
+    or text_search.contains(contact.email, word)
+    or (is_number and digits(contact.phone).contains(digits(word)))
+}
+
+fn listed(db: State, user: User, newcomer: Newcomer) -> ListedNewcomer {
+  Newcomer { id, lead, contact } = newcomer
+  ListedNewcomer {
+    id,
+    name: contact.name,
+    phone: contact.phone,
+    source: access.source(db, user, lead.source_id()).name,
+    is_corrected: not lead.corrections.is_empty(),
+    first_contact: lead.dates.first_contact,
+    visits: lead.dates.visits.size,
+    status: lead.dates.status(),
+    is_set_aside: lead.is_set_aside,
+  }
+}
+
+fn sort(edit rows: List<ListedNewcomer>, order: data_table.Sort) {
+  match order.field {
+    "name" => text_order.sort_by(edit rows, row => row.name)
+    "source" => text_order.sort_by(edit rows, row => row.source)
+    "visits" => rows.sort_by(row => row.visits)
+    "status" => rows.sort_by(row => (row.is_set_aside, Int(row.status)))
+    else => rows.sort_by(row => row.first_contact)
+  }
+
+  if order.is_descending { rows.reverse() }
+}

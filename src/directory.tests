@@ -1,0 +1,73 @@
+import test_tabs { css }
+import server/scenarios { wait }
+import ../share/details { Details }
+import ./corrections
+import ./main { play }
+import ./newcomers
+import ./scenes { TestStudio, busy_studio, days_ago, open_studio, table_rows }
+
+with scenarios
+
+fn three_newcomers() -> TestStudio {
+  studio = open_studio()
+  zoe = Details { name: "Zoë Hart", phone: "(555) 010-2030", email: "zh@example.com" }
+  _ = studio.ann.send(Server.newcomers.add(zoe, studio.flyer, days_ago(5), true))
+  studio.correct(studio.enter_joiner("Abe", studio.flyer, 9, 1), studio.radio, "Misheard")
+  studio.owner.send(Server.corrections.set_aside(studio.enter("Max", studio.flyer, 1), "A test"))
+  studio
+}
+
+test "everyone is listed, with the latest first contact first" with test_tabs {
+  play(() => {
+    expect table_rows(three_newcomers().ann.open_tab("/newcomers"), 6) == [
+      "Max |  | Flyer | Feb 28, 2027 | Set aside | 0",
+      "Zoë Hart | (555) 010-2030 | Flyer | Feb 24, 2027 | Undecided | 1",
+      "Abe |  | Radio Corrected | Feb 20, 2027 | Joined | 0",
+    ]
+  })
+}
+
+test "the list can be searched, filtered and sorted" with test_tabs {
+  play(() => {
+    studio = three_newcomers()
+    tab = studio.ann.open_tab("/newcomers")
+    cases: List<(Text, Text)> = [
+      ("search=hart+zoe", "Zoë Hart"),
+      ("search=555-0102", "Zoë Hart"),
+      ("search=zh@", "Zoë Hart"),
+      ("filter=source:{studio.radio}", "Abe"),
+      ("filter=status:undecided", "Zoë Hart"),
+      ("filter=status:set_aside", "Max"),
+      ("sort=name", "Abe, Max, Zoë Hart"),
+      ("sort=status", "Zoë Hart, Abe, Max"),
+    ]
+    for (query, names) in cases {
+      tab.visit("/newcomers?{query}")
+      expect table_rows(tab, 1).join(", ") == names
+    }
+  })
+}
+
+test "the pages of a long list have each person once" {
+  play(() => {
+    owner = busy_studio()
+    var ids = List<Text>()
+    for number in 1..=7 {
+      ids += owner.send(Server.directory.page(Query { page: number })).rows.map(row => row.id)
+    }
+
+    expect ids.size == 162 and Set.of(ids).size == 162
+  })
+}
+
+test "typing a newcomer's name shows who has been entered under it" with test_tabs {
+  play(() => {
+    tab = three_newcomers().ann.open_tab("/add")
+    tab.type("Name", "zoe")
+    wait(1s)
+    expect tab.texts(css(".namesakes p")) == ["Zoë Hart · Feb 24, 2027 · (555) 010-2030"]
+    tab.type("Name", "zoe lee")
+    wait(1s)
+    expect tab.count(css(".namesakes")) == 0
+  })
+}
