@@ -52,7 +52,7 @@ fn set_up_users(name: Str) -> Customer {
   Customer {
     people: [copy desk],
     staff: [owner],
-    staff_only: [not_for_the_front_desk],
+    staff_only: [not_for_the_front_desk, "/newcomers.csv"],
     refused: [
       (signed_out, not_for_outsiders),
       (leaver, not_for_outsiders),

@@ -13,6 +13,7 @@ import ./people
 import ./profile
 import ./reset
 import ./sources
+import ./spreadsheet
 import ./state { database }
 import ./studio
 
@@ -35,6 +36,7 @@ pub fn add(edit router: backend.Router) {
   profile.add_routes(edit router)
   reset.add_routes(edit router)
   sources.add_routes(edit router)
+  spreadsheet.add_routes(edit router)
   studio.add_routes(edit router)
   backend.add_sign_out(edit router, database)
   router.background(() => account_mail.send_codes(database))

@@ -2,6 +2,7 @@
 import locale
 import extra/data_table { DataTable, FilterOption, Query }
 import ../../share/happenings { Status }
+import ../../src/account
 import ../../src/directory { ListedNewcomer }
 import ../../src/sources { ListedSource }
 import ./shell { Shell }
@@ -14,6 +15,7 @@ view DirectoryScreen(
   edit page: Int = 1,
   edit page_size: Int = 25,
 ) at "/newcomers" in Shell {
+  live me = await Server.account.me()
   live listed_sources = await Server.sources.list()
   live query = Query {
     search: @search,
@@ -46,6 +48,9 @@ view DirectoryScreen(
   <header>
     <h1>"Newcomers"</h1>
     <a class="button ghost" href="/corrections">"Corrections"</a>
+    if @me.is_owner {
+      <a class="button ghost" href="/newcomers.csv" download="newcomers.csv">"Download"</a>
+    }
     <a class="button primary wide-only" href="/add">"Add a newcomer"</a>
   </header>
   <DataTable table={@table} label="Newcomers" empty="Nobody has been entered yet.">
