@@ -17,18 +17,30 @@ h1, h2, .list > li { overflow-wrap: anywhere }
 .sign-in-again > .row { order: -1 }
 .sign-in-again::backdrop { background: var(--background) }
 fieldset[name=code] { display: contents }
-.roomy { --gap: 2rem }
-.roomy > * { --gap: initial }
 .note { white-space: pre-line; overflow-wrap: anywhere }
 
-.newcomer-form { max-width: 42rem }
-.namesakes { display: grid; gap: 0.25rem; padding: 0.75rem 1rem; border-radius: var(--radius); background: var(--muted) }
-.namesakes p { margin: 0 }
+/* A main column, with cards beside it where there's room. */
+.with-side { display: grid; grid-template-columns: minmax(0, 1fr); gap: 2rem; align-items: start; margin-top: 1.5rem }
+.with-side aside .card { gap: 0.6rem }
+.with-side aside .card > *, .correction p, .namesakes p { margin: 0 }
+
+@media (min-width: 68rem) {
+  .with-side { grid-template: auto 1fr / minmax(0, 1fr) 21rem; row-gap: 0 }
+  .with-side > aside { grid-row: span 2 }
+  .with-side > .history { margin-top: 2rem }
+}
+
+.stats { grid-template-columns: repeat(3, 1fr) }
+.list > li { column-gap: 0.75rem }
+.password-form { max-width: 28rem }
+.namesakes small { display: block }
+.correction { padding-top: 0.6rem; border-top: 1px solid var(--border) }
 .pair { display: grid; grid-template-columns: repeat(auto-fill, minmax(14rem, 1fr)); gap: 1rem }
 
 /* Radio buttons that are large enough to tap on the desk's tablet. */
 .choices { display: grid; gap: 0.5rem }
 .choices > div { display: flex; flex-wrap: wrap; gap: 0.5rem }
+dialog:has(.choices) { width: 31rem }
 .choices label { padding: 0.55rem 0.85rem; border: 1px solid var(--border); border-radius: var(--radius); cursor: pointer }
 .choices label:has(:checked) { border-color: var(--primary); background: color-mix(in srgb, var(--primary) 10%, transparent) }
 

@@ -2,9 +2,14 @@ import calls { Edit }
 import server/access_test { Customer }
 import server/scenarios { TestClient, anonymous }
 import server/two_worlds
+import ../share/details { Details }
+import ../share/happenings { CallResult }
 import ./account { joined, signed_in }
+import ./call_list
 import ./main { play }
+import ./newcomers
 import ./people { invited }
+import ./sources
 import ./studio
 
 // This finds each export by itself. It fails if a visitor or someone who has left can use one, or
@@ -49,6 +54,7 @@ fn set_up_users(name: Str) -> Customer {
   (leaver, leaver_id) = invited("left-{name}", :owner)
   owner.send(Server.people.set_disabled(leaver_id, true))
   change_settings(owner)
+  work_the_desk(desk, name, owner.send(Server.sources.add(name)))
   Customer {
     people: [copy desk],
     staff: [owner],
@@ -66,4 +72,12 @@ fn change_settings(owner: TestClient) {
   saved = owner.send(Server.studio.current())
   _ = owner.send(Server.studio.set_timing(Edit.of(saved.timing, saved.timing)))
   _ = owner.send(Server.studio.set_zone(Edit.of(saved.zone, "Europe/Oslo")))
+}
+
+fn work_the_desk(desk: TestClient, name: Str, source_id: Str) {
+  entered = Details { name, phone: "555 010 2030", email: "{name}@example.org", note: name }
+  today = desk.send(Server.studio.current()).today
+  id = desk.send(Server.newcomers.add(entered, source_id, today, true))
+  _ = desk.send(Server.newcomers.update(id, Edit.of(entered, entered)))
+  for outcome in CallResult.all { desk.send(Server.call_list.log_call(id, outcome, name)) }
 }

@@ -109,7 +109,13 @@ pub data CountedPerson {
 
 pub CountedPerson is fields.Fields
 
-pub data SourcePeople { name: Text, span: Span, tally: Tally, people: List<CountedPerson> }
+pub data SourcePeople {
+  name: Text,
+  former_names: List<Text>,
+  span: Span,
+  tally: Tally,
+  people: List<CountedPerson>,
+}
 
 export query people_from(
   user: User,
@@ -124,8 +130,10 @@ export query people_from(
     lead.source_id() == source_id and is_in(lead, period, today)
   })
 
+  source = access.source(db, user, source_id)
   SourcePeople {
-    name: access.source(db, user, source_id).name,
+    name: source.name,
+    former_names: source.former_names,
     span,
     tally: cohort.tally(found.map(it => it.lead), span, today),
     people: found.map(it => CountedPerson {

@@ -1,3 +1,4 @@
+import calls { Edit }
 import test_tabs { css }
 import server/scenarios { becomes_true, wait }
 import ./account { signed_in }
@@ -53,8 +54,11 @@ test "the chart draws the same people, day by day" with test_tabs {
 
 test "a source's page lists the people behind its fraction" with test_tabs {
   play(() => {
-    tab = flyer_and_radio().ann.open_tab("/?span=65&period=half_year")
-    tab.click(css("a", text: "Flyer"))
+    studio = flyer_and_radio()
+    _ = studio.owner.send(Server.sources.rename(studio.flyer, Edit.of("Flyer", "Leaflet")))
+    tab = studio.ann.open_tab("/?span=65&period=half_year")
+    tab.click(css("a", text: "Leaflet"))
+    expect tab.has_text(css("main > header"), "It used to be called Flyer.")
     expect tab.has_text(css("main > header"), "1 of 2 joined in time, leaving out 1 too new")
     expect table_rows(tab, 5) == [
       "Dee | Dec 31, 2026 | 60 |  | Too new",
@@ -135,8 +139,9 @@ test "a source is only called ahead when chance doesn't explain it" with test_ta
 
     tab = studio.ann.open_tab("/")
     expect table_rows(tab, 1) == ["Friends", "Posters", "Search", "Flyer Few people", "Radio"]
-    expect tab.texts(css(".verdict"))
-      == ["Friends is clearly ahead of Search. It's too close to call between Friends and Posters."]
+    expect tab.texts(css(".verdict")) == [
+      "“Friends” is clearly ahead of “Search”. It's too close to call between “Friends” and “Posters”.",
+    ]
   })
 }
 

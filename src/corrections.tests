@@ -92,7 +92,7 @@ test "an entry that's set aside takes no more dates until it's brought back" wit
     tab.type("Why?", "Entered twice")
     tab.click("Set aside")
     expect tab.is_visible("Set this entry aside: Entered twice")
-    expect not tab.is_visible("Record that they joined")
+    expect not tab.is_visible("Record join")
     expect studio.record(id, :joined, 0) fails e
       and e.message == "The owner has set this entry aside."
     tab.click("Bring back")

@@ -11,14 +11,14 @@ test "someone visits, declines, and then joins after all" with test_tabs {
   play(() => {
     studio = open_studio()
     tab = studio.ann.open_tab("/newcomers/{studio.enter("Mia", studio.flyer, 10)}")
-    for (milestone, day) in [("declined", "2027-02-25"), ("visited", "2027-02-21")] {
-      tab.click("Record that they {milestone}")
+    for (milestone, day) in [("decline", "2027-02-25"), ("visit", "2027-02-21")] {
+      tab.click("Record {milestone}")
       tab.type("On which day?", day)
       tab.click("Save")
     }
 
-    expect not tab.is_visible("Record that they declined")
-    tab.click("Record that they joined")
+    expect not tab.is_visible("Record decline")
+    tab.click("Record join")
     tab.click("Save")
     expect tab.texts(css(".dates li div")) == [
       "First contact Feb 19, 2027 · day 0",
@@ -107,7 +107,7 @@ test "a page that was left open overnight offers the new day, and a lost reply d
     wait(16h)
     tab.show()
     wait(5s)
-    tab.click("Record that they visited")
+    tab.click("Record visit")
     tab.set_network(:lost_reply(1))
     tab.click("Save")
     wait(45s)

@@ -19,7 +19,11 @@ fn three_newcomers() -> TestStudio {
 
 test "everyone is listed, with the latest first contact first" with test_tabs {
   play(() => {
-    expect table_rows(three_newcomers().ann.open_tab("/newcomers"), 6) == [
+    tab = three_newcomers().ann.open_tab("/")
+    expect tab.texts(css("header nav a")) == ["Compare", "Calls", "Newcomers", "Add"]
+    tab.click("Newcomers")
+    expect not tab.is_visible("Download")
+    expect table_rows(tab, 6) == [
       "Max |  | Flyer | Feb 28, 2027 | Set aside | 0",
       "Zoë Hart | (555) 010-2030 | Flyer | Feb 24, 2027 | Undecided | 1",
       "Abe |  | Radio Corrected | Feb 20, 2027 | Joined | 0",
@@ -65,7 +69,7 @@ test "typing a newcomer's name shows who has been entered under it" with test_ta
     tab = three_newcomers().ann.open_tab("/add")
     tab.type("Name", "zoe")
     wait(1s)
-    expect tab.texts(css(".namesakes p")) == ["Zoë Hart · Feb 24, 2027 · (555) 010-2030"]
+    expect tab.texts(css(".namesakes p")) == ["Zoë Hart Feb 24, 2027 · (555) 010-2030"]
     tab.type("Name", "zoe lee")
     wait(1s)
     expect tab.count(css(".namesakes")) == 0

@@ -15,21 +15,23 @@ view AddScreen() at "/add" in Shell {
   live listed = await Server.sources.list()
   live current = await Server.studio.current()
   live offered = @listed.filter(source => not source.is_retired)
+  var typed_name = ""
 
   <title>"Add a newcomer"</title>
   <header><h1>"Add a newcomer"</h1></header>
   if @offered.is_empty() {
     <p class="empty">"There's no source to choose yet. The owner can add some in Settings."</p>
   } else {
-    <NewcomerForm offered={@offered} today={@current.today}/>
+    <div class="with-side">
+      <NewcomerForm offered={@offered} today={@current.today} typed_name={edit @typed_name}/>
+      if @typed_name.trim().size >= 3 { <Namesakes name={@typed_name}/> }
+    </div>
   }
 }
 
-view NewcomerForm(offered: List<ListedSource>, today: Date) {
-  var typed_name = ""
-
+view NewcomerForm(offered: List<ListedSource>, today: Date, edit typed_name: Text) {
   <form
-    class="card newcomer-form"
+    class="card"
     on.submit={
       // allow(unchecked-edit): The form only suggests today's date.
       id = await Server.newcomers.add(form)
@@ -62,27 +64,31 @@ view NewcomerForm(offered: List<ListedSource>, today: Date) {
     <div class="pair">
       <Field label="First contact" name="first_contact" type="date" value={today} required/>
     </div>
-    <label><input type="checkbox" name="has_visited"/>"They visited that day"</label>
-    <label><input type="checkbox" name="wants_no_calls"/>"They've asked not to be called"</label>
+    <div class="pair">
+      <label><input type="checkbox" name="has_visited"/>"They visited that day"</label>
+      <label><input type="checkbox" name="wants_no_calls"/>"They've asked not to be called"</label>
+    </div>
     <label>"Note" <textarea name="note" placeholder="Goals, good times to call…"></textarea></label>
-    if @typed_name.trim().size >= 3 { <Namesakes name={@typed_name}/> }
     <footer><button class="primary">"Save newcomer"</button></footer>
   </form>
 }
 
 // Someone who phoned last week may not say so when they walk in.
 view Namesakes(name: Text) {
-  live latest = Server.directory.page(Query { search: name, page_size: 3 })
+  live latest = Server.directory.page(Query { search: name, page_size: 5 })
   live found = calls.keep_previous(@latest?.rows)
 
   if @found.value is some(people) and not people.is_empty() {
-    <div class="namesakes" role="status">
+    <div class="card stack namesakes" role="status">
       <strong>"Could it be someone who's already here?"</strong>
       for person in people {
         <p>
           <a href="/newcomers/{person.id}">{person.name}</a>
-          " · {locale.date(person.first_contact)}"
-          if not person.phone.is_empty() { " · {person.phone}" }
+          " "
+          <small class="muted">
+            "{locale.date(person.first_contact)}"
+            if not person.phone.is_empty() { " · {person.phone}" }
+          </small>
         </p>
       }
     </div>

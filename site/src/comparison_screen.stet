@@ -21,7 +21,7 @@ view ComparisonScreen(edit span: Span? = none, edit period: Period = :all_time) 
     <hgroup>
       <h1>"Who joins within {days(@compared.span)}?"</h1>
       <p>
-        "Counting people whose first contact was on or before {locale.date(@compared.cutoff)}, so that each has had the same time."
+        "Only people whose first contact was on or before {locale.date(@compared.cutoff)} have had that long."
       </p>
     </hgroup>
   </header>
@@ -45,7 +45,7 @@ view ComparisonScreen(edit span: Span? = none, edit period: Period = :all_time) 
   } else {
     <div class="row">
       <SpanPicker timing={@current.timing} tried={edit @span} may_choose={@me.is_owner}/>
-      <label class="row end period">
+      <label class="row end">
         "First contact"
         <select value={edit @period}>
           for choice in Period.all { <option value={choice}>{choice.label}</option> }

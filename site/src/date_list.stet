@@ -20,20 +20,16 @@ pub view DateList(person: Profile) {
       <div class="row end">
         for milestone in Milestone.all
             if not person.is_set_aside and can_follow(milestone, person.status) {
-          <button
-            class.primary={milestone is :joined}
-            aria-label="Record that they {milestone.name}"
-            on.click={@recording = milestone}
-          >
-            <MilestoneIcon milestone={milestone}/>{milestone_label(milestone)}
+          <button on.click={@recording = milestone}>
+            <MilestoneIcon milestone={milestone}/>"Record {noun(milestone)}"
           </button>
         }
       </div>
     </header>
     <ol class="list" tabindex="-1">
-      <FirstContactRow id={person.id} day={person.first_contact}/>
+      <FirstContactRow id={person.id} day={person.first_contact} is_locked={person.is_set_aside}/>
       for step in person.steps key "{step.milestone.name} {step.day}" {
-        <StepRow id={person.id} step={step}/>
+        <StepRow id={person.id} step={step} is_locked={person.is_set_aside}/>
       }
     </ol>
     if @recording is some(milestone) {
@@ -55,7 +51,7 @@ table can_follow(milestone: Milestone, status: Status) -> Bool {
   _        | _          => false
 }
 
-view StepRow(id: Text, step: Step) {
+view StepRow(id: Text, step: Step, is_locked: Bool) {
   live what = "the {noun(step.milestone)} on {locale.date(step.day)}"
 
   <li>
@@ -65,6 +61,7 @@ view StepRow(id: Text, step: Step) {
     </div>
     <button
       class="ghost small"
+      disabled={is_locked}
       aria-label="Remove {@what}"
       on.click={
         if await dialog.confirm(
@@ -82,13 +79,18 @@ view StepRow(id: Text, step: Step) {
   </li>
 }
 
-view FirstContactRow(id: Text, day: Date) {
+view FirstContactRow(id: Text, day: Date, is_locked: Bool) {
   var is_moving = false
 
   <li>
     <Icon name={icons.flag}/>
     <div>"First contact" <small>"{locale.date(day)} · day 0"</small></div>
-    <button class="ghost small" aria-label="Change the first contact" on.click={@is_moving = true}>
+    <button
+      class="ghost small"
+      disabled={is_locked}
+      aria-label="Change the first contact"
+      on.click={@is_moving = true}
+    >
       "Change"
     </button>
     if @is_moving {

@@ -16,8 +16,8 @@ view PeopleScreen() at "/people" in Shell {
 
   <title>"Team"</title>
   <header><hgroup><h1>"Team"</h1><p>"Only the people you invite can sign in."</p></hgroup></header>
-  <div class="columns">
-    <ul class="list wide">
+  <div class="with-side">
+    <ul class="list">
       for person in @everyone { <PersonRow person={person}/> }
     </ul>
     <InviteForm/>

@@ -31,15 +31,13 @@ view ProfileScreen(id: Text) at "/newcomers/{id}" in Shell {
     <CallDialog id={id} name={@person.details.name} on.close={@is_logging_call = false}/>
   }
   <StandingCard person={@person}/>
-  <div class="columns">
-    <div class="wide stack roomy">
-      <DateList person={@person}/>
-      <HistoryList lines={@person.history}/>
-    </div>
-    <div class="stack">
+  <div class="with-side">
+    <DateList person={@person}/>
+    <aside class="stack">
       <ContactCard id={id} details={@person.details}/>
       <SourceCard person={@person}/>
-    </div>
+    </aside>
+    <HistoryList lines={@person.history}/>
   </div>
 }
 

@@ -20,7 +20,7 @@ view SettingsScreen() at "/settings" in Shell {
     <hgroup><h1>"Settings"</h1><p>"These apply to the whole team."</p></hgroup>
   </header>
   if @me.is_owner {
-    <div class="columns">
+    <div class="with-side">
       <SourceList listed={@listed}/>
       <div class="stack">
         <TimingForm timing={@current.timing}/>

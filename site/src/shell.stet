@@ -19,11 +19,16 @@ pub view Shell(children: view()) in Layout {
     <header>
       <a class="brand" href="/"><Icon name={icons.hourglass}/>"Same Age"</a>
       <nav>
-        <a href="/" aria-current={current("")}><Icon name={icons.chart_bar}/>"Compare"</a>
+        <a href="/" aria-current={current("") else current("sources")}>
+          <Icon name={icons.chart_bar}/>"Compare"
+        </a>
         <a href="/calls" aria-current={current("calls")}>
           <Icon name={icons.phone}/>
           "Calls"
-          if @calls_due > 0 { <span class="badge primary">{@calls_due}</span> }
+          if @calls_due > 0 { <span class="badge">{@calls_due}</span> }
+        </a>
+        <a href="/newcomers" aria-current={current("newcomers") else current("corrections")}>
+          <Icon name={icons.users}/>"Newcomers"
         </a>
         <a href="/add" aria-current={current("add")}><Icon name={icons.user_plus}/>"Add"</a>
         if @me.is_owner {

@@ -9,7 +9,7 @@ const common_sources: List<SourceName> = [
 ]
 
 pub view SourceList(listed: List<ListedSource>) {
-  <section class="wide sources">
+  <section class="stack sources">
     <hgroup>
       <h2>"Sources"</h2>
       <p>

@@ -34,6 +34,9 @@ view SourceScreen(
         if period is not :all_time {
           " These first contacts are from {period.label.lower_ascii()}."
         }
+        if not @source.former_names.is_empty() {
+          " It used to be called {locale.list(@source.former_names)}."
+        }
       </p>
     </hgroup>
   </header>

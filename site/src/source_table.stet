@@ -9,7 +9,7 @@ pub view SourceTable(compared: Comparison, period: Period) {
     data_table.column("name", "Source"),
     data_table.column("share.percent", "Joined in time"),
     data_table.column("tally.counted", "People"),
-    data_table.column("share.low", "Likely range"),
+    data_table.column("share.low", "Likely range", cell_class: "wide-only"),
     data_table.column("tally.joined_late", "Joined later"),
     data_table.column("tally.too_new", "Too new"),
   ]

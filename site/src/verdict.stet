@@ -13,10 +13,12 @@ pub fn of(sources: [SourceFigures]) -> Text {
   var behind = List<Text>(), close = List<Text>()
   for other in judged[1..] {
     is_behind = other.share is some(theirs) and best.share is some(top) and theirs.high < top.low
-    if is_behind { behind.push(other.name) } else { close.push(other.name) }
+    if is_behind { behind.push(quoted(other)) } else { close.push(quoted(other)) }
   }
 
-  ahead = "{best.name} is clearly ahead of {locale.list(behind)}."
-  level = "It's too close to call between {locale.list([best.name] + close)}."
+  ahead = "{quoted(best)} is clearly ahead of {locale.list(behind)}."
+  level = "It's too close to call between {locale.list([quoted(best)] + close)}."
   if close.is_empty() { ahead } else if behind.is_empty() { level } else { "{ahead} {level}" }
 }
+
+fn quoted(source: SourceFigures) -> Text { "“{source.name}”" }

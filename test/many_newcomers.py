@@ -1,0 +1,98 @@
+#!/usr/bin/env python3
+"""Enters five years of newcomers into the built server, and recounts its figures."""
+import datetime
+import http.client
+import json
+import os
+import random
+import subprocess
+import time
+import uuid
+
+PEOPLE = 3000
+SOURCES = 12
+LOGIN = {"email": "owner@example.com", "password": "a-long-test-password"}
+
+
+class Client:
+    def __init__(self):
+        self.connection = http.client.HTTPConnection("127.0.0.1", int(os.environ["PORT"]), timeout=60)
+        self.headers = {"content-type": "application/json", "origin": os.environ["URL"]}
+        for _ in range(300):
+            try:
+                self.connection.connect()
+                return
+            except ConnectionRefusedError:
+                time.sleep(0.1)
+
+    def call(self, export, **arguments):
+        headers = {**self.headers, "idempotency-key": str(uuid.uuid4())}
+        self.connection.request("POST", f"/_calls/{export}", json.dumps(arguments, default=str), headers)
+        reply = self.connection.getresponse()
+        body = reply.read()
+        assert reply.status == 200, (export, reply.status, body)
+        if cookie := reply.getheader("set-cookie"):
+            self.headers["cookie"] = cookie.split(";")[0]
+        return json.loads(body)
+
+
+def days(count):
+    return datetime.timedelta(days=count)
+
+
+def enter_people(owner):
+    """Returns each person's source, first contact, and day of joining or None."""
+    today = datetime.date.fromisoformat(owner.call("studio/current")["today"])
+    sources = [owner.call("sources/add", name=f"Source {n}") for n in range(SOURCES)]
+    rng, people = random.Random(1), []
+    for number in range(PEOPLE):
+        source, first = rng.choice(sources), today - days(rng.randrange(5 * 365))
+        details = {"name": f"Person {number}", "phone": f"555{number:07}"}
+        lead_id = owner.call(
+            "newcomers/add", details=details, source_id=source, first_contact=first, has_visited=True
+        )
+        joined = first + days(rng.randrange(60))
+        if joined <= today and rng.random() < 0.4:
+            owner.call("dates/record", id=lead_id, milestone="joined", day=joined)
+        else:
+            joined = None
+        people.append((source, first, joined))
+    return people
+
+
+def check_comparison(owner, people, span):
+    started = time.monotonic()
+    compared = owner.call("comparison/of_sources", tried_span=span, period="all_time")
+    print(f"Comparing at {span} days took {1000 * (time.monotonic() - started):.0f} ms.")
+    cutoff = datetime.date.fromisoformat(compared["cutoff"])
+    assert len(compared["sources"]) == SOURCES
+    for row in compared["sources"]:
+        counted = [(first, joined) for source, first, joined in people if source == row["id"] and first <= cutoff]
+        in_time = sum(1 for first, joined in counted if joined and joined <= first + days(span))
+        assert (row["tally"]["joined"], row["tally"]["counted"]) == (in_time, len(counted)), row
+
+
+def check_call_list(owner, people):
+    listed = owner.call("call_list/current")
+    today = datetime.date.fromisoformat(listed["today"])
+    days_left = sorted(30 - (today - first).days for _, first, joined in people if not joined)
+    assert [person["days_left"] for person in listed["to_call"]] == [n for n in days_left if 0 <= n <= 7]
+
+
+def main():
+    settings = {"ADMIN_EMAIL": LOGIN["email"], "ADMIN_PASSWORD": LOGIN["password"]}
+    with open("server.log", "w") as log:
+        server = subprocess.Popen([os.environ["PROGRAM"]], env={**os.environ, **settings}, stdout=log, stderr=log)
+    try:
+        owner = Client()
+        owner.call("account/sign_in", **LOGIN)
+        people = enter_people(owner)
+        for span in (1, 30, 365):
+            check_comparison(owner, people, span)
+        check_call_list(owner, people)
+    finally:
+        server.terminate()
+        server.wait()
+
+
+main()
