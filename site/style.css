@@ -10,6 +10,8 @@
 .me > a > span:last-child { overflow: hidden; text-overflow: ellipsis; white-space: nowrap }
 h1, h2, .list > li { overflow-wrap: anywhere }
 
+.welcome { display: grid; place-items: center; min-height: 90dvh; padding: 1rem }
+.emblem { width: 2.25rem; height: 2.25rem; color: var(--primary-text) }
 .sign-in { width: 100%; max-width: 24rem; margin-inline: auto }
 .signed-out { visibility: hidden }
 .sign-in-again { width: 26rem; border: 0; background: none; box-shadow: none }
@@ -32,6 +34,8 @@ fieldset[name=code] { display: contents }
 
 .stats { grid-template-columns: repeat(3, 1fr) }
 .list > li { column-gap: 0.75rem }
+.segmented { flex-wrap: wrap; max-width: 100% }
+.dates { gap: 0 }
 .password-form { max-width: 28rem }
 .namesakes small { display: block }
 .correction { padding-top: 0.6rem; border-top: 1px solid var(--border) }
@@ -46,4 +50,5 @@ dialog:has(.choices) { width: 31rem }
 
 .contact-links { display: grid; gap: 0.25rem; justify-items: start; overflow-wrap: anywhere }
 .contact-links a { display: inline-flex; align-items: center; gap: 0.5rem; text-decoration: none }
+.contact-links a:not([href]) { color: inherit }
 .standing progress { width: 100% }

@@ -1,5 +1,6 @@
 // Signing in and joining. Either one loads the page afresh, at the same address.
 import calls
+import icons { Icon }
 import ../../share/joining { anyone_may_join }
 import ../../src/account
 import ./layout { Field }
@@ -8,6 +9,7 @@ pub view SignInForm() {
   var is_joining = false
 
   <div class="card stack sign-in">
+    <Icon name={icons.hourglass} class="emblem"/>
     <hgroup>
       <h1>"Leads of the Same Age"</h1>
       <p>"Sign in to the studio's trial tracker. If you're new, ask the owner to invite you."</p>
