@@ -3,9 +3,10 @@ import server/access_test { Customer }
 import server/scenarios { TestClient, anonymous }
 import server/two_worlds
 import ../share/details { Details }
-import ../share/happenings { CallResult }
+import ../share/happenings { CallResult, Milestone }
 import ./account { joined, signed_in }
 import ./call_list
+import ./dates
 import ./main { play }
 import ./newcomers
 import ./people { invited }
@@ -80,4 +81,8 @@ fn work_the_desk(desk: TestClient, name: Str, source_id: Str) {
   id = desk.send(Server.newcomers.add(entered, source_id, today, true))
   _ = desk.send(Server.newcomers.update(id, Edit.of(entered, entered)))
   for outcome in CallResult.all { desk.send(Server.call_list.log_call(id, outcome, name)) }
+  for milestone in [Milestone.joined, :declined] {
+    desk.send(Server.dates.record(id, milestone, today))
+    desk.send(Server.dates.take_back(id, milestone, today))
+  }
 }

@@ -82,6 +82,10 @@ test "someone who was called is back on the list after the studio's midnight" {
     )
     expect studio.ann.send(Server.call_list.current()).called_today.map(it => it.days_left) == [3]
     wait(1h)
-    expect studio.ann.send(Server.call_list.current()).to_call.map(it => it.days_left) == [2]
+    to_call = studio.ann.send(Server.call_list.current()).to_call
+    expect to_call.map(it => it.days_left) == [2]
+    studio.ann.send(Server.call_list.log_call(to_call[0].id, :spoke, ""))
+    called = studio.ann.send(Server.call_list.current()).called_today
+    expect called[0].last_call?.happening is some(:called(:spoke, _))
   })
 }

@@ -73,6 +73,7 @@ test "anyone can try another span, and the owner can keep it" with test_tabs {
     studio = flyer_and_radio()
     desk = studio.ann.open_tab("/")
     desk.click("60 days")
+    expect desk.texts(css(".stats dt + dd")) == ["50%", "1", "4"]
     expect table_rows(desk, 6) == [
       "Flyer Few people | 50% | 2 of 4 | 15–85% | 1 | 0",
       "Radio | Nobody to count yet | – | – | 0 | 4",

@@ -23,6 +23,12 @@ pub fn Timeline.age_on(self, day: Date) -> Int {
 pub fn Timeline.age_at_joining(self) -> Int? { @joined.map(day => @age_on(day)) }
 
 pub fn Timeline.are_in_order(self) -> Bool {
+  // A rule and a mutation both call this, so only this claim would notice a slip in it.
+  spec visits_follow = every visit in @visits { not (visit < @first_contact) }
+  spec is_decided_early = (@declined is some(declined) and declined < @first_contact)
+    or (@joined is some(joined) and joined < @first_contact)
+  claim result == (visits_follow and not is_decided_early)
+
   @visits.all(day => day >= @first_contact)
     and (@declined else @first_contact) >= @first_contact
     and (@joined else @first_contact) >= @first_contact
@@ -48,7 +54,15 @@ pub data Lead {
   is_set_aside: Bool = false,  // A duplicate or a mistake, which is left out of every figure.
 }
 
-pub fn Lead.source_id(self) -> Text { @corrections.last()?.source_id else @entered_source_id }
+pub fn Lead.source_id(self) -> Text {
+  claim if @corrections.is_empty() {
+    result == @entered_source_id
+  } else {
+    result == @corrections[@corrections.size - 1].source_id
+  }
+
+  @corrections.last()?.source_id else @entered_source_id
+}
 
 pub data Contact {
   name: PersonName,

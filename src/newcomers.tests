@@ -2,6 +2,7 @@ import tasks
 import test_tabs { css }
 import server/scenarios { anonymous, kill, start, wait }
 import ./account { joined }
+import ./corrections
 import ./main { play }
 import ./profile
 import ./scenes { days_ago, open_studio }
@@ -73,6 +74,16 @@ test "nobody is entered twice, but namesakes and families are welcome" {
       again = Server.newcomers.add(details, studio.radio, days_ago(0), false)
       expect (studio.ann.send(again) fails _) == is_refused
     }
+  })
+}
+
+test "someone whose entry was set aside can be entered afresh" {
+  play(() => {
+    studio = open_studio()
+    entering = Server.newcomers.add(mia, studio.flyer, days_ago(0), false)
+    id = studio.ann.send(entering)
+    studio.owner.send(Server.corrections.set_aside(id, "A muddle"))
+    expect studio.ann.send(entering) != id
   })
 }
 

@@ -21,6 +21,7 @@ test "a newcomer's page says how they're counted" with scenarios, test_tabs {
       expect tab.is_visible(heading) and tab.is_visible(explanation)
       expect tab.texts(css(".standing .badge"))
         == [if joins_today { "Joined" } else { "Undecided" }]
+      expect tab.attribute(css("progress"), "value") == (if age == 29 { "29" } else { "30" })
       tab.close()
     }
   })
