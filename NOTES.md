@@ -25,6 +25,7 @@ The records:
 - Only an owner can correct a saved source.
 - A correction stays visible for good: what the source was, what it became, who changed it, when and why.
 - No newcomer or source is ever deleted, and a newcomer's history is never rewritten.
+- No entry becomes a duplicate of another, whether it's being entered, edited or brought back.
 - A newcomer is only ever given a source that's on the owner's list.
 - Nobody visits, joins or declines before their first contact, and no date is entered before it has come.
 
@@ -32,7 +33,7 @@ The records:
 - The span is 30 days and the notice for calls is 7, until the owner chooses others from 1 to 365. A new span applies to everyone who has ever been entered.
 - "Today" is the date in the studio's time zone, which is UTC until the owner chooses one.
 - No two sources share a name, whatever its case. A renamed source shows its former names. A retired one keeps its people, and isn't offered for new ones.
-- Someone with the same name and the same phone or email as an earlier entry is refused as a duplicate. A phone and an email are both optional.
+- Two entries are duplicates if they have the same name and the same phone or email, and neither is set aside. A phone and an email are both optional. Duplicates that were saved before edits were checked stay counted, and can be edited, until the owner sets one aside.
 - A date before the year 2000 is refused as a typing mistake.
 - Someone who declined can still join later. A saved date is never overwritten: remove it and record the right one. A person has at most one visit a day.
 - A correction needs a reason, may choose a retired source, and moves the person's figures to their new source.

@@ -71,6 +71,15 @@ pub fn newcomers_where(db: State, user: User, is_wanted: fn(Lead) -> Bool) -> Li
   found
 }
 
+pub fn ids_where(db: State, user: User, is_wanted: fn(Contact) -> Bool) -> List<Text> {
+  var ids = List<Text>()
+  for row in db.contacts.all() {
+    if is_wanted(opened(user, row.value())) { ids.push(row.key()) }
+  }
+
+  ids
+}
+
 pub fn history(db: State, user: User, id: Str) -> List<Entry> {
   db.history.all().under(id).map(row => opened(user, row.value()))
 }

@@ -4,6 +4,7 @@ import fields
 import server/backend { Tx, User }
 import ./access
 import ./account
+import ./duplicates
 import ./history
 import ./lead { Correction, Lead }
 import ./state { State }
@@ -55,6 +56,7 @@ export mutation bring_back(user: User, edit db: State, edit tx: Tx, id: Text) {
   access.permit(user, :set_aside)
   lead = access.lead(db, user, id)
   if not lead.is_set_aside { return }
+  duplicates.refuse_new(db, user, id, access.contact(db, user, id))
   db.leads.put(id, Lead { ..lead, is_set_aside: false })
   history.note(edit db, edit tx, id, :restored)
 }

@@ -1,6 +1,7 @@
 // A newcomer, as they're saved. A Lead has what the figures need, and who they are is in a Contact.
 import time { Date }
-import ../share/details { EmailAddress, Note, PersonName, Phone }
+import unicode
+import ../share/details { EmailAddress, Note, PersonName, Phone, digits }
 import ../share/happenings { Happening, Status }
 
 pub data Timeline {
@@ -70,6 +71,13 @@ pub data Contact {
   email: EmailAddress,
   note: Note,
   wants_no_calls: Bool,
+}
+
+// A name isn't enough to go by, and nor is a number, which a family may share.
+pub fn Contact.is_same_person(self, other: Contact) -> Bool {
+  same_phone = not @phone.is_empty() and digits(@phone) == digits(other.phone)
+  same_email = not @email.is_empty() and @email.equals_no_case_ascii(other.email)
+  (same_phone or same_email) and unicode.name_key(@name) == unicode.name_key(other.name)
 }
 
 // One line of a newcomer's history.

@@ -1,11 +1,11 @@
 // Entering a newcomer, and keeping their contact details right.
 import calls { Edit }
 import time { Date }
-import unicode
 import server/backend { Tx, User }
-import ../share/details { Details, digits }
+import ../share/details { Details }
 import ./access
 import ./dates
+import ./duplicates
 import ./history
 import ./lead { Contact, Lead, Timeline }
 import ./state { State }
@@ -26,10 +26,9 @@ export mutation add(
   }
 
   dates.check_day(first_contact, db.today(tx.now))
-  contact = as_contact(details)
-  check_is_new(db, user, contact)
+  (id, contact) = (tx.new_id(), as_contact(details))
+  duplicates.refuse_new(db, user, id, contact)
 
-  id = tx.new_id()
   visits: List<Date> = if has_visited { [first_contact] } else { [] }
   db.leads.insert(id, Lead {
     entered_source_id: source_id,
@@ -50,6 +49,7 @@ export mutation update(
 ) -> Details {
   saved = access.contact(db, user, id)
   contact = as_contact(change.over(details_of(saved)))
+  if db.is_active(id) { duplicates.refuse_new(db, user, id, contact, was: saved) }
 
   // Putting another name on a record would change that person's source, so it has to show.
   if contact.name != saved.name {
@@ -78,23 +78,4 @@ fn as_contact(typed: Details) -> Contact {
     note: note.trim(),
     wants_no_calls,
   }
-}
-
-// Entering someone twice would count them twice, perhaps under another source.
-fn check_is_new(db: State, user: User, contact: Contact) {
-  for other in access.newcomers_where(db, user, lead => not lead.is_set_aside) {
-    if is_same_person(contact, other.contact) {
-      fail calls.invalid(
-        "{other.contact.name} has already been entered, with the same phone or email.",
-        field: "name",
-      )
-    }
-  }
-}
-
-// A name isn't enough to go by, and nor is a number, which a family may share.
-fn is_same_person(a: Contact, b: Contact) -> Bool {
-  same_phone = not a.phone.is_empty() and digits(a.phone) == digits(b.phone)
-  same_email = not a.email.is_empty() and a.email.equals_no_case_ascii(b.email)
-  (same_phone or same_email) and unicode.name_key(a.name) == unicode.name_key(b.name)
 }

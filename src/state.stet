@@ -37,6 +37,9 @@ fn date_in(zone_name: Str, now: Moment) -> Date {
   tzdata.load(zone_name)?.to_local(now).date else time.date(now)
 }
 
+// Whether there's an entry with this id, which the owner hasn't set aside.
+pub fn State.is_active(self, id: Str) -> Bool { @leads.get(id)?.is_set_aside == false }
+
 pub const database = saved_state.Database<State>.new()
 
 // Users sign in with an email address that they've shown is theirs. Their session is in a cookie.

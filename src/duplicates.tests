@@ -1,0 +1,108 @@
+import calls { Edit }
+import tasks
+import test_tabs { css }
+import server/scenarios
+import ../share/details { Details }
+import ./account { joined }
+import ./corrections
+import ./main { play }
+import ./newcomers
+import ./profile
+import ./scenes { TestStudio, days_ago, open_studio }
+
+with scenarios
+
+const jo = Details { name: "Jo Li", phone: "5551234567", email: "jo@example.com" }
+const refusal = "Jo Li has already been entered, with the same phone or email."
+
+fn enter(studio: TestStudio, details: Details, source_id: Str) -> Text {
+  studio.ann.send(Server.newcomers.add(details, source_id, days_ago(3), false))
+}
+
+test "a namesake can't be given the first entry's phone" with test_tabs {
+  play(() => {
+    studio = open_studio()
+    _ = enter(studio, jo, studio.flyer)
+    id = studio.enter("Jo Li", studio.radio, 0)
+    tab = studio.ann.open_tab("/newcomers/{id}")
+    tab.click("Edit details")
+    tab.type("Phone", "5551234567")
+    tab.click("Save")
+    expect tab.is_visible(refusal)
+
+    saved = studio.ann.send(Server.profile.of(id))
+    expect saved.details.phone == "" and saved.history.size == 1
+  })
+}
+
+test "an edit is refused just if it would make a duplicate" {
+  cases = [
+    (Details { name: "Jo Li" }, Details { name: "Jo Li", email: " JO@example.com" }, true),
+    (Details { ..jo, name: "Jo Lee" }, Details { ..jo, name: "JO LI " }, true),
+    (Details { name: "Jo Li" }, Details { name: "Jo Li", phone: "5557654321" }, false),
+    (Details { name: "Al Li" }, Details { ..jo, name: "Al Li" }, false),
+  ]
+
+  play(() => {
+    studio = open_studio()
+    first = enter(studio, jo, studio.flyer)
+    for (entered, edited, is_refused) in cases {
+      editing =
+        Server.newcomers.update(enter(studio, entered, studio.radio), Edit.of(entered, edited))
+      if is_refused {
+        expect studio.ann.send(editing) fails e and e.message == refusal
+      } else {
+        expect studio.ann.send(editing) == edited
+      }
+    }
+
+    // Nobody is a duplicate of themselves.
+    noted = Details { ..jo, note: "Likes yoga" }
+    expect studio.ann.send(Server.newcomers.update(first, Edit.of(jo, noted))) == noted
+  })
+}
+
+test "an entry can't be brought back while the same person has another" with test_tabs {
+  play(() => {
+    studio = open_studio()
+    first = enter(studio, jo, studio.flyer)
+    studio.owner.send(Server.corrections.set_aside(first, "A muddle"))
+    second = enter(studio, jo, studio.radio)
+    tab = studio.owner.open_tab("/newcomers/{first}")
+    tab.click("Bring back")
+    expect tab.has_text(css("body"), refusal)
+    expect studio.ann.send(Server.profile.of(first)).is_set_aside
+
+    studio.owner.send(Server.corrections.set_aside(second, "Entered twice"))
+    tab.click("Bring back")
+    expect not studio.ann.send(Server.profile.of(first)).is_set_aside
+  })
+}
+
+test "an entry that's set aside can be given anyone's details, but then stays aside" {
+  play(() => {
+    studio = open_studio()
+    (_, id) = (enter(studio, jo, studio.flyer), studio.enter("Jo", studio.radio, 0))
+    studio.owner.send(Server.corrections.set_aside(id, "Entered twice"))
+    expect studio.ann.send(Server.newcomers.update(id, Edit.of(Details { name: "Jo" }, jo))) == jo
+    expect studio.owner.send(Server.corrections.bring_back(id)) fails e and e.message == refusal
+  })
+}
+
+test "if someone is entered, edited in and brought back all at once, one of those succeeds" {
+  play(() => {
+    studio = open_studio()
+    (bo, aside) = (joined("bo"), enter(studio, jo, studio.flyer))
+    studio.owner.send(Server.corrections.set_aside(aside, "A muddle"))
+    namesake = studio.enter("Jo Li", studio.radio, 0)
+    first = each(0..3)
+    replies = tasks.map_index(3, i => match (first + i) % 3 {
+      0 => studio.ann.post_call(Server.newcomers.add(jo, studio.radio, days_ago(0), false))
+      1 => bo.post_call(Server.newcomers.update(namesake, Edit.of(Details { name: "Jo Li" }, jo)))
+      else => studio.owner.post_call(Server.corrections.bring_back(aside))
+    })
+
+    expect replies.count(reply => reply.status() == 200) == 1
+    expect replies.count(reply => reply.contains(refusal)) == 2
+  })
+}
