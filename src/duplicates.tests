@@ -106,3 +106,13 @@ test "if someone is entered, edited in and brought back all at once, one of thos
     expect replies.count(reply => reply.contains(refusal)) == 2
   })
 }
+
+// A no-break space is blank, though `trim` leaves it.
+test "a blank phone or email doesn't make namesakes the same person" {
+  play(() => {
+    studio = open_studio()
+    _ = studio.enter("Jo Li", studio.flyer, 0)
+    pasted = Details { name: "Jo Li", phone: "\u{a0}", email: "\u{a0}" }
+    expect enter(studio, pasted, studio.radio) != enter(studio, pasted, studio.radio)
+  })
+}

@@ -75,8 +75,10 @@ pub data Contact {
 
 // A name isn't enough to go by, and nor is a number, which a family may share.
 pub fn Contact.is_same_person(self, other: Contact) -> Bool {
-  same_phone = not @phone.is_empty() and digits(@phone) == digits(other.phone)
-  same_email = not @email.is_empty() and @email.equals_no_case_ascii(other.email)
+  same_phone =
+    digits(@phone) == digits(other.phone) and not (@phone.is_blank() or other.phone.is_blank())
+  same_email =
+    @email.equals_no_case_ascii(other.email) and not (@email.is_blank() or other.email.is_blank())
   (same_phone or same_email) and unicode.name_key(@name) == unicode.name_key(other.name)
 }
 
