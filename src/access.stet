@@ -6,7 +6,7 @@ import server/private_rows { Private }
 import ./lead { Contact, Entry, Lead }
 import ./roles { Role }
 import ./source { Source }
-import ./state { State }
+import ./state { State, team }
 
 pub table OwnerAction | words: Str {
   manage_sources      | "change the list of sources"
@@ -72,8 +72,17 @@ pub fn newcomers_where(db: State, user: User, is_wanted: fn(Lead) -> Bool) -> Li
 }
 
 pub fn ids_where(db: State, user: User, is_wanted: fn(Contact) -> Bool) -> List<Text> {
+  claim every id: Text {
+    result.has(id) == (db.contact_of(id) is some(saved) and is_wanted(saved))
+  }
+
   var ids = List<Text>()
   for row in db.contacts.all() {
+    invariant every id: Text {
+      ids.has(id)
+        == (not _rest.rows_left().has(id) and db.contact_of(id) is some(saved) and is_wanted(saved))
+    }
+
     if is_wanted(opened(user, row.value())) { ids.push(row.key()) }
   }
 
@@ -86,9 +95,11 @@ pub fn history(db: State, user: User, id: Str) -> List<Entry> {
 
 // ## Private rows
 
-const team = "team"
+pub fn for_the_team<T>(take row: T) -> Private<T> {
+  claim identical(result.read(private_rows.read_as(team)), some(old row))
 
-pub fn for_the_team<T>(take row: T) -> Private<T> { Private(team, row) }
+  Private(team, row)
+}
 
 // This takes a User, so an export that's open to visitors can't call it for one.
 pub fn opened<T: Copy + Owned>(_user: User, stored: Private<T>) -> T {

@@ -9,6 +9,8 @@ import ./state { State }
 // `was` is who it's counted as so far. Two entries that are already alike can still be edited,
 // since either may have to be marked as not to be called.
 pub fn refuse_new(db: State, user: User, id: Str, contact: Contact, was: Contact? = none) {
+  claim succeeds == every other_id: Text { not would_duplicate(db, id, contact, was, other_id) }
+
   for other_id in access.ids_where(db, user, other => contact.is_same_person(other)) {
     if other_id == id or not db.is_active(other_id) { continue }
     other = access.contact(db, user, other_id)
@@ -18,4 +20,16 @@ pub fn refuse_new(db: State, user: User, id: Str, contact: Contact, was: Contact
       field: "name",
     )
   }
+}
+
+spec fn would_duplicate(
+  db: State,
+  id: Str,
+  contact: Contact,
+  was: Contact?,
+  other_id: Str,
+) -> Bool {
+  other = db.contact_of(other_id) else return false
+  were_alike = was is some(earlier) and earlier.is_same_person(other)
+  other_id != id and db.is_active(other_id) and contact.is_same_person(other) and not were_alike
 }

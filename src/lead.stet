@@ -75,6 +75,14 @@ pub data Contact {
 
 // A name isn't enough to go by, and nor is a number, which a family may share.
 pub fn Contact.is_same_person(self, other: Contact) -> Bool {
+  // A rule and the mutations both call this, so only these claims would notice a slip in it.
+  spec are_namesakes = unicode.name_key(@name) == unicode.name_key(other.name)
+  spec have_phones = not @phone.is_blank() and not other.phone.is_blank()
+  spec have_emails = not @email.is_blank() and not other.email.is_blank()
+  spec share_phone = have_phones and digits(@phone) == digits(other.phone)
+  spec share_email = have_emails and other.email.equals_no_case_ascii(@email)
+  claim if share_phone or share_email { result == are_namesakes } else { not result }
+
   same_phone =
     digits(@phone) == digits(other.phone) and not (@phone.is_blank() or other.phone.is_blank())
   same_email =

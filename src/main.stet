@@ -17,8 +17,9 @@ import ./people
 import ./routes
 import ./state { database }
 
-// Contact details and histories are only opened for someone who is signed in.
-claim never uses private_rows.read_as except [access.opened]
+// Contact details and histories are only opened for someone who is signed in, and for the rules,
+// which show them to nobody.
+claim never uses private_rows.read_as except [access.opened, state.State.rules]
 
 fn main() {
   system.private_file_modes()  // so that this machine's other users can't read what it saves

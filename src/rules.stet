@@ -1,6 +1,7 @@
 // What `State.rules` asks about each change, given the State as it was before and after.
+import server/private_rows { Reader }
 import server/saved_state { Tx }
-import ./lead { Lead, Timeline }
+import ./lead { Contact, Lead, Timeline }
 import ./state { State }
 
 pub fn same_settings(before: State, after: State) -> Bool {
@@ -89,4 +90,52 @@ pub fn changes_are_noted(before: State, after: State) -> Bool {
 
 pub fn history_only_grows(before: State, after: State) -> Bool {
   after.history.all_old_rows(before.history, _ => false)
+}
+
+// An entry can become a duplicate by starting to count, or by an edit while it counts. Two that
+// were already alike are let be.
+pub fn no_new_duplicates(before: State, after: State, reader: Reader) -> Bool {
+  after.leads.all_changes(before.leads, (id, _, _) => {
+    before.is_active(id) or gains_no_twin(before, after, reader, id)
+  })
+    and after.contacts.all_changes(before.contacts, (id, _, _) => {
+      not before.is_active(id) or gains_no_twin(before, after, reader, id)
+    })
+}
+
+fn gains_no_twin(before: State, after: State, reader: Reader, id: Str) -> Bool {
+  claim result == every other_id: Text {
+    if are_twins(after, reader, id, other_id) { are_twins(before, reader, id, other_id) }
+  }
+
+  contact = active_contact(after, reader, id) else return true
+  for row in after.contacts.all() {
+    invariant every seen: Text {
+      if not _rest.rows_left().has(seen) and are_twins(after, reader, id, seen) {
+        are_twins(before, reader, id, seen)
+      }
+    }
+
+    (other_id, stored) = (row.key(), row.value())
+    is_alike = stored.read(reader) is some(other) and contact.is_same_person(other)
+    if is_alike
+        and are_twins(after, reader, id, other_id)
+        and not are_twins(before, reader, id, other_id) {
+      return false
+    }
+  }
+
+  true
+}
+
+fn are_twins(db: State, reader: Reader, id: Str, other_id: Str) -> Bool {
+  id != other_id
+    and active_contact(db, reader, id) is some(contact)
+    and active_contact(db, reader, other_id) is some(other)
+    and contact.is_same_person(other)
+}
+
+fn active_contact(db: State, reader: Reader, id: Str) -> Contact? {
+  stored = try db.contacts.get(id)
+  if db.is_active(id) { stored.read(reader) } else { none }
 }

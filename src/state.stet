@@ -23,12 +23,14 @@ pub type State {
   pub sources: store.Table<Text, Source, store.InMemory, SourceIndexes> = store.Table(),
   pub leads: store.Table<Text, Lead> = store.Table(),
 
-  // These have names, phone numbers and notes, so only access.stet can look inside their rows.
+  // These have names, phone numbers and notes, so only access.stet and the rules can open them.
   pub contacts: store.Table<Text, Private<Contact>> = store.Table(),       // By lead id.
   pub history: store.Table<(Text, Text), Private<Entry>> = store.Table(),  // By lead and entry id.
 }
 
 pub State is store.Tables
+
+pub const team = "team"  // The owner of every private row.
 
 // The studio's date, which is the one in UTC until the owner has chosen a time zone.
 pub fn State.today(self, now: Moment) -> Date { date_in(@zone else "UTC", now) }
@@ -39,6 +41,12 @@ fn date_in(zone_name: Str, now: Moment) -> Date {
 
 // Whether there's an entry with this id, which the owner hasn't set aside.
 pub fn State.is_active(self, id: Str) -> Bool { @leads.get(id)?.is_set_aside == false }
+
+// What's saved about who someone is. This is for claims, and code has to ask access.stet.
+pub spec fn State.contact_of(self, id: Str) -> Contact? {
+  stored = try @contacts.row(id)
+  stored.read(private_rows.read_as(team))
+}
 
 pub const database = saved_state.Database<State>.new()
 
@@ -63,6 +71,7 @@ pub State is saved_state.Stored {
     State { span: _, notice: _, zone: _, names: _, sources: _, leads: _, contacts: _, history: _ } =
       after
     is_owner = tx.role >= Role.owner.rank()
+    reader = private_rows.read_as(team)
 
     only_own_name = after.names.all_changes(before.names, (id, _, _) => id == tx.user_id)
     tx.guard_rule("only an owner can set someone else's name", is_owner or only_own_name)
@@ -122,5 +131,9 @@ pub State is saved_state.Stored {
     kept_history =
       tx.keeps_rule("the history is never rewritten", rules.history_only_grows(before, after))
     proved require kept_history
+
+    kept_distinct =
+      tx.keeps_rule("nobody gets a second entry", rules.no_new_duplicates(before, after, reader))
+    proved require kept_distinct
   }
 }

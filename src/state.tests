@@ -14,6 +14,10 @@ fn entry(author_id: Text) -> Private<Entry> {
   Private("team", Entry { happening: :details_changed, author_id, at: now })
 }
 
+fn contact(name: Str, phone: Str = "5551234567") -> Private<Contact> {
+  Private(team, Contact { name, phone, email: "", note: "", wants_no_calls: false })
+}
+
 fn saved_studio() -> State {
   var saved = State {}
   saved.sources.insert("flyer", Source { name: "Flyer" })
@@ -25,13 +29,13 @@ fn saved_studio() -> State {
     dates: Timeline { first_contact: january(10) },
   })
 
+  saved.contacts.insert("1", contact("Jo Li"))
   saved.history.insert(("1", "a"), entry("bo"))
   saved
 }
 
 // Returns whether the rules let Ann make this edit, if she has this role.
-fn is_allowed(role: Role, make_edit: fn(edit State)) -> Bool {
-  before = saved_studio()
+fn is_allowed(before: State, role: Role, make_edit: fn(edit State)) -> Bool {
   var after = copy before, tx = saved_state.fake_tx("ann", now, role.rank())
   make_edit(edit after)
   saved_state.run_rules(before, after, edit tx)
@@ -39,7 +43,7 @@ fn is_allowed(role: Role, make_edit: fn(edit State)) -> Bool {
 }
 
 fn who_may(make_edit: fn(edit State)) -> List<Role> {
-  Role.all.filter(role => is_allowed(role, make_edit))
+  Role.all.filter(role => is_allowed(saved_studio(), role, make_edit))
 }
 
 // The change is noted in the history, so that it's only the change itself that may be refused.
@@ -120,4 +124,35 @@ test "the history misses no change of date, and can't be rewritten" {
 
   expect who_may(db => db.history.remove(("1", "a"))) == []
   expect who_may(db => db.history.put(("1", "a"), entry("ann"))) == []
+}
+
+fn put_second(edit db: State, person: Private<Contact>, is_set_aside: Bool = false) {
+  dates = Timeline { first_contact: january(20) }
+  db.leads.put("2", Lead { entered_source_id: "flyer", dates, is_set_aside })
+  db.contacts.put("2", person)
+  db.history.insert(("2", "{db.history.size()}"), entry("ann"))
+}
+
+test "nobody is entered twice" {
+  expect who_may(db => put_second(edit db, contact("JO LI", "555 123 4567"))) == []
+  for other in [contact("Al Li"), contact("Jo Li", "")] {
+    expect who_may(db => put_second(edit db, other)) == [:front_desk, :owner]
+  }
+}
+
+test "no entry becomes a duplicate, though one that already is can be edited or set aside" {
+  // These are the second Jo Li's phone and whether she's set aside, before the change and after.
+  (was, now_is, is_fine) = each(
+    (("", false), ("5551234567", false), false),
+    (("", false), ("5557654321", false), true),
+    (("", true), ("5551234567", true), true),
+    (("", true), ("", false), true),
+    (("5551234567", true), ("5551234567", false), false),
+    (("5551234567", false), ("555-123-4567", false), true),
+    (("5551234567", false), ("5551234567", true), true),
+  )
+  var before = saved_studio()
+  put_second(edit before, contact("Jo Li", was.0), was.1)
+  expect is_allowed(before, :owner, db => put_second(edit db, contact("Jo Li", now_is.0), now_is.1))
+    == is_fine
 }
