@@ -66,6 +66,16 @@ pub fn sources_are_listed(before: State, after: State) -> Bool {
     )
 }
 
+// A source's former names are all those that it has had, in order, and no others.
+pub fn former_names_stay(before: State, after: State) -> Bool {
+  after.sources.all_changes(before.sources, (_, old_source, new_source) => {
+    source = new_source else return false
+    was = old_source else return source.former_names.is_empty()
+    if source.name == was.name { return source.former_names == was.former_names }
+    source.former_names == was.former_names + [was.name]
+  })
+}
+
 // A new lead's dates are in order, and every change leaves them so.
 pub fn dates_are_in_order(before: State, after: State) -> Bool {
   after.leads.all_changes(before.leads, (_, was, lead) => {

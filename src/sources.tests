@@ -50,3 +50,16 @@ test "the front desk can't change the list" {
     expect ann.send(Server.sources.set_retired(flyer, true)) fails e and e.message == refusal
   })
 }
+
+test "a source lists each name that it has had, even after it's named back and retired" {
+  play(() => {
+    owner = signed_in("owner")
+    id = owner.send(Server.sources.add("Flyer"))
+    for (was, name) in [("Flyer", "Leaflet"), ("Leaflet", " Leaflet "), ("Leaflet", "Flyer")] {
+      _ = owner.send(Server.sources.rename(id, Edit.of(was, name)))
+    }
+
+    owner.send(Server.sources.set_retired(id, true))
+    expect joined("ann").send(Server.sources.list())[0].former_names == ["Flyer", "Leaflet"]
+  })
+}

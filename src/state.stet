@@ -112,6 +112,10 @@ pub State is saved_state.Stored {
       tx.keeps_rule("a newcomer's source is on the list", rules.sources_are_listed(before, after))
     proved require kept_listed
 
+    kept_names =
+      tx.keeps_rule("a source keeps its former names", rules.former_names_stay(before, after))
+    proved require kept_names
+
     kept_order = tx.keeps_rule(
       "nothing happens before the first contact",
       rules.dates_are_in_order(before, after),

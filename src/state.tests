@@ -21,7 +21,7 @@ fn contact(name: Str, phone: Str = "5551234567") -> Private<Contact> {
 fn saved_studio() -> State {
   var saved = State {}
   saved.sources.insert("flyer", Source { name: "Flyer" })
-  saved.sources.insert("radio", Source { name: "Radio" })
+  saved.sources.insert("radio", Source { name: "Radio", former_names: ["FM"] })
   saved.sources.insert("fair", Source { name: "Fair", is_retired: true })
   saved.leads.insert("1", Lead {
     entered_source_id: "flyer",
@@ -68,8 +68,26 @@ test "only an owner can set someone else's name" {
 
 test "only an owner can change the list of sources, and nobody can delete one" {
   expect who_may(db => db.sources.put("poster", Source { name: "Poster" })) == [:owner]
-  expect who_may(db => db.sources.put("flyer", Source { name: "Poster" })) == [:owner]
+  renamed = Source { name: "Poster", former_names: ["Flyer"] }
+  expect who_may(db => db.sources.put("flyer", renamed)) == [:owner]
   expect who_may(db => db.sources.remove("flyer")) == []
+}
+
+test "nobody can hide a source's former name, or make one up" {
+  cases: List<(Text, List<Text>, List<Role>)> = [
+    ("Podcast", ["FM", "Radio"], [:owner]),
+    ("Podcast", ["FM"], []),
+    ("Podcast", ["Radio"], []),
+    ("Podcast", ["Radio", "FM"], []),
+    ("Podcast", ["FM", "Podcast"], []),
+    ("Radio", [], []),
+    ("Radio", ["FM", "AM"], []),
+  ]
+  for (name, former_names, allowed) in cases {
+    expect who_may(db => db.sources.put("radio", Source { name, former_names })) == allowed
+  }
+
+  expect who_may(db => db.sources.put("new", Source { name: "New", former_names: ["Old"] })) == []
 }
 
 test "only an owner can change the settings" {
