@@ -26,6 +26,7 @@ The records:
 - A correction stays visible for good: what the source was, what it became, who changed it, when and why.
 - No newcomer or source is ever deleted, and a newcomer's history is never rewritten.
 - No entry becomes a duplicate of another, whether it's being entered, edited or brought back.
+- Each history line has its real author and time. A change to someone's dates or details adds one, and a change of name gives both names.
 - A source keeps every name that it has had, so renaming it can't quietly change where its people came from.
 - A newcomer is only ever given a source that's on the owner's list.
 - Nobody visits, joins or declines before their first contact, and no date is entered before it has come.

@@ -1,6 +1,7 @@
 // What `State.rules` asks about each change, given the State as it was before and after.
 import server/private_rows { Reader }
 import server/saved_state { Tx }
+import ../share/happenings { Happening }
 import ./lead { Contact, Lead, Timeline }
 import ./state { State }
 
@@ -100,6 +101,41 @@ pub fn changes_are_noted(before: State, after: State) -> Bool {
 
 pub fn history_only_grows(before: State, after: State) -> Bool {
   after.history.all_old_rows(before.history, _ => false)
+}
+
+pub fn history_is_signed(before: State, after: State, reader: Reader, tx: Tx) -> Bool {
+  after.history.all_changes(before.history, (_, _, new_line) => {
+    stored = new_line else return true
+    stored.read(reader) is some(line) and line.author_id == tx.user_id and line.at == tx.now
+  })
+}
+
+// A new name needs a line that gives both names, and any other edit a line of its own.
+pub fn edits_are_noted(before: State, after: State, reader: Reader) -> Bool {
+  after.contacts.all_changes(before.contacts, (id, old_row, new_row) => {
+    (some(old_contact), some(new_contact)) = (old_row, new_row) else return true
+    was = old_contact.read(reader) else return false
+    contact = new_contact.read(reader) else return false
+    same_details = (Contact { ..contact, name: was.name }) == was
+    (contact.name == was.name
+        or adds_line(before, after, reader, id, :renamed(was.name, contact.name)))
+      and (same_details or adds_line(before, after, reader, id, :details_changed))
+  })
+}
+
+fn adds_line(before: State, after: State, reader: Reader, id: Str, happening: Happening) -> Bool {
+  claim result == any key: (Text, Text) {
+    key.0 == id
+      and before.history.row(key) is none
+      and after.history.row(key) is some(stored)
+      and stored.read(reader)?.happening == happening
+  }
+
+  after.history.all().under(id).keys().any(key => {
+    not before.history.has(key)
+      and after.history.get(key) is some(stored)
+      and stored.read(reader)?.happening == happening
+  })
 }
 
 // An entry can become a duplicate by starting to count, or by an edit while it counts. Two that

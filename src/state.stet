@@ -136,6 +136,18 @@ pub State is saved_state.Stored {
       tx.keeps_rule("the history is never rewritten", rules.history_only_grows(before, after))
     proved require kept_history
 
+    kept_signed = tx.keeps_rule(
+      "a history line has its real author and time",
+      rules.history_is_signed(before, after, reader, tx),
+    )
+    proved require kept_signed
+
+    kept_edits_noted = tx.keeps_rule(
+      "the history misses no change of name or details",
+      rules.edits_are_noted(before, after, reader),
+    )
+    proved require kept_edits_noted
+
     kept_distinct =
       tx.keeps_rule("nobody gets a second entry", rules.no_new_duplicates(before, after, reader))
     proved require kept_distinct

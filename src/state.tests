@@ -1,5 +1,6 @@
 // These tests break each rule in rules.stet on purpose. The mutations never do, so nothing else
 // would notice if a rule were weakened or removed.
+import ../share/happenings { Happening }
 import ./lead { Correction, Timeline }
 
 const now = january(20).start_of_day()
@@ -10,8 +11,12 @@ fn correction(source_id: Text, author_id: Text = "ann") -> Correction {
   Correction { source_id, reason: "Misheard", author_id, at: now }
 }
 
-fn entry(author_id: Text) -> Private<Entry> {
-  Private("team", Entry { happening: :details_changed, author_id, at: now })
+fn entry(
+  author_id: Text,
+  happening: Happening = :details_changed,
+  at: Moment = now,
+) -> Private<Entry> {
+  Private(team, Entry { happening, author_id, at })
 }
 
 fn contact(name: Str, phone: Str = "5551234567") -> Private<Contact> {
@@ -142,6 +147,36 @@ test "the history misses no change of date, and can't be rewritten" {
 
   expect who_may(db => db.history.remove(("1", "a"))) == []
   expect who_may(db => db.history.put(("1", "a"), entry("ann"))) == []
+}
+
+test "a history line has its real author and time" {
+  expect who_may(db => db.history.insert(("1", "b"), entry("ann"))) == [:front_desk, :owner]
+  for forged in [entry("bo"), entry(""), entry("ann", at: now - 1ms), entry("ann", at: now + 1ms)] {
+    expect who_may(db => db.history.insert(("1", "b"), forged)) == []
+  }
+}
+
+fn who_may_edit(edited: Private<Contact>, lines: [Happening], under: Str = "1") -> List<Role> {
+  who_may(db => {
+    db.contacts.put("1", edited)
+    for i, happening in lines { db.history.insert((under, "b{i}"), entry("ann", happening)) }
+  })
+}
+
+test "renaming a newcomer takes a line in their own history, with both names" {
+  (al, renamed) = (contact("Al Li"), Happening.renamed("Jo Li", "Al Li"))
+  expect who_may_edit(al, [renamed]) == [:front_desk, :owner]
+  expect who_may_edit(al, []) == []
+  expect who_may_edit(al, [renamed], under: "2") == []
+  expect who_may_edit(al, [:details_changed]) == []
+  expect who_may_edit(al, [:renamed("Al Li", "Al Li"), :renamed("Jo Li", "Jo Li")]) == []
+}
+
+test "any other edit takes a new line too, and an old one won't do" {
+  renamed = Happening.renamed("Jo Li", "Al Li")
+  expect who_may_edit(contact("Jo Li", ""), []) == []
+  expect who_may_edit(contact("Al Li", ""), [renamed]) == []
+  expect who_may_edit(contact("Al Li", ""), [renamed, :details_changed]) == [:front_desk, :owner]
 }
 
 fn put_second(edit db: State, person: Private<Contact>, is_set_aside: Bool = false) {
