@@ -1,4 +1,5 @@
 // What `State.rules` asks about each change, given the State as it was before and after.
+import time { Date }
 import server/private_rows { Reader }
 import server/saved_state { Tx }
 import ../share/happenings { Happening }
@@ -89,6 +90,25 @@ pub fn dates_have_come(before: State, after: State, now: Moment) -> Bool {
   after.leads.all_changes(before.leads, (_, was, new_lead) => {
     lead = new_lead else return true
     lead.dates.have_come(today, was?.dates else Timeline { first_contact: today })
+  })
+}
+
+pub fn decisions_stand(before: State, after: State) -> Bool {
+  after.leads.all_changes(before.leads, (_, was, lead) => {
+    not is_overwritten(was?.dates.joined, lead?.dates.joined)
+      and not is_overwritten(was?.dates.declined, lead?.dates.declined)
+  })
+}
+
+fn is_overwritten(was: Date?, day: Date?) -> Bool {
+  was is not none and day is not none and day != was
+}
+
+// It can be brought back, but its dates and its source can't change until then.
+pub fn set_aside_stays(before: State, after: State) -> Bool {
+  after.leads.all_changes(before.leads, (_, old_lead, new_lead) => {
+    (some(was), some(lead)) = (old_lead, new_lead) else return true
+    not was.is_set_aside or (lead.dates == was.dates and lead.corrections == was.corrections)
   })
 }
 

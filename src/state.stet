@@ -128,6 +128,16 @@ pub State is saved_state.Stored {
     )
     proved require kept_past
 
+    kept_decisions =
+      tx.keeps_rule("a join or a decline isn't overwritten", rules.decisions_stand(before, after))
+    proved require kept_decisions
+
+    kept_aside = tx.keeps_rule(
+      "an entry that's set aside stays as it is",
+      rules.set_aside_stays(before, after),
+    )
+    proved require kept_aside
+
     kept_noted =
       tx.keeps_rule("the history misses no change of date", rules.changes_are_noted(before, after))
     proved require kept_noted

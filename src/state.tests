@@ -140,6 +140,34 @@ test "each date is from the first contact to today" {
   expect who_may_change_lead(it => { it.dates.first_contact = january(21) }) == []
 }
 
+// Whether even an owner may make this change, to a lead that `prepare` has set up.
+fn may_follow(prepare: fn(edit Lead), change: fn(edit Lead)) -> Bool {
+  var before = saved_studio()
+  _ = before.leads.update("1", prepare)
+  is_allowed(before, :owner, db => {
+    _ = db.leads.update("1", change)
+    db.history.insert(("1", "b"), entry("ann"))
+  })
+}
+
+test "a join or a decline can be removed, but not overwritten" {
+  days: List<(Date?, Bool)> = [(none, true), (january(15), true), (january(14), false)]
+  for (day, is_fine) in days {
+    expect may_follow(it => { it.dates.joined = january(15) }, it => { it.dates.joined = day })
+      == is_fine
+    expect may_follow(it => { it.dates.declined = january(15) }, it => { it.dates.declined = day })
+      == is_fine
+  }
+}
+
+fn set_aside(edit lead: Lead) { lead.is_set_aside = true }
+
+test "an entry that's set aside can only be brought back" {
+  expect may_follow(set_aside, it => { it.is_set_aside = false })
+  expect not may_follow(set_aside, it => it.dates.visits.push(january(15)))
+  expect not may_follow(set_aside, it => it.corrections.push(correction("flyer")))
+}
+
 test "the history misses no change of date, and can't be rewritten" {
   expect who_may(db => {
     _ = db.leads.update("1", it => { it.dates.joined = january(15) })
