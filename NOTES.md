@@ -28,7 +28,7 @@ The records:
 - No entry becomes a duplicate of another, whether it's being entered, edited or brought back.
 - Each history line has its real author and time. A change to someone's dates or details adds one, and a change of name gives both names.
 - A source keeps every name that it has had, so renaming it can't quietly change where its people came from.
-- A newcomer is only ever given a source that's on the owner's list.
+- A newcomer is saved with their details, and is only ever given a source that's on the owner's list.
 - Nobody visits, joins or declines before their first contact, and no date is entered before it has come.
 
 ## Other rules that a user would notice

@@ -35,6 +35,19 @@ pub fn nothing_deleted(before: State, after: State) -> Bool {
     and after.contacts.all_changes(before.contacts, (_, _, contact) => contact is not none)
 }
 
+// Since nothing is deleted, only what's new in a lead has to be looked up.
+pub fn rows_are_whole(before: State, after: State) -> Bool {
+  nothing_deleted(before, after) and after.leads.all_changes(before.leads, (id, was, new_lead) => {
+    lead = new_lead else return true
+    (was is not none or after.contacts.has(id))
+      and (was?.entered_source_id == lead.entered_source_id
+        or after.sources.has(lead.entered_source_id))
+      and lead.corrections.all(
+        it => after.sources.has(it.source_id) or was?.corrections.has(it) == true
+      )
+  })
+}
+
 pub fn corrections_stay(before: State, after: State, tx: Tx) -> Bool {
   after.leads.all_changes(before.leads, (_, old_lead, new_lead) => {
     lead = new_lead else return false

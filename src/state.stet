@@ -48,6 +48,21 @@ pub spec fn State.contact_of(self, id: Str) -> Contact? {
   stored.read(private_rows.read_as(team))
 }
 
+// Whether each row that a newcomer needs is there. If one weren't, they'd drop out of the
+// comparison, and the call list and the corrections would be refused.
+pub spec fn State.is_whole(self) -> Bool {
+  every id: Text {
+    if @leads.row(id) is some(lead) { @contacts.row(id) is not none and @lists_sources_of(lead) }
+  }
+}
+
+pub spec fn State.lists_sources_of(self, lead: Lead) -> Bool {
+  @sources.row(lead.entered_source_id) is not none
+    and every correction in lead.corrections { @sources.row(correction.source_id) is not none }
+}
+
+pub proof fn new_state_is_whole() { claim State {}.is_whole() }
+
 pub const database = saved_state.Database<State>.new()
 
 // Users sign in with an email address that they've shown is theirs. Their session is in a cookie.
@@ -161,5 +176,15 @@ pub State is saved_state.Stored {
     kept_distinct =
       tx.keeps_rule("nobody gets a second entry", rules.no_new_duplicates(before, after, reader))
     proved require kept_distinct
+  }
+
+  // A new release also checks these of the rows that are already saved, before it starts.
+  fn invariants(before: State, after: State, edit checks: saved_state.Checks) {
+    kept_whole = checks.keeps_rule(
+      "each newcomer's details and sources are saved",
+      rules.rows_are_whole(before, after),
+    )
+    proved require kept_whole
+    proved require if before.is_whole() and checks.have_passed() { after.is_whole() }
   }
 }

@@ -62,6 +62,7 @@ fn who_may_change_lead(change: fn(edit Lead)) -> List<Role> {
 fn who_may_add(added: Lead) -> List<Role> {
   who_may(db => {
     db.leads.insert("2", added)
+    db.contacts.insert("2", contact("Mia"))
     db.history.insert(("2", "a"), entry("ann"))
   })
 }
@@ -212,6 +213,14 @@ fn put_second(edit db: State, person: Private<Contact>, is_set_aside: Bool = fal
   db.leads.put("2", Lead { entered_source_id: "flyer", dates, is_set_aside })
   db.contacts.put("2", person)
   db.history.insert(("2", "{db.history.size()}"), entry("ann"))
+}
+
+test "nobody is saved without their details" {
+  expect who_may(db => db.contacts.remove("1")) == []
+  expect who_may(db => {
+    put_second(edit db, contact("Mia"))
+    db.contacts.remove("2")
+  }) == []
 }
 
 test "nobody is entered twice" {
