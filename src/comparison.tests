@@ -146,6 +146,26 @@ test "a source is only called ahead when chance doesn't explain it" with test_ta
   })
 }
 
+test "ranges that only touch are too close to call, and nine people are too few" with test_tabs {
+  play(() => {
+    studio = open_studio()
+    for (name, joins, people) in [("Search", 5, 11), ("Posters", 9, 9), ("Friends", 10, 10)] {
+      source_id = studio.owner.send(Server.sources.add(name))
+      for i in 0..people {
+        _ = studio.enter_joiner("Someone", source_id, 40, if i < joins { 5 } else { 35 })
+      }
+    }
+
+    tab = studio.ann.open_tab("/")
+    expect table_rows(tab, 4)[..3] == [
+      "Friends | 100% | 10 of 10 | 72–100%",
+      "Search | 45% | 5 of 11 | 21–72%",
+      "Posters Few people | 100% | 9 of 9 | 70–100%",
+    ]
+    expect tab.texts(css(".verdict")) == ["It's too close to call between “Friends” and “Search”."]
+  })
+}
+
 test "a new studio's owner is shown where to begin" with test_tabs {
   play(() => {
     tab = signed_in("owner").open_tab("/")

@@ -2,23 +2,45 @@
 import locale
 import ../../src/comparison { SourceFigures }
 
-// `sources` has the best first. One is only called clearly ahead if the likely ranges don't meet.
 pub fn of(sources: [SourceFigures]) -> Text {
-  judged = sources.filter(source => source.has_enough)
-  if judged.size < 2 {
-    return "It's too early to rank them, until two have enough people counted."
-  }
+  Ranking { best, behind, close } = rank(sources)
+    else return "It's too early to rank them, until two have enough people counted."
 
-  best = judged[0]
-  var behind = List<Text>(), close = List<Text>()
-  for other in judged[1..] {
-    is_behind = other.share is some(theirs) and best.share is some(top) and theirs.high < top.low
-    if is_behind { behind.push(quoted(other)) } else { close.push(quoted(other)) }
-  }
-
-  ahead = "{quoted(best)} is clearly ahead of {locale.list(behind)}."
-  level = "It's too close to call between {locale.list([quoted(best)] + close)}."
+  ahead = "{quoted(best)} is clearly ahead of {locale.list(behind.map(quoted))}."
+  level = "It's too close to call between {locale.list([quoted(best)] + close.map(quoted))}."
   if close.is_empty() { ahead } else if behind.is_empty() { level } else { "{ahead} {level}" }
 }
 
 fn quoted(source: SourceFigures) -> Text { "“{source.name}”" }
+
+data Ranking { best: SourceFigures, behind: List<SourceFigures>, close: List<SourceFigures> }
+
+// `sources` has the best first.
+fn rank(sources: [SourceFigures]) -> Ranking? {
+  // Each source that has enough people is named once, and no other is.
+  spec with_enough = sources.filter(source => source.has_enough)
+  claim (result is none) == (with_enough.size < 2)
+  claim if result is some(Ranking { best, behind, close }) {
+    best == with_enough[0] and is_permutation(behind + close, with_enough[1..])
+  }
+
+  // The best is called clearly ahead of just those whose likely range is wholly below its own.
+  claim if result is some(Ranking { best, behind, close }) and best.share is some(top) {
+    (every other in behind { other.share is some(theirs) and theirs.high < top.low })
+      and every other in close { if other.share is some(theirs) { theirs.high >= top.low } }
+  }
+
+  judged = sources.filter(source => source.has_enough)
+  if judged.size < 2 { return none }
+
+  (best, others) = (judged[0], judged[1..])
+  Ranking {
+    best,
+    behind: others.filter(other => is_clearly_ahead(best, other)),
+    close: others.filter(other => not is_clearly_ahead(best, other)),
+  }
+}
+
+fn is_clearly_ahead(source: SourceFigures, other: SourceFigures) -> Bool {
+  source.share is some(top) and other.share is some(theirs) and theirs.high < top.low
+}
