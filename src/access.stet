@@ -25,7 +25,11 @@ pub fn permit(user: User, action: OwnerAction) {
 
 // ## Sources
 
-pub fn sources(db: State, _user: User) -> Map<Text, Source> { db.sources.all().to_map() }
+pub fn sources(db: State, _user: User) -> Map<Text, Source> {
+  claim every id: Text { identical(result.get(id), db.sources.row(id)) }
+
+  db.sources.all().to_map()
+}
 
 pub fn source(db: State, _user: User, id: Str) -> Source {
   db.sources.get(id) else fail calls.not_found("There's no such source.")
@@ -42,7 +46,11 @@ pub data Newcomer { id: Text, lead: Lead, contact: Contact }
 
 const no_such_newcomer = "There's no such newcomer."
 
-pub fn leads(db: State, _user: User) -> List<Lead> { db.leads.all().values() }
+pub fn leads(db: State, _user: User) -> List<Lead> {
+  claim identical(result, db.leads.entries().map(entry => entry.1))
+
+  db.leads.all().values()
+}
 
 pub fn lead(db: State, _user: User, id: Str) -> Lead {
   db.leads.get(id) else fail calls.not_found(no_such_newcomer)

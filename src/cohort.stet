@@ -14,10 +14,8 @@ pub fn standing(lead: Lead, span: Span, today: Date) -> Standing {
 pub data Tally { joined: Int, counted: Int, joined_late: Int, too_new: Int }
 
 pub fn tally(leads: [Lead], span: Span, today: Date) -> Tally {
-  claim result.counted == leads.count(lead => is_old_enough(lead, span, today))
-  claim result.joined
-    == leads.count(lead => is_old_enough(lead, span, today) and joined_within(lead, span))
   claim 0 <= result.joined <= result.counted
+  claim is_tally_of(result, leads, span, today)
 
   var total = Tally { joined: 0, counted: 0, joined_late: 0, too_new: 0 }
   for lead in leads {
@@ -46,6 +44,16 @@ pub fn joined_by_day(leads: [Lead], span: Span, today: Date) -> List<Int> {
 // ## The brief's rules
 // These share no code with `standing`, so that one slip can't change both.
 
+pub spec fn is_tally_of(total: Tally, leads: [Lead], span: Int, today: Date) -> Bool {
+  total.counted == leads.count(lead => is_old_enough(lead, span, today))
+    and total.joined
+      == leads.count(lead => is_old_enough(lead, span, today) and joined_within(lead, span))
+    and total.joined_late
+      == leads.count(lead => is_old_enough(lead, span, today) and joined_after(lead, span))
+    and total.too_new
+      == leads.count(lead => not lead.is_set_aside and not is_old_enough(lead, span, today))
+}
+
 spec fn is_old_enough(lead: Lead, span: Int, today: Date) -> Bool {
   not lead.is_set_aside and lead.dates.first_contact.day_number() + span <= today.day_number()
 }
@@ -53,6 +61,10 @@ spec fn is_old_enough(lead: Lead, span: Int, today: Date) -> Bool {
 spec fn joined_within(lead: Lead, span: Int) -> Bool {
   lead.dates.joined is some(day)
     and day.day_number() <= lead.dates.first_contact.day_number() + span
+}
+
+spec fn joined_after(lead: Lead, span: Int) -> Bool {
+  lead.dates.joined is not none and not joined_within(lead, span)
 }
 
 // A source is neither helped nor hurt by someone who is newer than the span, whatever they've done.

@@ -44,8 +44,32 @@ export query of_sources(
   tried_span: Span?,
   period: Period,
 ) -> Comparison {
+  spec day = db.today(now)
+  spec everyone = in_period(db, period, day)
+  claim succeeds and result.span == (tried_span else db.span)
+  claim succeeds and has_totals_of(result, everyone, day)
+
+  // Each row counts just its own people, at the span that's shown.
+  claim succeeds and every row in result.sources { is_row_of(db, row, everyone, result.span, day) }
+  claim succeeds and has_each_source_once(db, result.sources, everyone)
+  claim succeeds and is_best_first(result.sources)
+
+  // Nobody is lost between the rows, or is in two of them.
+  claim if db.is_whole() and succeeds {
+    every lead in everyone { result.sources.count(row => row.id == lead.source_id()) == 1 }
+  }
+
   (span, today) = (tried_span else db.span, db.today(now))
   leads = access.leads(db, user).filter(lead => is_in(lead, period, today))
+  prove identical(leads[..], everyone)
+  prove if db.is_whole() {
+    every lead in everyone { db.lists_sources_of(lead) }
+  }
+
+  prove if db.is_whole() {
+    every lead in everyone { needs_row(db, lead.source_id(), everyone) }
+  }
+
   overall = cohort.tally(leads, span, today)
   Comparison {
     span,
@@ -58,17 +82,29 @@ export query of_sources(
 }
 
 fn is_in(lead: Lead, period: Period, today: Date) -> Bool {
+  claim result == belongs_in(lead, period, today)
+
   if lead.is_set_aside { return false }
   months = period.months else return true
   today.plus_months(-months) is some(start) and lead.dates.first_contact >= start
 }
 
 fn by_source(db: State, user: User, leads: [Lead], span: Span, today: Date) -> List<SourceFigures> {
+  claim every row in result { is_row_of(db, row, leads, span, today) }
+  claim has_each_source_once(db, result, leads)
+
   var figures = List<SourceFigures>()
   sources = access.sources(db, user)
   for number, id in sources.keys() {
+    invariant every other: Text {
+      figures.count(row => row.id == other)
+        == Int(sources.keys()[..number].has(other) and needs_row(db, other, leads))
+    }
+
     source = sources[id]
+    prove not sources.keys()[..number].has(id)
     its_leads = leads.filter(lead => lead.source_id() == id)
+    prove needs_row(db, id, leads) == not (source.is_retired and its_leads.is_empty())
     if source.is_retired and its_leads.is_empty() { continue }
     tally = cohort.tally(its_leads, span, today)
     figures.push(SourceFigures {
@@ -93,6 +129,8 @@ fn by_source(db: State, user: User, leads: [Lead], span: Span, today: Date) -> L
 
 // One out of one shouldn't top the list, so sources with too few people come after the rest.
 fn best_first(figures: [SourceFigures]) -> List<SourceFigures> {
+  claim is_permutation(result, figures) and is_best_first(result)
+
   figures.sorted_by(it => (not it.has_enough, -(it.share?.percent else -1), -it.tally.counted))
 }
 
@@ -145,4 +183,62 @@ export query people_from(
       standing: cohort.standing(it.lead, span, today),
     }),
   }
+}
+
+// ## What the comparison has to show
+// The only code that these share with the queries is `source_id`, which has a claim of its own.
+
+spec fn in_period(db: State, period: Period, today: Date) -> [Lead] {
+  db.leads.entries().map(entry => entry.1).filter(lead => belongs_in(lead, period, today))
+}
+
+spec fn belongs_in(lead: Lead, period: Period, today: Date) -> Bool {
+  start = match period {
+    :all_time => some(lead.dates.first_contact)
+    :year => today.plus_months(-12)
+    :half_year => today.plus_months(-6)
+    :quarter => today.plus_months(-3)
+  }
+
+  not lead.is_set_aside and start is some(day) and day <= lead.dates.first_contact
+}
+
+spec fn has_totals_of(shown: Comparison, leads: [Lead], today: Date) -> Bool {
+  shown.cutoff.day_number() == today.day_number() - shown.span
+    and cohort.is_tally_of(shown.overall, leads, shown.span, today)
+    and shares.is_share_of(shown.overall_share, shown.overall.joined, shown.overall.counted)
+    and shown.corrected_people == leads.count(lead => lead.corrections.size > 0)
+}
+
+spec fn is_row_of(db: State, row: SourceFigures, leads: [Lead], span: Int, today: Date) -> Bool {
+  source = db.sources.row(row.id) else return false
+  row.name == source.name
+    and row.is_retired == source.is_retired
+    and cohort.is_tally_of(row.tally, leads.filter(lead => lead.source_id() == row.id), span, today)
+    and shares.is_share_of(row.share, row.tally.joined, row.tally.counted)
+    and row.has_enough == (row.tally.counted >= 10)
+}
+
+spec fn has_each_source_once(db: State, rows: [SourceFigures], leads: [Lead]) -> Bool {
+  every id: Text {
+    rows.count(row => row.id == id) == Int(needs_row(db, id, leads))
+  }
+}
+
+// Only a retired source that has nobody goes without.
+spec fn needs_row(db: State, id: Str, leads: [Lead]) -> Bool {
+  source = db.sources.row(id) else return false
+  not source.is_retired or any lead in leads { lead.source_id() == id }
+}
+
+spec fn is_best_first(rows: [SourceFigures]) -> Bool {
+  every i in 0..rows.size {
+    every j in i + 1..rows.size { not outranks(rows[j], rows[i]) }
+  }
+}
+
+spec fn outranks(a: SourceFigures, b: SourceFigures) -> Bool {
+  if a.has_enough != b.has_enough { return a.has_enough }
+  (a_percent, b_percent) = (a.share?.percent else -1, b.share?.percent else -1)
+  if a_percent != b_percent { a_percent > b_percent } else { a.tally.counted > b.tally.counted }
 }

@@ -3,8 +3,8 @@ import locale
 import ../../src/comparison { SourceFigures }
 
 pub fn of(sources: [SourceFigures]) -> Text {
-  Ranking { best, behind, close } = rank(sources)
-    else return "It's too early to rank them, until two have enough people counted."
+  Ranking { best, behind, close } =
+    rank(sources) else return "It's too early to rank them, until two have enough people counted."
 
   ahead = "{quoted(best)} is clearly ahead of {locale.list(behind.map(quoted))}."
   level = "It's too close to call between {locale.list([quoted(best)] + close.map(quoted))}."
@@ -27,7 +27,9 @@ fn rank(sources: [SourceFigures]) -> Ranking? {
   // The best is called clearly ahead of just those whose likely range is wholly below its own.
   claim if result is some(Ranking { best, behind, close }) and best.share is some(top) {
     (every other in behind { other.share is some(theirs) and theirs.high < top.low })
-      and every other in close { if other.share is some(theirs) { theirs.high >= top.low } }
+      and every other in close {
+        if other.share is some(theirs) { theirs.high >= top.low }
+      }
   }
 
   judged = sources.filter(source => source.has_enough)
