@@ -44,6 +44,11 @@ pub fn source_to_change(db: State, user: User, id: Str) -> Source {
 
 pub data Newcomer { id: Text, lead: Lead, contact: Contact }
 
+pub spec fn is_saved(db: State, newcomer: Newcomer) -> Bool {
+  identical(db.leads.row(newcomer.id), some(newcomer.lead))
+    and identical(db.contact_of(newcomer.id), some(newcomer.contact))
+}
+
 const no_such_newcomer = "There's no such newcomer."
 
 pub fn leads(db: State, _user: User) -> List<Lead> {
@@ -68,8 +73,26 @@ pub fn contact(db: State, user: User, id: Str) -> Contact {
 
 // They're in the order in which they were entered.
 pub fn newcomers_where(db: State, user: User, is_wanted: fn(Lead) -> Bool) -> List<Newcomer> {
+  claim if db.is_whole() { succeeds }
+  claim if succeeds {
+    every newcomer in result { is_saved(db, newcomer) }
+  }
+
+  claim if succeeds {
+    every key: Text {
+      result.count(it => it.id == key)
+        == Int(db.leads.row(key) is some(found_lead) and is_wanted(found_lead))
+    }
+  }
+
   var found = List<Newcomer>()
   for row in db.leads.all() {
+    invariant every key: Text {
+      found.count(it => it.id == key) == Int(
+        not _rest.rows_left().has(key) and db.leads.row(key) is some(seen) and is_wanted(seen)
+      )
+    }
+
     (id, saved) = (row.key(), row.value())
     if is_wanted(saved) {
       found.push(Newcomer { id, lead: saved, contact: contact(db, user, id) })

@@ -163,6 +163,35 @@ export query people_from(
   tried_span: Span?,
   period: Period,
 ) -> SourcePeople {
+  spec day = db.today(now)
+  claim if db.is_whole() { succeeds == (db.sources.row(source_id) is not none) }
+  claim if succeeds {
+    result.span == (tried_span else db.span)
+      and db.sources.row(source_id)?.former_names == result.former_names
+  }
+
+  // These are the people whom the source's row counts, and they add up to the fraction above them.
+  claim if succeeds {
+    every id: Text {
+      is_its_own = db.leads.row(id) is some(lead)
+        and lead.source_id() == source_id
+        and belongs_in(lead, period, day)
+      result.people.count(person => person.id == id) == Int(is_its_own)
+    }
+  }
+
+  claim if succeeds {
+    every person in result.people {
+      db.leads.row(person.id) is some(lead)
+        and person.standing == cohort.standing(lead, result.span, day)
+    }
+  }
+
+  claim if succeeds {
+    result.tally.counted == result.people.count(person => person.standing.is_counted)
+      and result.tally.joined == result.people.count(person => person.standing is :joined_in_time)
+  }
+
   (span, today) = (tried_span else db.span, db.today(now))
   found = access.newcomers_where(db, user, lead => {
     lead.source_id() == source_id and is_in(lead, period, today)
