@@ -45,11 +45,68 @@ pub data CallList {
   called_today: List<PersonToCall> = [],
 }
 
-export query current(user: User, db: State, now: Now) -> CallList { build(db, user, db.today(now)) }
+export query current(user: User, db: State, now: Now) -> CallList {
+  spec day = db.today(now)
+  claim if db.is_whole() { succeeds }
 
-export query count(user: User, db: State, now: Now) -> Int {
-  build(db, user, db.today(now)).to_call.size
+  // Each person who should be called is on exactly one of the two parts, and nobody else is.
+  claim if succeeds {
+    every id: Text {
+      times_listed(result, id) == Int(should_be_called(db, id, day))
+    }
+  }
+
+  // Nobody is bothered after asking not to be, or after deciding.
+  claim if succeeds {
+    every id: Text {
+      if wants_peace(db, id) { times_listed(result, id) == 0 }
+    }
+  }
+
+  claim if succeeds {
+    is_in_order(result.to_call) and is_in_order(result.called_today)
+  }
+
+  claim if succeeds {
+    every person in result.to_call + result.called_today { is_true_of(db, person, day) }
+  }
+
+  // Nobody is passed over as called, unless a call to them was logged today.
+  claim if succeeds {
+    every person in result.called_today { was_called_on(db, person.id, day) }
+  }
+
+  today = db.today(now)
+  due = access.newcomers_where(db, user, lead => is_due(lead, db.span, db.notice, today))
+  oldest_first = due.sorted_by(it => it.lead.dates.first_contact)
+  var list = CallList { span: db.span, notice: db.notice, today }
+  for done, newcomer in oldest_first {
+    invariant every id: Text {
+      times_listed(list, id)
+        == if db.contact_of(id)?.wants_no_calls == false {
+          oldest_first[..done].count(it => it.id == id)
+        } else {
+          0
+        }
+    }
+
+    invariant is_in_order(list.to_call) and is_in_order(list.called_today)
+    invariant every later in oldest_first[done..] {
+      every listed in list.to_call + list.called_today {
+        listed.days_left <= days_left(later.lead, db.span, today)
+      }
+    }
+
+    if newcomer.contact.wants_no_calls { continue }
+    person = describe(db, user, newcomer, today)
+    was_called = person.last_call is some(call) and db.today(call.at) == today
+    if was_called { list.called_today.push(person) } else { list.to_call.push(person) }
+  }
+
+  list
 }
+
+export query count(user: User, db: State, now: Now) -> Int { current(user, db, now).to_call.size }
 
 export mutation log_call(
   user: User,
@@ -63,20 +120,14 @@ export mutation log_call(
   history.note(edit db, edit tx, id, :called(outcome, note.trim()))
 }
 
-fn build(db: State, user: User, today: Date) -> CallList {
-  due = access.newcomers_where(db, user, lead => is_due(lead, db.span, db.notice, today))
-  var list = CallList { span: db.span, notice: db.notice, today }
-  for newcomer in due.sorted_by(it => it.lead.dates.first_contact) {
-    if newcomer.contact.wants_no_calls { continue }
-    person = describe(db, user, newcomer, today)
-    was_called = person.last_call is some(call) and db.today(call.at) == today
-    if was_called { list.called_today.push(person) } else { list.to_call.push(person) }
+fn describe(db: State, user: User, newcomer: Newcomer, today: Date) -> PersonToCall {
+  proved require access.is_saved(db, newcomer)
+  claim if db.is_whole() { succeeds }
+  claim if succeeds { result.id == newcomer.id and is_true_of(db, result, today) }
+  claim if succeeds and result.last_call is some(call) {
+    call.happening is :called(_, _) and history.is_saved(db, result.id, call)
   }
 
-  list
-}
-
-fn describe(db: State, user: User, newcomer: Newcomer, today: Date) -> PersonToCall {
   Newcomer { id, lead, contact } = newcomer
   PersonToCall {
     id,
@@ -87,5 +138,43 @@ fn describe(db: State, user: User, newcomer: Newcomer, today: Date) -> PersonToC
     last_visit: lead.dates.visits.max(),
     last_call: history.newest_first(db, user, id)
       .first_where(line => line.happening is :called(_, _)),
+  }
+}
+
+// ## What the list has to show
+
+spec fn times_listed(list: CallList, id: Str) -> Int {
+  list.to_call.count(it => it.id == id) + list.called_today.count(it => it.id == id)
+}
+
+spec fn should_be_called(db: State, id: Str, today: Date) -> Bool {
+  db.leads.row(id) is some(lead)
+    and is_due(lead, db.span, db.notice, today)
+    and db.contact_of(id)?.wants_no_calls == false
+}
+
+spec fn wants_peace(db: State, id: Str) -> Bool {
+  db.contact_of(id)?.wants_no_calls == true
+    or db.leads.row(id)?.dates.joined is not none
+    or db.leads.row(id)?.dates.declined is not none
+}
+
+spec fn is_in_order(people: [PersonToCall]) -> Bool {
+  every i in 1..people.size { people[i - 1].days_left <= people[i].days_left }
+}
+
+// The card has that person's own name, phone and email, and the days that they really have left.
+spec fn is_true_of(db: State, person: PersonToCall, today: Date) -> Bool {
+  lead = db.leads.row(person.id) else return false
+  contact = db.contact_of(person.id) else return false
+  person.details.name == contact.name
+    and person.details.phone == contact.phone
+    and person.details.email == contact.email
+    and today.day_number() + person.days_left == lead.dates.first_contact.day_number() + db.span
+}
+
+spec fn was_called_on(db: State, id: Str, day: Date) -> Bool {
+  any line: HistoryLine {
+    history.is_saved(db, id, line) and line.happening is :called(_, _) and db.today(line.at) == day
   }
 }

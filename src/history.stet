@@ -14,9 +14,21 @@ pub fn note(edit db: State, edit tx: Tx, lead_id: Str, take happening: Happening
 }
 
 pub fn newest_first(db: State, user: User, lead_id: Str) -> List<HistoryLine> {
+  claim every line in result { is_saved(db, lead_id, line) }
+
   access.history(db, user, lead_id).reversed().map(entry => HistoryLine {
     happening: entry.happening,
     author: account.name_of(db, entry.author_id),
     at: entry.at,
   })
+}
+
+// Whether this newcomer's history has such a line, by that author and at that time.
+pub spec fn is_saved(db: State, lead_id: Str, line: HistoryLine) -> Bool {
+  any entry: Entry {
+    db.has_in_history(lead_id, entry)
+      and line.happening == entry.happening
+      and line.author == (db.names.row(entry.author_id) else "")
+      and line.at == entry.at
+  }
 }

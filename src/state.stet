@@ -48,6 +48,14 @@ pub spec fn State.contact_of(self, id: Str) -> Contact? {
   stored.read(private_rows.read_as(team))
 }
 
+pub spec fn State.has_in_history(self, lead_id: Str, entry: Entry) -> Bool {
+  any key: (Text, Text) {
+    key.0 == lead_id
+      and @history.row(key) is some(stored)
+      and stored.read(private_rows.read_as(team)) == entry
+  }
+}
+
 // Whether each row that a newcomer needs is there. If one weren't, they'd drop out of the
 // comparison, and the call list and the corrections would be refused.
 pub spec fn State.is_whole(self) -> Bool {
