@@ -67,8 +67,14 @@ pub data ShownCorrection { was: Text, now: Text, reason: Text, author: Text, at:
 
 // One newcomer's corrections, oldest first.
 pub fn trail(db: State, user: User, lead: Lead) -> List<ShownCorrection> {
+  claim succeeds == db.lists_sources_of(lead)
+  claim if succeeds { is_trail_of(db, result, lead) }
+
   var shown = List<ShownCorrection>(), was = access.source(db, user, lead.entered_source_id).name
-  for correction in lead.corrections {
+  for number, correction in lead.corrections {
+    invariant shown.size == number and db.sources.row(source_before(lead, number))?.name == was
+    invariant every i in 0..number { shows(db, shown[i], lead, i) }
+
     now = access.source(db, user, correction.source_id).name
     author = account.name_of(db, correction.author_id)
     shown.push(ShownCorrection { was, now, reason: correction.reason, author, at: correction.at })
@@ -83,9 +89,44 @@ pub LoggedCorrection is fields.Fields
 
 // Every correction that has been made, newest first.
 export query log(user: User, db: State) -> List<LoggedCorrection> {
+  claim if db.is_whole() { succeeds }
+
+  // Each is listed once, whoever is asking, and even if the entry has been set aside.
+  claim if succeeds {
+    every id: Text {
+      every n: Int {
+        times_logged(result, id, n) == Int(has_correction(db, id, n))
+      }
+    }
+  }
+
+  claim if succeeds {
+    every row in result { is_true_of(db, row) }
+  }
+
+  claim if succeeds {
+    every i in 1..result.size { result[i - 1].correction.at >= result[i].correction.at }
+  }
+
+  corrected = access.newcomers_where(db, user, lead => not lead.corrections.is_empty())
   var logged = List<LoggedCorrection>()
-  for newcomer in access.newcomers_where(db, user, lead => not lead.corrections.is_empty()) {
+  for done, newcomer in corrected {
+    invariant every id: Text {
+      every n: Int {
+        times_logged(logged, id, n)
+          == if has_correction(db, id, n) { corrected[..done].count(it => it.id == id) } else { 0 }
+      }
+    }
+
+    spec earlier = logged
     for number, correction in trail(db, user, newcomer.lead) {
+      invariant every id: Text {
+        every n: Int {
+          times_logged(logged, id, n)
+            == times_logged(earlier, id, n) + Int(id == newcomer.id and 0 <= n < number)
+        }
+      }
+
       logged.push(LoggedCorrection {
         lead_id: newcomer.id,
         number,
@@ -96,4 +137,39 @@ export query log(user: User, db: State) -> List<LoggedCorrection> {
   }
 
   logged.sorted_by(it => it.correction.at).reversed()
+}
+
+// ## What has to be shown
+
+pub spec fn is_trail_of(db: State, shown: [ShownCorrection], lead: Lead) -> Bool {
+  shown.size == lead.corrections.size and every i in 0..shown.size { shows(db, shown[i], lead, i) }
+}
+
+// Whether this is the lead's correction with that number. Sources go by the names that they have
+// now.
+spec fn shows(db: State, shown: ShownCorrection, lead: Lead, number: Int) -> Bool {
+  saved = lead.corrections.get(number) else return false
+  db.sources.row(source_before(lead, number))?.name == shown.was
+    and db.sources.row(saved.source_id)?.name == shown.now
+    and shown.reason == saved.reason
+    and shown.author == (db.names.row(saved.author_id) else "")
+    and shown.at == saved.at
+}
+
+spec fn source_before(lead: Lead, number: Int) -> Text {
+  lead.corrections.get(number - 1)?.source_id else lead.entered_source_id
+}
+
+spec fn has_correction(db: State, id: Str, number: Int) -> Bool {
+  db.leads.row(id) is some(lead) and 0 <= number < lead.corrections.size
+}
+
+spec fn times_logged(rows: [LoggedCorrection], id: Str, number: Int) -> Int {
+  rows.count(row => row.lead_id == id and row.number == number)
+}
+
+spec fn is_true_of(db: State, row: LoggedCorrection) -> Bool {
+  db.leads.row(row.lead_id) is some(lead)
+    and shows(db, row.correction, lead, row.number)
+    and db.contact_of(row.lead_id)?.name == row.name
 }

@@ -1,8 +1,11 @@
+import calls { Edit }
 import test_tabs { css }
 import server/scenarios { becomes_true, kill, start, wait }
 import ./main { play }
+import ./people { invited }
 import ./profile
-import ./scenes { open_studio, table_rows }
+import ./scenes { TestStudio, open_studio, table_rows }
+import ./sources
 
 with scenarios
 
@@ -43,6 +46,24 @@ test "a correction stays visible after it's reversed, set aside and restarted" w
     ]
     tab.visit("/newcomers/{id}")
     expect tab.texts(css(".correction del")) == ["Flyer", "Radio"]
+  })
+}
+
+test "a correction still names an owner who has left, and follows a renamed source" with test_tabs {
+  play(() => {
+    studio = open_studio()
+    (bo, bo_id) = invited("bo", :owner)
+    id = studio.enter("Mia", studio.flyer, 3)
+    (TestStudio { ..studio, owner: bo }).correct(id, studio.radio, "Misheard")
+    studio.owner.send(Server.people.set_disabled(bo_id, true))
+    _ = studio.owner.send(Server.sources.rename(studio.flyer, Edit.of("Flyer", "Leaflet")))
+
+    // These are the two calls that remove or replace a colleague's name.
+    expect studio.owner.post_call(Server.people.withdraw(bo_id)).contains("in_use")
+    expect studio.owner.post_call(Server.people.invite("cy", "bo@example.com", :owner))
+      .contains("taken")
+    expect table_rows(studio.ann.open_tab("/corrections"), 5)
+      == ["Mia | Leaflet | Radio | Misheard | bo"]
   })
 }
 

@@ -33,6 +33,15 @@ pub data Profile {
 }
 
 export query of(user: User, db: State, now: Now, id: Text) -> Profile {
+  claim if db.is_whole() { succeeds == (db.leads.row(id) is not none) }
+
+  // Whoever is asking gets the corrected source, and each correction that led to it.
+  claim if succeeds {
+    db.leads.row(id) is some(saved)
+      and db.sources.row(saved.source_id())?.name == result.source_name
+      and corrections.is_trail_of(db, result.corrections, saved)
+  }
+
   lead = access.lead(db, user, id)
   today = db.today(now)
   Profile {
