@@ -1,0 +1,191 @@
+// Each claim is about one change or one reply. This plays whole days on the real server and on a
+// plain list, so it also notices a fair call that's refused, or is saved wrongly.
+import calls { Edit }
+import server/scenarios { kill, start, wait }
+import ../share/details { Details }
+import ./main { play }
+import ./scenes { TestStudio, days_ago, open_studio }
+import ./studio { Timing }
+
+// There are few choices of each thing, so that steps often meet.
+type Few = Int where 0 <= it <= 4
+type Origin = flyer | radio
+data Typed { is_jo: Bool, has_phone: Bool, wants_no_calls: Bool }
+data Arrival { typed: Typed, origin: Origin, age: Few }
+
+type Deed = retype(Typed) | join | decline | call | correct | set_aside | bring_back
+type Step = enter(Arrival) | deed(Few, Deed) | set_span(Few) | next_day | restart
+type Steps = List<Step> where 8 <= it.size <= 20
+
+data Person {
+  id: Text,
+  typed: Typed,
+  origins: List<Origin>,
+  first_day: Int,
+  joined_day: Int? = none,
+  called_day: Int? = none,
+  has_declined: Bool = false,
+  is_aside: Bool = false,
+}
+
+data Model { people: List<Person> = [], today: Int = 0, span: Int = 30, notice: Int = 7 }
+
+test "the server agrees with a plain list of newcomers" (
+  first: Arrival,
+  second: Arrival,
+  steps: Steps,
+) with scenarios {
+  set_time_limit(5m)
+  play(() => {
+    desk = open_studio()
+    var model = Model {}
+    opening: List<Step> = [:set_span(2), :enter(first), :enter(second)]
+    for step in opening + steps {
+      model.take_step(desk, step)
+      model.check_comparison(desk)
+      model.check_call_list(desk)
+      model.check_corrections(desk)
+    }
+  })
+}
+
+fn Model.take_step(edit self, desk: TestStudio, step: Step) {
+  match step {
+    :enter(Arrival { typed, origin, age }) => {
+      first_day = @today - age
+      entering = Server.newcomers.add(typed.details(), origin.id(desk), days_ago(-first_day), false)
+      if @entries_of(typed) > 0 {
+        expect desk.ann.send(entering) fails e and e.kind is :invalid
+      } else {
+        @people.push(Person { id: desk.ann.send(entering), typed, origins: [origin], first_day })
+      }
+    }
+    :deed(choice, deed) => {
+      index = choice % @people.size
+      expected = @after(@people[index], deed)
+      if expected is some(changed) {
+        send(desk, @people[index], deed, @today)
+        @people[index] = changed
+      } else {
+        expect send(desk, @people[index], deed, @today) fails e and e.kind is :invalid
+      }
+    }
+    :set_span(extra_days) => {
+      (was, chosen) =
+        (Timing { span: @span, notice: @notice }, Timing { span: extra_days + 1, notice: 2 })
+      _ = desk.owner.send(Server.studio.set_timing(Edit.of(was, chosen)))
+      (@span, @notice) = (chosen.span, chosen.notice)
+    }
+    :next_day => {
+      wait(24h)
+      @today += 1
+    }
+    :restart => {
+      kill()
+      start([])
+    }
+  }
+}
+
+fn send(desk: TestStudio, person: Person, deed: Deed, today: Int) {
+  id = person.id
+  match deed {
+    :retype(typed) => _ =
+      desk.ann.send(Server.newcomers.update(id, Edit.of(person.typed.details(), typed.details())))
+    :join => desk.record(id, :joined, -today)
+    :decline => desk.record(id, :declined, -today)
+    :call => desk.ann.send(Server.call_list.log_call(id, :no_answer, ""))
+    :correct => desk.correct(id, person.origin().other().id(desk), "Misheard")
+    :set_aside => desk.owner.send(Server.corrections.set_aside(id, "A muddle"))
+    :bring_back => desk.owner.send(Server.corrections.bring_back(id))
+  }
+}
+
+// What the deed makes of this person, or none if it has to be refused.
+fn Model.after(self, person: Person, deed: Deed) -> Person? {
+  match deed {
+    :retype(typed) if person.is_aside or @entries_of(typed, but: person.id) == 0 => Person {
+      ..person,
+      typed,
+    }
+    :bring_back if @entries_of(person.typed, but: person.id) == 0 => Person {
+      ..person,
+      is_aside: false,
+    }
+    _ if person.is_aside => none
+    :join if person.joined_day is none => Person { ..person, joined_day: @today }
+    :decline if person.is_undecided() => Person { ..person, has_declined: true }
+    :call => Person { ..person, called_day: @today }
+    :correct => Person { ..person, origins: person.origins + [person.origin().other()] }
+    :set_aside => Person { ..person, is_aside: true }
+    else => none
+  }
+}
+
+fn Model.entries_of(self, typed: Typed, but: Str = "") -> Int {
+  @people.count(it => {
+    it.id != but
+      and not it.is_aside
+      and it.typed.is_jo == typed.is_jo
+      and it.typed.has_phone
+      and typed.has_phone
+  })
+}
+
+// ## What the screens have to be sent
+
+fn Model.check_comparison(self, desk: TestStudio) {
+  rows = desk.ann.send(Server.comparison.of_sources(none, :all_time)).sources
+  for origin in Origin.all {
+    counted = @people.filter(
+      it => not it.is_aside and it.origin() == origin and it.first_day + @span <= @today
+    )
+    joined = counted.count(it => it.joined_day is some(day) and day <= it.first_day + @span)
+    shown = rows
+      .filter(row => row.id == origin.id(desk))
+      .map(row => "{row.tally.joined} of {row.tally.counted}")
+    expect shown == ["{joined} of {counted.size}"]
+  }
+}
+
+fn Model.check_call_list(self, desk: TestStudio) {
+  due = @people
+    .filter(it => it.is_undecided() and not it.is_aside and not it.typed.wants_no_calls)
+    .filter(it => @today <= it.first_day + @span <= @today + @notice)
+    .sorted_by(it => it.first_day)
+  list = desk.ann.send(Server.call_list.current())
+  expect list.to_call.map(it => it.id) == due.filter(it => it.called_day != @today).map(it => it.id)
+  expect list.called_today.map(it => it.id)
+    == due.filter(it => it.called_day == @today).map(it => it.id)
+  expect desk.ann.send(Server.call_list.count()) == list.to_call.size
+}
+
+fn Model.check_corrections(self, desk: TestStudio) {
+  oldest_first = desk.ann.send(Server.corrections.log()).reversed()
+  for person in @people {
+    shown = oldest_first.filter(it => it.lead_id == person.id).map(it => it.correction)
+    names = person.origins.map(it => Text(it.name))
+    expect shown.map(it => it.was.lower_ascii()) == names[..names.size - 1]
+    expect shown.map(it => it.now.lower_ascii()) == names[1..]
+  }
+}
+
+fn Typed.details(self) -> Details {
+  Details {
+    name: if @is_jo { "Jo Li" } else { "Al Li" },
+    phone: if @has_phone { "5551234567" } else { "" },
+    wants_no_calls: @wants_no_calls,
+  }
+}
+
+fn Origin.id(self, desk: TestStudio) -> Text {
+  if self is :flyer { desk.flyer } else { desk.radio }
+}
+
+fn Origin.other(self) -> Origin {
+  if self is :flyer { :radio } else { :flyer }
+}
+
+fn Person.origin(self) -> Origin { @origins[@origins.size - 1] }
+
+fn Person.is_undecided(self) -> Bool { @joined_day is none and not @has_declined }
