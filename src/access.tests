@@ -6,6 +6,7 @@ import ../share/details { Details }
 import ../share/happenings { CallResult, Milestone }
 import ./account { joined, signed_in }
 import ./call_list
+import ./comparison
 import ./dates
 import ./main { play }
 import ./newcomers
@@ -33,6 +34,30 @@ test "only an owner can tell what a colleague's email address is" with scenarios
       () => owner.post_call(Server.people.invite("Ann", "ann@example.com", :front_desk)),
       () => owner.post_call(Server.people.invite("Ann", "amy@example.com", :front_desk)),
     )
+  })
+}
+
+test "neither a stranger nor someone who has left can tell that a newcomer was entered"
+    with scenarios {
+  set_time_limit(5m)
+  two_worlds.run(play, worlds => {
+    (owner, (leaver, leaver_id)) = (signed_in("owner"), invited("bo"))
+    owner.send(Server.people.set_disabled(leaver_id, true))
+    change_settings(owner)
+    flyer = owner.send(Server.sources.add("Flyer"))
+    work_the_desk(owner, "noor", flyer)
+    mia = Details { name: "Mia", phone: "555 010 2030", email: "mia@example.com" }
+    entering = Server.newcomers.add(mia, flyer, owner.send(Server.studio.current()).today, true)
+    _ = worlds.secretly(
+      owner: owner,
+      outsiders: [leaver, anonymous()],
+      () => owner.post_call(entering),
+    )
+
+    // This query has too many combinations of arguments for the test to try them all.
+    for outsider in [leaver, anonymous()] {
+      _ = outsider.post_call(Server.comparison.people_from(flyer, none, :all_time))
+    }
   })
 }
 
