@@ -81,6 +81,7 @@ export query current(user: User, db: State, now: Now) -> CallList {
   oldest_first = due.sorted_by(it => it.lead.dates.first_contact)
   var list = CallList { span: db.span, notice: db.notice, today }
   for done, newcomer in oldest_first {
+    // Those who are done have been listed, unless they want no calls.
     invariant every id: Text {
       times_listed(list, id)
         == if db.contact_of(id)?.wants_no_calls == false {
@@ -90,6 +91,7 @@ export query current(user: User, db: State, now: Now) -> CallList {
         }
     }
 
+    // Each part stays in order, since nobody still to come is more urgent than anyone on it.
     invariant is_in_order(list.to_call) and is_in_order(list.called_today)
     invariant every later in oldest_first[done..] {
       every listed in list.to_call + list.called_today {

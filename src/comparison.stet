@@ -62,6 +62,8 @@ export query of_sources(
   (span, today) = (tried_span else db.span, db.today(now))
   leads = access.leads(db, user).filter(lead => is_in(lead, period, today))
   prove identical(leads[..], everyone)
+
+  // Everyone's source is on the list, and having someone keeps even a retired one in the table.
   prove if db.is_whole() {
     every lead in everyone { db.lists_sources_of(lead) }
   }

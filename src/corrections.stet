@@ -111,6 +111,7 @@ export query log(user: User, db: State) -> List<LoggedCorrection> {
   corrected = access.newcomers_where(db, user, lead => not lead.corrections.is_empty())
   var logged = List<LoggedCorrection>()
   for done, newcomer in corrected {
+    // Those who are done have all their corrections logged, and the rest have none.
     invariant every id: Text {
       every n: Int {
         times_logged(logged, id, n)

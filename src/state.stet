@@ -40,7 +40,11 @@ fn date_in(zone_name: Str, now: Moment) -> Date {
 }
 
 // Whether there's an entry with this id, which the owner hasn't set aside.
-pub fn State.is_active(self, id: Str) -> Bool { @leads.get(id)?.is_set_aside == false }
+pub fn State.is_active(self, id: Str) -> Bool {
+  claim result == (@leads.row(id) is some(lead) and not lead.is_set_aside)
+
+  @leads.get(id)?.is_set_aside == false
+}
 
 // What's saved about who someone is. This is for claims, and code has to ask access.stet.
 pub spec fn State.contact_of(self, id: Str) -> Contact? {
