@@ -5,6 +5,7 @@
 - **May the front desk see the comparison?** We say yes. They can also look at it with another span, which changes nothing for anyone else.
 - **Is someone who comes back a year later a new newcomer?** We say no. They keep their first contact and their source, so their join is a late one.
 - **Does a newcomer ever have to be erased?** Nothing is deleted today, so that corrections stay visible. Their contact details can be blanked, but their history keeps earlier names and the notes from calls.
+- **Should a correction show a source's name as it was on that day?** We show the name that the source has now, as every other screen does. Its former names are on its own page.
 
 ## Rules that must always hold
 Who may see and do what:
@@ -14,12 +15,14 @@ Who may see and do what:
 
 The comparison:
 - A source's share is those who joined within the span of their first contact, out of all its newcomers who are at least as old as the span.
+- Each person in the period is in one row, under their corrected source, unless they're set aside.
 - Someone newer than the span is left out of both sides of the fraction, even if they've already joined or declined.
 - Joining after the span doesn't count within it. That person stays in the bottom of the fraction.
 
 The call list:
 - It has every undecided person who is nearing the end of the span, unless they've asked not to be called.
-- Nobody who has joined or declined is on it.
+- Each of them is on just one of its two parts.
+- Nobody who has joined, declined or asked not to be called is on it.
 
 The records:
 - Only an owner can correct a saved source.
@@ -35,10 +38,10 @@ The records:
 - The span is 30 days and the notice for calls is 7, until the owner chooses others from 1 to 365. A new span applies to everyone who has ever been entered.
 - "Today" is the date in the studio's time zone, which is UTC until the owner chooses one.
 - No two sources share a name, whatever its case. A renamed source shows its former names. A retired one keeps its people, and isn't offered for new ones.
-- Two entries are duplicates if they have the same name and the same phone or email, and neither is set aside. A phone and an email are both optional. Duplicates that were saved before edits were checked stay counted, and can be edited, until the owner sets one aside.
+- Two entries are duplicates if they have the same name and the same phone or email, and neither is set aside. A phone and an email are both optional. Duplicates that were saved before edits were checked stay counted, and can be edited, until the owner sets one aside. To bring back an entry whose person has another, first set the other aside.
 - A date before the year 2000 is refused as a typing mistake.
 - Someone who declined can still join later. A saved date is never overwritten: remove it and record the right one. A person has at most one visit a day.
 - A correction needs a reason, may choose a retired source, and moves the person's figures to their new source.
 - An entry that the owner has set aside is left out of the comparison and the call list, and its dates and source can't be changed until it's brought back.
-- A source with fewer than 10 people counted is marked "Few people", and listed after the rest. One is only called clearly ahead of another if their likely ranges (95%) don't meet. Shares are rounded to a whole percent.
+- A source with fewer than 10 people counted is marked "Few people", and listed after the rest. One is only called clearly ahead of another if their likely ranges (95%) don't meet. Shares are rounded to a whole percent, and of two sources with the same one, the one with more people counted comes first.
 - Logging a call, even one with no answer, moves that person to "Called today" until midnight. People leave the call list after their span's last day.
