@@ -116,3 +116,14 @@ test "a blank phone or email doesn't make namesakes the same person" {
     expect enter(studio, pasted, studio.radio) != enter(studio, pasted, studio.radio)
   })
 }
+
+test "a stray space or a tablet's apostrophe doesn't make someone a new person" {
+  play(() => {
+    studio = open_studio()
+    _ = enter(studio, Details { ..jo, name: "Jo O'Hara" }, studio.flyer)
+    for name in ["Jo  O'Hara", "Jo O’Hara"] {
+      expect enter(studio, Details { ..jo, name }, studio.radio) fails e
+        and e.message.starts_with("Jo O'Hara has already been entered")
+    }
+  })
+}

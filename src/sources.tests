@@ -63,3 +63,14 @@ test "a source lists each name that it has had, even after it's named back and r
     expect joined("ann").send(Server.sources.list())[0].former_names == ["Flyer", "Leaflet"]
   })
 }
+
+test "a stray space or a tablet's apostrophe doesn't make a new source" {
+  play(() => {
+    owner = signed_in("owner")
+    _ = owner.send(Server.sources.add("Didn't say"))
+    for name in ["Didn't  say", "Didn’t say"] {
+      expect owner.send(Server.sources.add(name)) fails e
+        and e.message == "There's already a source called Didn't say."
+    }
+  })
+}
