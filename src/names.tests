@@ -1,0 +1,87 @@
+import calls { Edit }
+import unicode
+import extra/data_table { Query }
+import server/scenarios
+import ../share/details { Details }
+import ./corrections
+import ./directory
+import ./main { play }
+import ./newcomers
+import ./scenes { TestStudio, days_ago, open_studio }
+import ./sources
+
+// These ways of typing or pasting a name all read the same.
+table Gap  | typed: Str {
+  single   | " "
+  double   | "  "
+  no_break | "\u{a0}"
+  tab      | "\t"
+  wide     | "\u{3000}"
+}
+
+table Unseen  | typed: Str {
+  nothing     | ""
+  zero_width  | "\u{200b}"
+  direction   | "\u{202a}"
+  soft_hyphen | "\u{ad}"
+}
+
+data Typing {
+  gap: Gap,
+  unseen: Unseen,
+  is_upper: Bool,
+  has_smart_punctuation: Bool,
+  has_loose_accents: Bool,
+}
+
+fn Typing.text(self, name: Str) -> Text {
+  var typed = "{name} ".replace(" ", "{@gap.typed}{@unseen.typed}")
+  typed = typed.replace("H", "H{@unseen.typed}")
+  if @has_smart_punctuation { typed = typed.replace("'", "’").replace("-", "\u{2011}") }
+  if @is_upper { typed = unicode.upper(typed) }
+  if @has_loose_accents { unicode.nfd(typed) } else { typed }
+}
+
+test "each route takes names for the same just if they read the same" (
+  first: Typing,
+  second: Typing,
+) with scenarios {
+  set_time_limit(5m)
+  play(() => {
+    studio = open_studio()
+    saved = first.text("Zoë O'Hara-Li")
+    id = studio.ann.send(Server.newcomers.add(with_phone(saved), studio.flyer, days_ago(0), false))
+    _ = studio.owner.send(Server.sources.add(saved))
+
+    same = second.text("Zoë O'Hara-Li")
+    expect studio.ann.send(Server.directory.page(Query { search: same })).rows.map(it => it.id)
+      == [id]
+    for route in Route.all {
+      expect route.give(studio, same) fails e and e.message.contains("already")
+      route.give(studio, second.text("{route.name} O'Hara-Li"))
+    }
+  })
+}
+
+// The ways in which a newcomer or a source comes to count under a name.
+type Route = enter | retype | bring_back | add_source | rename
+
+fn Route.give(self, studio: TestStudio, name: Str) {
+  owner = studio.owner
+  match self {
+    :enter =>
+      _ = owner.send(Server.newcomers.add(with_phone(name), studio.radio, days_ago(0), false))
+    :retype | :bring_back => {
+      id = studio.enter("Mia", studio.flyer, 0)
+      if self is :bring_back { owner.send(Server.corrections.set_aside(id, "A muddle")) }
+      _ = owner.send(
+        Server.newcomers.update(id, Edit.of(Details { name: "Mia" }, with_phone(name)))
+      )
+      if self is :bring_back { owner.send(Server.corrections.bring_back(id)) }
+    }
+    :add_source => _ = owner.send(Server.sources.add(name))
+    :rename => _ = owner.send(Server.sources.rename(studio.radio, Edit.of("Radio", name)))
+  }
+}
+
+fn with_phone(name: Str) -> Details { Details { name, phone: "5551234567" } }
