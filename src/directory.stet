@@ -9,6 +9,7 @@ import ../share/details { digits }
 import ../share/happenings { Status }
 import ./access { Newcomer }
 import ./lead { Contact }
+import ./names
 import ./state { State }
 
 pub data ListedNewcomer {
@@ -33,7 +34,7 @@ export query page(user: User, db: State, query: Query) -> ServerPage<ListedNewco
       and (statuses.is_empty() or statuses.has(status))
   })
 
-  words = query.search_words()
+  words = query.with_search(names.key(query.search)).search_words()
   var rows = List<ListedNewcomer>()
   for newcomer in filtered {
     if words.all(word => mentions(newcomer.contact, word)) { rows.push(listed(db, user, newcomer)) }
@@ -46,7 +47,7 @@ export query page(user: User, db: State, query: Query) -> ServerPage<ListedNewco
 // A phone number is found however it's punctuated.
 fn mentions(contact: Contact, word: Str) -> Bool {
   is_number = word.bytes.all(byte => byte is '0'..='9' | '(' | ')' | '+' | '-' | '.')
-  text_search.contains(contact.name, word)
+  text_search.contains(names.key(contact.name), word)
     or text_search.contains(contact.email, word)
     or (is_number and digits(contact.phone).contains(digits(word)))
 }

@@ -1,8 +1,8 @@
 // A newcomer, as they're saved. A Lead has what the figures need, and who they are is in a Contact.
 import time { Date }
-import unicode
 import ../share/details { EmailAddress, Note, PersonName, Phone, digits }
 import ../share/happenings { Happening, Status }
+import ./names
 
 pub data Timeline {
   first_contact: Date,
@@ -76,7 +76,7 @@ pub data Contact {
 // A name isn't enough to go by, and nor is a number, which a family may share.
 pub fn Contact.is_same_person(self, other: Contact) -> Bool {
   // A rule and the mutations both call this, so only these claims would notice a slip in it.
-  spec are_namesakes = unicode.name_key(@name) == unicode.name_key(other.name)
+  spec are_namesakes = names.key(@name) == names.key(other.name)
   spec have_phones = not @phone.is_blank() and not other.phone.is_blank()
   spec have_emails = not @email.is_blank() and not other.email.is_blank()
   spec share_phone = have_phones and digits(@phone) == digits(other.phone)
@@ -87,7 +87,7 @@ pub fn Contact.is_same_person(self, other: Contact) -> Bool {
     digits(@phone) == digits(other.phone) and not (@phone.is_blank() or other.phone.is_blank())
   same_email =
     @email.equals_no_case_ascii(other.email) and not (@email.is_blank() or other.email.is_blank())
-  (same_phone or same_email) and unicode.name_key(@name) == unicode.name_key(other.name)
+  (same_phone or same_email) and names.key(@name) == names.key(other.name)
 }
 
 // One line of a newcomer's history.

@@ -9,6 +9,7 @@ pub type SourceName = Text
 // so that renaming a source can't quietly change where its people came from.
 pub data Source { name: SourceName, former_names: List<Text> = [], is_retired: Bool = false }
 
+// This can't go by `names.key`, since an earlier release may have saved two that share one.
 pub data SourceIndexes { name: store.Index<Text> }
 
 pub SourceIndexes is store.Indexes<Text, Source> {

@@ -4,6 +4,7 @@ import unicode
 import extra/text_order
 import server/backend { Tx, User }
 import ./access
+import ./names
 import ./source { Source }
 import ./state { State }
 
@@ -28,13 +29,13 @@ export query list(user: User, db: State) -> List<ListedSource> {
 export mutation add(user: User, edit db: State, edit tx: Tx, name: SourceName) -> Text {
   access.permit(user, :manage_sources)
   id = tx.new_id()
-  db.sources.insert(id, Source { name: free_name(db, id, name) })
+  db.sources.insert(id, Source { name: free_name(db, user, id, name) })
   id
 }
 
 export mutation rename(user: User, edit db: State, id: Text, name: Edit<SourceName>) -> SourceName {
   var saved = access.source_to_change(db, user, id)
-  new_name = free_name(db, id, name.over(saved.name))
+  new_name = free_name(db, user, id, name.over(saved.name))
   if new_name != saved.name {
     saved.former_names.push(saved.name)
     saved.name = new_name
@@ -49,11 +50,12 @@ export mutation set_retired(user: User, edit db: State, id: Text, is_retired: Bo
 }
 
 // Returns the name without the spaces around it, unless a source other than `id` has it.
-fn free_name(db: State, id: Str, typed: Str) -> SourceName {
+fn free_name(db: State, user: User, id: Str, typed: Str) -> SourceName {
   name = SourceName.of(unicode.trim(typed)) else fail calls.invalid("Enter a name.", field: "name")
-  if db.sources.find(it => it.name, unicode.name_key(name)) is some((other_id, other))
-      and other_id != id {
-    fail calls.invalid("There's already a source called {other.name}.", field: "name")
+  for other_id, other in access.sources(db, user) {
+    if other_id != id and names.key(other.name) == names.key(name) {
+      fail calls.invalid("There's already a source called {other.name}.", field: "name")
+    }
   }
 
   name

@@ -1,0 +1,21 @@
+// When two names, of newcomers or of sources, count as the same.
+import unicode
+
+// Names that read the same have the same key, whatever their case and spacing, the punctuation that
+// a tablet chose for them, or the unseen marks that were pasted with them. Accents still count.
+pub fn key(name: Str) -> Text {
+  var seen = ""
+  for character in name.chars {
+    match character {
+      '‘' | '’' | 'ʼ' => seen.push('\'')
+      '\u{2010}' | '\u{2011}' => seen.push('-')
+      _ if unicode.is_default_ignorable(character) => {}
+      else => seen.push_char(character)
+    }
+  }
+
+  unicode.name_key(unicode.words(seen).join(" "))
+}
+
+expect key(" Jo  O’Hara\u{200b}") == "jo o'hara"
+expect key("Jo Anne") != key("Joanne") and key("Zoë") != key("Zoe")
