@@ -120,3 +120,15 @@ test "an entry that's set aside takes no more dates until it's brought back" wit
     studio.record(id, :joined, 0)
   })
 }
+
+test "swapping two sources' names doesn't turn a correction around" with test_tabs {
+  play(() => {
+    studio = open_studio()
+    studio.correct(studio.enter("Mia", studio.flyer, 3), studio.radio, "Misheard")
+    _ = studio.owner.send(Server.sources.rename(studio.flyer, Edit.of("Flyer", "Spare")))
+    _ = studio.owner.send(Server.sources.rename(studio.radio, Edit.of("Radio", "Flyer")))
+    _ = studio.owner.send(Server.sources.rename(studio.flyer, Edit.of("Spare", "Radio")))
+    expect table_rows(studio.ann.open_tab("/corrections"), 3)
+      == ["Mia | Radio (formerly Flyer, Spare) | Flyer (formerly Radio)"]
+  })
+}
