@@ -132,3 +132,37 @@ test "swapping two sources' names doesn't turn a correction around" with test_ta
       == ["Mia | Radio (formerly Flyer, Spare) | Flyer (formerly Radio)"]
   })
 }
+
+type OneOfThree = Int where 0 <= it <= 2
+data SourceStep { source: OneOfThree, is_rename: Bool }
+type SourceSteps = List<SourceStep> where 6 <= it.size <= 12
+
+test "each correction still shows what its sources were called that day" (steps: SourceSteps)
+    with test_tabs {
+  set_time_limit(5m)
+  play(() => {
+    studio = open_studio()
+    id = studio.enter("Mia", studio.flyer, 3)
+    source_ids = [studio.flyer, studio.radio, studio.owner.send(Server.sources.add("Fair"))]
+    var names: List<sources.SourceName> = ["Flyer", "Radio", "Fair"]
+    var current = 0, made = List<(Text, Text)>()
+    for i, step in steps {
+      if step.is_rename {
+        renaming: Edit<sources.SourceName> = Edit.of(names[step.source], "Name {i.zero_pad(2)}")
+        names[step.source] =
+          studio.owner.send(Server.sources.rename(source_ids[step.source], renaming))
+      } else if step.source != current {
+        studio.correct(id, source_ids[step.source], "Misheard")
+        made.push((names[current], names[step.source]))
+        current = step.source
+      }
+    }
+
+    tab = studio.ann.open_tab("/newcomers/{id}")
+    on_their_page = tab.texts(css(".correction p:first-child"))
+    tab.visit("/corrections")
+    for lines in [on_their_page, table_rows(tab, 3).reversed()] {
+      for i, (was, now) in made { expect lines[i].cut_text(was).1?.contains(now) == true }
+    }
+  })
+}
