@@ -5,7 +5,7 @@
 - **May the front desk see the comparison?** We say yes. They can also look at it with another span, which changes nothing for anyone else.
 - **Is someone who comes back a year later a new newcomer?** We say no. They keep their first contact and their source, so their join is a late one.
 - **Does a newcomer ever have to be erased?** Nothing is deleted today, so that corrections stay visible. Their contact details can be blanked, but their history keeps earlier names and the notes from calls.
-- **Should a correction show a source's name as it was on that day?** We show the name that the source has now, as every other screen does. Its former names are on its own page.
+- **Should a correction say which of a renamed source's names it had on that day?** It gives them all, as in "Leaflet (formerly Flyer)". Picking one would take saving the date of each rename.
 
 ## Rules that must always hold
 Who may see and do what:

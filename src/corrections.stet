@@ -70,12 +70,14 @@ pub fn trail(db: State, user: User, lead: Lead) -> List<ShownCorrection> {
   claim succeeds == db.lists_sources_of(lead)
   claim if succeeds { is_trail_of(db, result, lead) }
 
-  var shown = List<ShownCorrection>(), was = access.source(db, user, lead.entered_source_id).name
+  var shown = List<ShownCorrection>()
+  var was = access.source(db, user, lead.entered_source_id).with_former_names()
   for number, correction in lead.corrections {
-    invariant shown.size == number and db.sources.row(source_before(lead, number))?.name == was
+    invariant shown.size == number
+      and db.sources.row(source_before(lead, number))?.with_former_names() == was
     invariant every i in 0..number { shows(db, shown[i], lead, i) }
 
-    now = access.source(db, user, correction.source_id).name
+    now = access.source(db, user, correction.source_id).with_former_names()
     author = account.name_of(db, correction.author_id)
     shown.push(ShownCorrection { was, now, reason: correction.reason, author, at: correction.at })
     was = now
@@ -146,12 +148,11 @@ pub spec fn is_trail_of(db: State, shown: [ShownCorrection], lead: Lead) -> Bool
   shown.size == lead.corrections.size and every i in 0..shown.size { shows(db, shown[i], lead, i) }
 }
 
-// Whether this is the lead's correction with that number. Sources go by the names that they have
-// now.
+// Whether this is the lead's correction with that number.
 spec fn shows(db: State, shown: ShownCorrection, lead: Lead, number: Int) -> Bool {
   saved = lead.corrections.get(number) else return false
-  db.sources.row(source_before(lead, number))?.name == shown.was
-    and db.sources.row(saved.source_id)?.name == shown.now
+  db.sources.row(source_before(lead, number))?.with_former_names() == shown.was
+    and db.sources.row(saved.source_id)?.with_former_names() == shown.now
     and shown.reason == saved.reason
     and shown.author == (db.names.row(saved.author_id) else "")
     and shown.at == saved.at

@@ -63,7 +63,7 @@ test "a correction still names an owner who has left, and follows a renamed sour
     expect studio.owner.post_call(Server.people.invite("cy", "bo@example.com", :owner))
       .contains("taken")
     expect table_rows(studio.ann.open_tab("/corrections"), 5)
-      == ["Mia | Leaflet | Radio | Misheard | bo"]
+      == ["Mia | Leaflet (formerly Flyer) | Radio | Misheard | bo"]
   })
 }
 

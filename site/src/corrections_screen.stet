@@ -8,8 +8,8 @@ view CorrectionsScreen() at "/corrections" in Shell {
   live logged = await Server.corrections.log()
   live columns = [
     data_table.column("name", "Newcomer"),
-    data_table.column("correction.was", "Was"),
-    data_table.column("correction.now", "Became"),
+    data_table.column("correction.was", "Was", cell_class: "wrap"),
+    data_table.column("correction.now", "Became", cell_class: "wrap"),
     data_table.column("correction.reason", "Why", cell_class: "wrap"),
     data_table.column("correction.author", "By"),
     data_table.column("correction.at", "When"),
