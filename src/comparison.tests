@@ -166,6 +166,26 @@ test "ranges that only touch are too close to call, and nine people are too few"
   })
 }
 
+test "two sources aren't called close just because both are close to the best" with test_tabs {
+  play(() => {
+    studio = open_studio()
+    for (name, joins, people) in [("Fair", 9, 10), ("Friends", 26, 30), ("Search", 13, 30)] {
+      source_id = studio.owner.send(Server.sources.add(name))
+      for i in 0..people {
+        _ = studio.enter_joiner("Someone", source_id, 40, if i < joins { 5 } else { 35 })
+      }
+    }
+
+    tab = studio.ann.open_tab("/")
+    expect table_rows(tab, 4)[..3] == [
+      "Fair | 90% | 9 of 10 | 60–98%",
+      "Friends | 87% | 26 of 30 | 70–95%",
+      "Search | 43% | 13 of 30 | 27–61%",
+    ]
+    expect tab.texts(css(".verdict")) == ["“Fair” isn't clearly ahead of “Friends” or “Search”."]
+  })
+}
+
 test "a new studio's owner is shown where to begin" with test_tabs {
   play(() => {
     tab = signed_in("owner").open_tab("/")
