@@ -7,7 +7,14 @@ pub fn of(sources: [SourceFigures]) -> Text {
     rank(sources) else return "It's too early to rank them, until two have enough people counted."
 
   ahead = "{quoted(best)} is clearly ahead of {locale.list(behind.map(quoted))}."
-  level = "It's too close to call between {locale.list([quoted(best)] + close.map(quoted))}."
+
+  // Two sources that are both close to the best may still be far from each other.
+  level = if close is [other] {
+    "It's too close to call between {quoted(best)} and {quoted(other)}."
+  } else {
+    "{quoted(best)} isn't clearly ahead of {locale.list(close.map(quoted), list_type: :disjunction)}."
+  }
+
   if close.is_empty() { ahead } else if behind.is_empty() { level } else { "{ahead} {level}" }
 }
 
