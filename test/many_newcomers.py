@@ -79,6 +79,13 @@ def check_call_list(owner, people):
     assert [person["days_left"] for person in listed["to_call"]] == [n for n in days_left if 0 <= n <= 7]
 
 
+def check_long_search(owner):
+    started = time.monotonic()
+    assert owner.call("directory/page", query={"search": "1" * 1_000_000})["total"] == 0
+    seconds = time.monotonic() - started
+    assert seconds < 2, f"A long search took {seconds:.1f} s."
+
+
 def main():
     settings = {"ADMIN_EMAIL": LOGIN["email"], "ADMIN_PASSWORD": LOGIN["password"]}
     with open("server.log", "w") as log:
@@ -90,6 +97,7 @@ def main():
         for span in (1, 30, 365):
             check_comparison(owner, people, span)
         check_call_list(owner, people)
+        check_long_search(owner)
     finally:
         server.terminate()
         server.wait()
