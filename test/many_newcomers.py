@@ -79,11 +79,23 @@ def check_call_list(owner, people):
     assert [person["days_left"] for person in listed["to_call"]] == [n for n in days_left if 0 <= n <= 7]
 
 
-def check_long_search(owner):
-    started = time.monotonic()
-    assert owner.call("directory/page", query={"search": "1" * 1_000_000})["total"] == 0
-    seconds = time.monotonic() - started
-    assert seconds < 2, f"A long search took {seconds:.1f} s."
+def check_long_queries(owner):
+    """No text that fits in a request may keep the server busy."""
+    size = 1_000_000
+    runs = ["1" * size, "n" * size, "-" * size, "é" * (size // 6)]
+    lists = [
+        "".join(pattern.format(n) for n in range(size // 8))[:size]
+        for pattern in ("{} ", "source:{:032},", "status:{:09},")
+    ]
+    slow = []
+    for field in ("search", "filter", "sort"):
+        for text in runs + lists:
+            started = time.monotonic()
+            owner.call("directory/page", query={field: text})
+            if (seconds := time.monotonic() - started) >= 2:
+                slow.append(f"{field}={text[:8]}… took {seconds:.0f} s")
+    assert not slow, slow
+    assert owner.call("directory/page", query={"search": "1" * size})["total"] == 0
 
 
 def main():
@@ -97,7 +109,7 @@ def main():
         for span in (1, 30, 365):
             check_comparison(owner, people, span)
         check_call_list(owner, people)
-        check_long_search(owner)
+        check_long_queries(owner)
     finally:
         server.terminate()
         server.wait()
