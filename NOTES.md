@@ -40,6 +40,7 @@ The records:
 - Names are the same if they differ only in case, spacing, unseen marks, or the style of an apostrophe or a hyphen. Accents count.
 - A source can't be given another's name. A renamed source shows its former names. A retired one keeps its people, and isn't offered for new ones.
 - Two entries are duplicates if they have the same name and the same phone or email, and neither is set aside. A phone and an email are both optional. Duplicates that were saved before edits were checked stay counted, and can be edited, until the owner sets one aside. To bring back an entry whose person has another, first set the other aside.
+- A search only reads its first 1,000 bytes.
 - A date before the year 2000 is refused as a typing mistake.
 - Someone who declined can still join later. A saved date is never overwritten: remove it and record the right one. A person has at most one visit a day.
 - A correction needs a reason, may choose a retired source, and moves the person's figures to their new source.

@@ -27,21 +27,32 @@ pub data ListedNewcomer {
 pub ListedNewcomer is fields.Fields
 
 export query page(user: User, db: State, query: Query) -> ServerPage<ListedNewcomer> {
-  (source_ids, statuses) = (query.filter_values("source"), query.filter_values("status"))
+  asked = shortened(query, db.sources.size())
+  (source_ids, statuses) = (asked.filter_values("source"), asked.filter_values("status"))
   filtered = access.newcomers_where(db, user, lead => {
     status = if lead.is_set_aside { "set_aside" } else { lead.dates.status().name }
     (source_ids.is_empty() or source_ids.has(lead.source_id()))
       and (statuses.is_empty() or statuses.has(status))
   })
 
-  words = query.with_search(names.key(query.search)).search_words()
+  words = asked.with_search(names.key(asked.search)).search_words()
   var rows = List<ListedNewcomer>()
   for newcomer in filtered {
     if words.all(word => mentions(newcomer.contact, word)) { rows.push(listed(db, user, newcomer)) }
   }
 
-  sort(edit rows, query.order("-first_contact"))
+  sort(edit rows, asked.order("-first_contact"))
   query.page_of(rows)
+}
+
+// Reading a huge query would tie up the server. This leaves room for the longest name, email and
+// phone together, and for a tick on every source and status.
+fn shortened(query: Query, source_count: Int) -> Query {
+  Query {
+    search: query.search.first_bytes(1000),
+    filter: query.filter.first_bytes(100 * (source_count + 1)),
+    sort: query.sort.first_bytes(100),
+  }
 }
 
 // A phone number is found however it's punctuated.

@@ -5,6 +5,7 @@ import ./corrections
 import ./main { play }
 import ./newcomers
 import ./scenes { TestStudio, busy_studio, days_ago, open_studio, table_rows }
+import ./sources
 
 with scenarios
 
@@ -48,6 +49,23 @@ test "the list can be searched, filtered and sorted" with test_tabs {
     for (query, names) in cases {
       tab.visit("/newcomers?{query}")
       expect table_rows(tab, 1).join(", ") == names
+    }
+  })
+}
+
+test "the longest search and filter that someone could need are read to their ends" {
+  play(() => {
+    studio = open_studio()
+    source_ids = List.filled_by(30, i => studio.owner.send(Server.sources.add("Source {i}")))
+    (name, email) = ("𠮷".repeat(80), "{"a".repeat(64)}@{"{"b".repeat(61)}.".repeat(3)}com")
+    details = Details { name, phone: "5550102030", email }
+    _ = studio.ann.send(Server.newcomers.add(details, source_ids[29], days_ago(0), false))
+
+    statuses = "status:joined,status:declined,status:set_aside,status:undecided"
+    filter = "{source_ids.map(id => "source:{id}").join(",")},{statuses}"
+    for (phone, total) in [("5550102030", 1), ("5550102031", 0)] {
+      query = Query { search: "{name} {email} {phone}", filter }
+      expect studio.ann.send(Server.directory.page(query)).total == total
     }
   })
 }
