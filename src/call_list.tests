@@ -89,3 +89,23 @@ test "someone who was called is back on the list after the studio's midnight" {
     expect called[0].last_call?.happening is some(:called(:spoke, _))
   })
 }
+
+test "a pasted blank isn't shown as a phone, an email or a note" with test_tabs {
+  play(() => {
+    studio = open_studio()
+    pasted = Details { name: "Mia", phone: "\u{a0}", email: "\u{a0}", note: "\u{a0}" }
+    id = studio.ann.send(Server.newcomers.add(pasted, studio.flyer, days_ago(25), false))
+    studio.ann.send(Server.call_list.log_call(id, :no_answer, "\u{a0}"))
+    tab = studio.ann.open_tab("/calls")
+    for address in ["/calls", "/newcomers/{id}"] {
+      tab.visit(address)
+      expect tab.is_visible("No phone or email") and tab.count(css(".contact-links a")) == 0
+      expect not tab.texts(css(".note")).any(note => note.is_blank() or note.contains("answer:"))
+    }
+
+    tab.visit("/add")
+    tab.type("Name", "Mia")
+    wait(1s)
+    expect tab.texts(css(".namesakes p")) == ["Mia Feb 4, 2027"]
+  })
+}
