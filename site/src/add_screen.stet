@@ -87,7 +87,7 @@ view Namesakes(name: Text) {
           " "
           <small class="muted">
             "{locale.date(person.first_contact)}"
-            if not person.phone.is_empty() { " · {person.phone}" }
+            if not person.phone.is_blank() { " · {person.phone}" }
           </small>
         </p>
       }

@@ -83,7 +83,7 @@ view CallRow(person: PersonToCall, on.call, on.record: Milestone) {
     <div class="about">
       <a class="name" href="/newcomers/{person.id}">{details.name}</a>
       <p class="muted">"{person.source_name} · {visits_in_words(person)}"</p>
-      if not details.note.is_empty() { <p class="note">{details.note}</p> }
+      if not details.note.is_blank() { <p class="note">{details.note}</p> }
       if person.last_call is some(call) {
         <p class="last-call note">
           {history_list.describe(call.happening)} <small class="muted">

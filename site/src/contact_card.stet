@@ -18,7 +18,7 @@ pub view ContactCard(id: Text, details: Details) {
     if details.wants_no_calls {
       <p><span class="badge warning">"Asked not to be called"</span></p>
     }
-    if not details.note.is_empty() { <p class="note">{details.note}</p> }
+    if not details.note.is_blank() { <p class="note">{details.note}</p> }
     if @is_editing {
       <DetailsDialog id={id} details={details} on.close={@is_editing = false}/>
     }
@@ -27,13 +27,13 @@ pub view ContactCard(id: Text, details: Details) {
 
 pub view ContactLinks(phone: Str, email: Str) {
   <div class="contact-links">
-    if not phone.is_empty() {
+    if not phone.is_blank() {
       <a href={Href.tel(phone)}><Icon name={icons.phone}/>{phone}</a>
     }
-    if not email.is_empty() {
+    if not email.is_blank() {
       <a href="mailto:{email}"><Icon name={icons.mail}/>{email}</a>
     }
-    if phone.is_empty() and email.is_empty() { <span class="muted">"No phone or email"</span> }
+    if phone.is_blank() and email.is_blank() { <span class="muted">"No phone or email"</span> }
   </div>
 }
 

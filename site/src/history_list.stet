@@ -28,7 +28,7 @@ pub fn describe(happening: Happening) -> Text {
       "Moved the first contact from {locale.date(was)} to {locale.date(now)}"
     :recorded(milestone, day) => "Recorded a {noun(milestone)} on {locale.date(day)}"
     :taken_back(milestone, day) => "Removed the {noun(milestone)} on {locale.date(day)}"
-    :called(outcome, note) => if note.is_empty() {
+    :called(outcome, note) => if note.is_blank() {
       call_label(outcome)
     } else {
       "{call_label(outcome)}: {note}"
