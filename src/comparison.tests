@@ -101,6 +101,16 @@ test "a period leaves out earlier first contacts" with test_tabs {
   })
 }
 
+test "a source with only earlier people isn't said to have had nobody" with test_tabs {
+  play(() => {
+    studio = open_studio()
+    _ = studio.enter("Al", studio.flyer, 200)
+    tab = studio.ann.open_tab("/?period=quarter")
+    tab.click(css("a", text: "Flyer"))
+    expect tab.has_text(css("main"), "Nobody came from this source in that time.")
+  })
+}
+
 test "someone is counted once they've come of age, with nothing more entered" {
   play(() => {
     studio = flyer_and_radio()
