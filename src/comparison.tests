@@ -111,6 +111,24 @@ test "a source with only earlier people isn't said to have had nobody" with test
   })
 }
 
+test "however a list is narrowed, it doesn't say that there's nobody yet" with test_tabs {
+  play(() => {
+    studio = open_studio()
+    _ = studio.enter("Al", studio.flyer, 400)
+    var addresses = Period.all.map(period => "/sources/{studio.flyer}?period={period.name}")
+    for query in ["search=zed", "filter=status:joined", "filter=source:{studio.radio}", "page=9"] {
+      addresses.push("/newcomers?{query}")
+    }
+
+    tab = studio.ann.open_tab("/sources/{studio.radio}")
+    expect tab.has_text(css("main"), "Nobody has come from this source yet.")
+    for address in addresses {
+      tab.visit(address)
+      expect not tab.has_text(css("main"), " yet.")
+    }
+  })
+}
+
 test "someone is counted once they've come of age, with nothing more entered" {
   play(() => {
     studio = flyer_and_radio()
