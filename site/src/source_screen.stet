@@ -40,7 +40,7 @@ view SourceScreen(
       </p>
     </hgroup>
   </header>
-  <DataTable table={@table} label="People" empty="Nobody has come from this source yet.">
+  <DataTable table={@table} label="People" empty={if_nobody(period)}>
     view cell(person, field) {
       match field {
         "name" => <a class="row-link" href="/newcomers/{person.id}">{person.name}</a>
@@ -56,4 +56,9 @@ view SourceScreen(
       }
     }
   </DataTable>
+}
+
+table if_nobody(period: Period) -> Str {
+  :all_time => "Nobody has come from this source yet."
+  else => "Nobody came from this source in that time."
 }
