@@ -122,8 +122,11 @@ pub fn ids_where(db: State, user: User, is_wanted: fn(Contact) -> Bool) -> List<
 
 pub fn history(db: State, user: User, id: Str) -> List<Entry> {
   claim every entry in result { db.has_in_history(id, entry) }
+  claim every entry: Entry {
+    if db.has_in_history(id, entry) { result.has(entry) }
+  }
 
-  db.history.all().under(id).map(row => opened(user, row.value()))
+  db.history.all().under(id).values().map(stored => opened(user, stored))
 }
 
 // ## Private rows

@@ -15,6 +15,7 @@ pub fn note(edit db: State, edit tx: Tx, lead_id: Str, take happening: Happening
 
 pub fn newest_first(db: State, user: User, lead_id: Str) -> List<HistoryLine> {
   claim every line in result { is_saved(db, lead_id, line) }
+  claim misses_nothing(db, lead_id, result)
 
   access.history(db, user, lead_id).reversed().map(entry => HistoryLine {
     happening: entry.happening,
@@ -30,5 +31,13 @@ pub spec fn is_saved(db: State, lead_id: Str, line: HistoryLine) -> Bool {
       and line.happening == entry.happening
       and line.author == (db.names.row(entry.author_id) else "")
       and line.at == entry.at
+  }
+}
+
+pub spec fn misses_nothing(db: State, lead_id: Str, lines: [HistoryLine]) -> Bool {
+  every entry: Entry {
+    if db.has_in_history(lead_id, entry) {
+      any line in lines { line.happening == entry.happening and line.at == entry.at }
+    }
   }
 }

@@ -42,6 +42,18 @@ export query of(user: User, db: State, now: Now, id: Text) -> Profile {
       and corrections.is_trail_of(db, result.corrections, saved)
   }
 
+  // The front desk may change a name or a date, so the page mustn't hide that they did.
+  claim if succeeds { history.misses_nothing(db, id, result.history) }
+  claim if succeeds {
+    every line in result.history { history.is_saved(db, id, line) }
+  }
+
+  // The page says that they count just as the comparison counts them.
+  claim if succeeds {
+    db.leads.row(id) is some(saved)
+      and result.standing == cohort.standing(saved, db.span, db.today(now))
+  }
+
   lead = access.lead(db, user, id)
   today = db.today(now)
   Profile {
