@@ -246,3 +246,18 @@ test "no entry becomes a duplicate, though one that already is can be edited or 
   expect is_allowed(before, :owner, db => put_second(edit db, contact("Jo Li", now_is.0), now_is.1))
     == is_fine
 }
+
+test "the studio's day turns at its own midnight, whatever the clocks have done" {
+  midnights: List<(Text, Str, Str)> = [
+    ("America/New_York", "2027-03-14T05:00:00Z", "2027-03-14"),
+    ("America/New_York", "2027-03-15T04:00:00Z", "2027-03-15"),
+    ("America/New_York", "2027-11-08T05:00:00Z", "2027-11-08"),
+    ("Pacific/Kiritimati", "2027-12-31T10:00:00Z", "2028-01-01"),
+    ("Europe/Oslo", "2060-06-30T22:00:00Z", "2060-07-01"),
+  ]
+  for (zone, instant, day) in midnights {
+    (studio, midnight) = (State { zone }, time.parse(instant) else panic("that's no time"))
+    expect "{studio.today(midnight)}" == day
+    expect studio.today(midnight - 1ms).plus_days(1) == studio.today(midnight)
+  }
+}
