@@ -31,21 +31,23 @@ Open http://127.0.0.1:8081 and sign in with those, as the owner. List your sourc
 
 **Proved of what the screens are sent:**
 - *The comparison* (src/comparison.stet) is never refused to anyone on the team. Each person in the period who isn't set aside is in exactly one row, that of their corrected source, and is judged at the span that's shown. Every source has one row, unless it's retired and has nobody in the period. Those with 10 or more people counted come first, and within each group the higher percentage does. A source's own page lists just the people in its row.
-- *The fraction* (src/cohort.stet) has on the bottom exactly those who are at least as old as the span, and on top exactly those of them who joined within it. Adding someone newer than the span changes neither number. Once a group is all counted, neither do later joins or the passing of time.
+- *The fraction* (src/cohort.stet) has on the bottom exactly those who are at least as old as the span, and on top exactly those of them who joined within it. Adding someone newer than the span changes neither number. Once a group is all counted, neither does the passing of time, or a join on a later day. A join on someone's last day, or one that's entered late, still can.
 - *The percentage* (src/shares.stet) is that fraction to the nearest whole percent, and rounding never puts a worse fraction above a better one, though it can tie them. The likely range is Wilson's 95% interval, rounded. It lies within 0–100% and includes the percentage.
 - *"Clearly ahead"* (site/src/verdict.stet) is said of the first source, against just those whose likely range is wholly below its own, and only if both have enough people. Its fraction then really is the higher.
 - *The call list* (src/call_list.stet) has each person who is due a call on exactly one of its two parts, unless they've asked not to be called, and has nobody else. Someone is due exactly when they're undecided, aren't set aside, and are in the span's last days. Each part has the most urgent first, with their own name, phone, email and days left. Nobody is under "Called today" without a call logged that day.
-- *The corrections* (src/corrections.stet, src/profile.stet) each appear once on the newcomer's page and once in the log, whoever on the team is asking, with the right "was", "now", reason, author and time. Neither those nor the call list can be refused for a missing row.
+- *The corrections* (src/corrections.stet, src/profile.stet) each appear once on the newcomer's page and once in the log, whoever on the team is asking, with its reason, its time, the name that's saved for its author, and every name that its two sources have had. Neither those nor the call list can be refused for a missing row.
+- *A newcomer's page* (src/profile.stet) has every line of their history and no other, and says that they count just as the comparison counts them.
 
 **Where the proofs stop:**
 - They end at the reply, and at the choice of sources for the verdict. The verdict's wording and all that the page draws are only tested.
 - They take the studio's today as given. Working it out from the time zone is only tested.
+- They go by entries, and not by people. So they don't stop the front desk from putting another name on an entry, or a call to someone who only asked for none on an entry that's set aside (see NOTES.md).
 - They trust Stet's store and sign-in, and say nothing of a call that panics.
-- The rules about changes don't reach back to what an earlier release saved, so a duplicate from before edits were checked is still counted. A new release only checks, as it starts, that each newcomer's details and sources are there.
+- The rules about changes don't reach back to what an earlier release saved, so a duplicate that it let in is still counted. A new release only checks, as it starts, that each newcomer's details and sources are there.
 
 **Checked on every change, but not proved:** only an owner can set a colleague's name.
 
-**Only tested:** that a fair change is accepted and saves what was typed; that a logged call always moves someone to "Called today"; the rest of a call's card and of a newcomer's page; the chart, search and spreadsheet; that sources have different names; that only an owner manages the team; and that outsiders learn nothing of a newcomer, nor the front desk of a colleague's address. src/routes.tests plays generated days on the server and on a plain list. src/state.tests breaks each saved rule on purpose. The other scenes in src/ read the figures back from the page, and try out-of-date screens, people acting at once, lost replies and restarts. test/many_newcomers.py enters 3,000 people into the built server and recounts them.
+**Only tested:** that a fair change is accepted and saves what was typed; that a logged call always moves someone to "Called today"; the rest of a call's card and of a newcomer's page; the chart, search and spreadsheet; that a source can't be given another's name; that a correction's author keeps their name; that only an owner manages the team; and that outsiders learn nothing of a newcomer, nor the front desk of a colleague's address. src/routes.tests plays generated days on the server and on a plain list. src/state.tests breaks each saved rule on purpose. The other scenes in src/ read the figures back from the page, and try out-of-date screens, people acting at once, lost replies and restarts. test/many_newcomers.py enters 3,000 people into the built server, recounts them and times the longest searches.
 
 ## Reading the code
 
