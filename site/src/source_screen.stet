@@ -60,5 +60,5 @@ view SourceScreen(
 
 table if_nobody(period: Period) -> Str {
   :all_time => "Nobody has come from this source yet."
-  else => "Nobody came from this source in that time."
+  else      => "Nobody came from this source in that time."
 }
