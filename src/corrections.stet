@@ -121,6 +121,8 @@ export query log(user: User, db: State) -> List<LoggedCorrection> {
       }
     }
 
+    invariant every row in logged { is_true_of(db, row) }
+
     spec earlier = logged
     for number, correction in trail(db, user, newcomer.lead) {
       invariant every id: Text {
@@ -129,6 +131,8 @@ export query log(user: User, db: State) -> List<LoggedCorrection> {
             == times_logged(earlier, id, n) + Int(id == newcomer.id and 0 <= n < number)
         }
       }
+
+      invariant every row in logged { is_true_of(db, row) }
 
       logged.push(LoggedCorrection {
         lead_id: newcomer.id,
