@@ -2,14 +2,7 @@
 
 ## Open questions for the owner
 - **Should disabling an owner also end the invitations that they sent?** It doesn't, so someone who invites their own second address can come back as an owner within the week. When an owner leaves, look on Team for accounts and invitations that you don't know. Ending them would take saving who invited whom.
-- **Should only the owner be able to change a newcomer's name?** The front desk can, to mend a slip. So they can also put someone else's name on an entry and enter the first person again under another source, which changes that person's source with no correction. The first entry's history gives both names, but Corrections shows nothing.
 - **Should "don't call me" or a join carry over from an entry that's set aside?** Neither does. If the entry that's kept doesn't say so too, that person is called, or counted as not joining. The alternative is to merge the two entries.
-- **Should the app look for likely duplicates?** It only refuses new ones with the same name and the same phone or email. "+1 555 010 2030" and "555 010 2030" count as different phones, and "Zoë" and "Zoe" as different names. Those, and duplicates that an earlier release let in, are counted twice until the owner sets one aside. Sorting Newcomers by name is the only way to find them.
-- **Does the span's last day count?** We say yes. First contact is day 0, so with a span of 30 days a join on day 30 counts and one on day 31 doesn't. Someone who is exactly 30 days old isn't "newer than the span", so they're counted from that morning, while they're still on the call list. A share can therefore rise during the day, and until then is a little low, most of all for a new source. The alternative is to count them from the next morning.
-- **May the front desk see the comparison?** We say yes. They can also look at it with another span, which changes nothing for anyone else.
-- **Is someone who comes back a year later a new newcomer?** We say no. They keep their first contact and their source, so their join is a late one.
-- **Does a newcomer ever have to be erased?** Nothing is deleted today, so that corrections stay visible. Their contact details can be blanked, but their history keeps earlier names and the notes from calls.
-- **Should a correction say which of a renamed source's names it had on that day?** It gives them all, as in "Leaflet (formerly Flyer)". Picking one would take saving the date of each rename.
 
 ## Rules that must always hold
 Who may see and do what:
@@ -22,6 +15,7 @@ The comparison:
 - Each person in the period is in one row, under their corrected source, unless they're set aside.
 - Someone newer than the span is left out of both sides of the fraction, even if they've already joined or declined.
 - Joining after the span doesn't count within it. That person stays in the bottom of the fraction.
+- The span's last day counts. First contact is day 0, so with a span of 30 days a join on day 30 counts, and one on day 31 doesn't. A person is counted from the morning of that last day, while they're still on the call list, so a share can rise during the day.
 
 The call list:
 - It has every undecided person who is nearing the end of the span, unless they've asked not to be called.
@@ -40,14 +34,20 @@ The records:
 
 ## Other rules that a user would notice
 - The span is 30 days and the notice for calls is 7, until the owner chooses others from 1 to 365. A new span applies to everyone who has ever been entered.
+- The front desk may see the comparison. They can also look at it with another span, which changes nothing for anyone else.
 - "Today" is the date in the studio's time zone, which is UTC until the owner chooses one. Choosing one changes no saved date, so someone entered that evening may be on day -1.
 - Names are the same if they differ only in case, spacing, unseen marks, or the style of an apostrophe or a hyphen. Accents count.
+- The front desk may change a newcomer's name. The history gives both names, and Corrections shows nothing.
 - A source can't be given another's name. A renamed source shows its former names. A retired one keeps its people, and isn't offered for new ones.
 - Two entries are duplicates if they have the same name and the same phone or email, and neither is set aside. A phone and an email are both optional. Duplicates that an earlier release let in can still be edited. To bring back an entry whose person has another, first set the other aside.
+- There is no list of likely duplicates. Any that weren't refused are counted twice until the owner sets one aside.
+- Someone who comes back keeps their first contact and their source, so a join a year later is a late one.
+- Nobody is erased, for now. Their contact details can be blanked, but their history keeps earlier names and the notes from calls.
 - A search only reads its first 1,000 bytes.
 - A date before the year 2000 is refused as a typing mistake.
 - Someone who declined can still join later. A saved date is never overwritten: remove it and record the right one. A person has at most one visit a day.
 - A correction needs a reason, may choose a retired source, and moves the person's figures to their new source.
+- A correction gives all of a renamed source's names, as in "Leaflet (formerly Flyer)".
 - An entry that the owner has set aside is left out of the comparison and the call list, and its dates and source can't be changed until it's brought back.
 - A source with fewer than 10 people counted is marked "Few people", and listed after the rest. One is only called clearly ahead of another if their likely ranges (95%) don't meet. Shares are rounded to a whole percent, and of two sources with the same one, the one with more people counted comes first. The verdict only compares the first source with each of the others.
 - Logging a call, even one with no answer, moves that person to "Called today" until midnight. People leave the call list after their span's last day.
