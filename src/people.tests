@@ -1,3 +1,4 @@
+import tasks
 import test_tabs { css, open_tab }
 import server/scenarios { TestClient, anonymous, checkpoint, wait }
 import ./account { mailed_code, signed_in }
@@ -114,4 +115,101 @@ test "disabling the front desk leaves an invitation working" with scenarios {
     accept(code)
     expect signed_in("dee").send(Server.account.me()).name == "dee"
   })
+}
+
+test "an owner who is disabled while inviting, or while a link is used, leaves none waiting"
+    with scenarios {
+  play(() => {
+    (pat, (bob, bob_id)) = (signed_in("owner"), invited("bob", :owner))
+    code = send_invitation(bob, "rob", :owner)
+    first = each(0..3)
+    _ = tasks.map_index(3, i => match (first + i) % 3 {
+      0 => pat.post_call(Server.people.set_disabled(bob_id, true))
+      1 => bob.post_call(Server.people.invite("bert", "bert@example.com", :owner))
+      else => anonymous().post_call(Server.reset.set_password(code, "a-password"))
+    })
+
+    team = pat.send(Server.people.list())
+    expect not team.any(it => it.is_invited)
+    signing_in = anonymous().post_call(Server.account.sign_in("rob@example.com", "a-password"))
+    expect (signing_in.status() == 200) == team.any(it => it.name == "rob")
+  })
+}
+
+// ## Drawn changes to the team, beside a plain list
+
+data Account { role: Role, has_accepted: Bool, is_disabled: Bool }
+data Colleague { name: Text, id: Text, code: Text, account: Account }
+data TeamModel { colleagues: List<Colleague> = [], withdrawn: List<Colleague> = [] }
+
+type AccountChange = disable | enable | demote | promote
+type Place = Int where 0 <= it <= 5
+type TeamStep = add(Account) | change(Place, AccountChange)
+type TeamSteps = List<TeamStep> where 4 <= it.size <= 10
+
+test "invitations are withdrawn just when the team loses an owner who could sign in" (
+  steps: TeamSteps,
+) with scenarios {
+  set_time_limit(5m)
+  play(() => {
+    pat = signed_in("owner")
+    var model = TeamModel {}
+    opening: List<TeamStep> = [
+      :add(Account { role: :owner, has_accepted: true, is_disabled: false }),
+      :add(Account { role: :owner, has_accepted: false, is_disabled: false }),
+    ]
+    for number, step in opening + steps {
+      match step {
+        :add(added) => model.add(pat, "person{number}", added)
+        :change(place, change) => model.change(pat, place % model.colleagues.size, change)
+      }
+
+      listed = pat.send(Server.people.list()).filter(it => it.may_change)
+      expect listed.map(it => it.id) == model.colleagues.map(it => it.id)
+      expect listed.map(account_of) == model.colleagues.map(it => it.account)
+      for gone in model.withdrawn { expect accept(gone.code) fails e and e.code == "bad_code" }
+    }
+  })
+}
+
+fn TeamModel.add(edit self, pat: TestClient, name: Str, added: Account) {
+  code = send_invitation(pat, name, added.role)
+  if added.has_accepted { accept(code) }
+  enabled = Account { ..added, is_disabled: false }
+  @colleagues.push(Colleague { name, id: id_of(pat, name), code, account: enabled })
+  if added.is_disabled { @change(pat, @colleagues.size - 1, :disable) }
+}
+
+fn TeamModel.change(edit self, pat: TestClient, place: Int, change: AccountChange) {
+  owners_before = @working_owners()
+  edit changed = @colleagues[place]
+  match change {
+    :disable | :enable => {
+      changed.account.is_disabled = change is :disable
+      pat.send(Server.people.set_disabled(changed.id, changed.account.is_disabled))
+    }
+    :demote | :promote => {
+      changed.account.role = if change is :promote { :owner } else { :front_desk }
+      pat.send(Server.people.set_role(changed.id, changed.account.role))
+    }
+  }
+
+  if @working_owners() < owners_before {
+    @withdrawn += @colleagues.filter(it => not it.account.has_accepted)
+    @colleagues.retain(it => it.account.has_accepted)
+  }
+}
+
+fn TeamModel.working_owners(self) -> Int {
+  @colleagues.count(
+    it => it.account == Account { role: :owner, has_accepted: true, is_disabled: false }
+  )
+}
+
+fn account_of(person: Person) -> Account {
+  Account {
+    role: person.role,
+    has_accepted: not person.is_invited,
+    is_disabled: person.is_disabled,
+  }
 }
