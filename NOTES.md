@@ -1,12 +1,12 @@
 # Notes
 
 ## Open questions for the owner
-- **Should disabling an owner also end the invitations that they sent?** It doesn't, so someone who invites their own second address can come back as an owner within the week. When an owner leaves, look on Team for accounts and invitations that you don't know. Ending them would take saving who invited whom.
 - **Should "don't call me" or a join carry over from an entry that's set aside?** Neither does. If the entry that's kept doesn't say so too, that person is called, or counted as not joining. The alternative is to merge the two entries.
 
 ## Rules that must always hold
 Who may see and do what:
 - A stranger sees nothing and changes nothing. The only way in is an owner's invitation.
+- No invitation that was waiting when an owner who could sign in was disabled or made front desk ever lets anyone in.
 - The front desk sees every newcomer, the call list and the comparison. They enter newcomers, mend their details and dates, and log calls.
 - An owner can do all of that too. Only an owner can manage the sources, choose the span and the other settings, correct a saved source, set an entry aside, download the spreadsheet and manage the team.
 
@@ -33,6 +33,8 @@ The records:
 - Nobody visits, joins or declines before their first contact, and no date is entered before it has come.
 
 ## Other rules that a user would notice
+- Disabling an owner who can sign in, or making them front desk, withdraws every invitation that hasn't been accepted, whoever sent it. Undoing that restores none, and accepted accounts stay. No other change to an account withdraws anyone else's, even a change to an owner who is only invited or is already disabled.
+- Team tells the owner who made that change whose invitations were withdrawn, until they dismiss the notice or reload the page.
 - The span is 30 days and the notice for calls is 7, until the owner chooses others from 1 to 365. A new span applies to everyone who has ever been entered.
 - The front desk may see the comparison. They can also look at it with another span, which changes nothing for anyone else.
 - "Today" is the date in the studio's time zone, which is UTC until the owner chooses one. Choosing one changes no saved date, so someone entered that evening may be on day -1.

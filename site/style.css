@@ -8,7 +8,7 @@
 .me { flex-wrap: nowrap; min-width: 0 }
 .me > a { display: flex; align-items: center; gap: 0.5rem; flex: 1; min-width: 0; color: inherit; text-decoration: none }
 .me > a > span:last-child { overflow: hidden; text-overflow: ellipsis; white-space: nowrap }
-h1, h2, .list > li { overflow-wrap: anywhere }
+h1, h2, .list > li, .withdrawn li { overflow-wrap: anywhere }
 
 .welcome { display: grid; place-items: center; min-height: 90dvh; padding: 1rem }
 .emblem { width: 2.25rem; height: 2.25rem; color: var(--primary-text) }

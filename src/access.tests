@@ -42,7 +42,7 @@ test "neither a stranger nor someone who has left can tell that a newcomer was e
   set_time_limit(5m)
   two_worlds.run(play, worlds => {
     (owner, (leaver, leaver_id)) = (signed_in("owner"), invited("bo"))
-    owner.send(Server.people.set_disabled(leaver_id, true))
+    _ = owner.send(Server.people.set_disabled(leaver_id, true))
     change_settings(owner)
     flyer = owner.send(Server.sources.add("Flyer"))
     work_the_desk(owner, "noor", flyer)
@@ -78,7 +78,7 @@ fn set_up_users(name: Str) -> Customer {
   (desk, signed_out, owner) = (joined(name), joined("old-{name}"), signed_in("owner"))
   expect signed_out.post("/_calls/sign_out", "").status() == 204
   (leaver, leaver_id) = invited("left-{name}", :owner)
-  owner.send(Server.people.set_disabled(leaver_id, true))
+  _ = owner.send(Server.people.set_disabled(leaver_id, true))
   change_settings(owner)
   work_the_desk(desk, name, owner.send(Server.sources.add(name)))
   Customer {

@@ -55,7 +55,7 @@ test "a correction still names an owner who has left, and follows a renamed sour
     (bo, bo_id) = invited("bo", :owner)
     id = studio.enter("Mia", studio.flyer, 3)
     (TestStudio { ..studio, owner: bo }).correct(id, studio.radio, "Misheard")
-    studio.owner.send(Server.people.set_disabled(bo_id, true))
+    _ = studio.owner.send(Server.people.set_disabled(bo_id, true))
     _ = studio.owner.send(Server.sources.rename(studio.flyer, Edit.of("Flyer", "Leaflet")))
 
     // These are the two calls that remove or replace a colleague's name.

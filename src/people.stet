@@ -4,7 +4,7 @@
 // Nothing here sets a password or an address, since whoever can do that can sign in as anyone, and
 // read what's private to them. People choose their own passwords, by a link that's mailed to them.
 import server/backend { After, Staff, Tx }
-import server/members
+import server/members { Member }
 import server/password_reset
 import ./account
 import ./account { UserName }
@@ -65,27 +65,70 @@ Invitation is backend.Change {
   }
 }
 
-// Removes someone who hasn't accepted, which ends their link and frees their address.
 export mutation withdraw(staff: Staff, edit db: State, edit tx: Tx, id: Text) {
+  remove_invitee(staff, edit db, edit tx, id)
+}
+
+// Removes someone who hasn't accepted, which ends their link and frees their address.
+fn remove_invitee(staff: Staff, edit db: State, edit tx: Tx, id: Str) {
   members.withdraw_invitation(edit tx, id, members.as_staff(staff), database)
   db.names.remove(id)
 }
 
-export mutation set_role(staff: Staff, edit _db: State, edit tx: Tx, id: Text, role: Role) {
+pub data Invitee { name: Text, key email: Text, role: Role }
+
+// This and `set_disabled` return those whose invitations they withdrew.
+export mutation set_role(
+  staff: Staff,
+  edit db: State,
+  edit tx: Tx,
+  id: Text,
+  role: Role,
+) -> List<Invitee> {
+  was = tx.members.get(id)
   members.set_role(edit tx, id, role.rank(), members.as_staff(staff), database)
+  if loses_owner(was, tx.members.get(id)) { withdraw_all(staff, edit db, edit tx) } else { [] }
 }
 
 // For someone who has left. They're signed out and can't sign in, and their rows stay.
 export mutation set_disabled(
   staff: Staff,
-  edit _db: State,
+  edit db: State,
   edit tx: Tx,
   id: Text,
   is_disabled: Bool,
-) {
+) -> List<Invitee> {
+  was = tx.members.get(id)
   if is_disabled {
     members.disable(edit tx, id, members.as_staff(staff), database)
   } else {
     members.enable(edit tx, id, members.as_staff(staff), database)
   }
+
+  if loses_owner(was, tx.members.get(id)) { withdraw_all(staff, edit db, edit tx) } else { [] }
+}
+
+fn loses_owner(was: Member?, now_is: Member?) -> Bool {
+  signs_in_as_owner(was) and not signs_in_as_owner(now_is)
+}
+
+fn signs_in_as_owner(found: Member?) -> Bool {
+  member = found else return false
+  roles.with_rank(member.role) is :owner and not member.invited and not member.disabled
+}
+
+// Any invitation might be a former owner's way back in, since who sent each one isn't saved.
+fn withdraw_all(staff: Staff, edit db: State, edit tx: Tx) -> List<Invitee> {
+  var withdrawn = List<Invitee>()
+  for member in tx.members.list().items.filter(it => it.invited) {
+    withdrawn.push(Invitee {
+      name: account.name_of(db, member.id),
+      email: member.name,
+      role: roles.with_rank(member.role),
+    })
+
+    remove_invitee(staff, edit db, edit tx, member.id)
+  }
+
+  withdrawn
 }

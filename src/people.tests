@@ -67,7 +67,7 @@ test "the front desk can't invite anyone, give a role or disable an account" wit
 test "an owner can disable another, even the first, but not themselves" with scenarios {
   play(() => {
     ((ann, ann_id), first) = (invited("ann", :owner), signed_in("owner"))
-    ann.send(Server.people.set_disabled(id_of(ann, "owner"), true))
+    _ = ann.send(Server.people.set_disabled(id_of(ann, "owner"), true))
     expect first.send(Server.people.list()) fails e and e.kind is :signed_out
     expect ann.send(Server.people.set_disabled(ann_id, true)) fails e and e.kind is :forbidden
   })
@@ -87,7 +87,9 @@ test "disabling or demoting an owner withdraws every invitation, for good"
     team = pat.open_tab("/people")
     for pressed in [button, undo] {
       team.click(pressed)
-      for code in codes { expect accept(code) fails e and e.code == "bad_code" }
+      expect team.texts(css(".withdrawn li"))
+        == ["rob · Owner · rob@example.com", "dee · Front desk · dee@example.com"]
+      for code in codes { expect accept(code) fails e and e.code == "bad-link" }
       expect team.texts(css(".list small")).map(it => Text(it.cut_last(' ').1 else ""))
         == ["owner@example.com", "bob@example.com"]
 
@@ -101,9 +103,27 @@ test "disabling or demoting an owner withdraws every invitation, for good"
     }
 
     new_code = send_invitation(pat, "dee", :front_desk)
-    expect accept(codes[1]) fails e and e.code == "bad_code"
+    expect accept(codes[1]) fails e and e.code == "bad-link"
     accept(new_code)
     expect not signed_in("dee").send(Server.account.me()).is_owner
+  })
+}
+
+test "Team says whose were withdrawn until that's dismissed, even if the reply was lost"
+    with scenarios, test_tabs {
+  play(() => {
+    (pat, (bob, _)) = (signed_in("owner"), invited("bob", :owner))
+    _ = send_invitation(bob, "rob", :owner)
+    team = pat.open_tab("/people")
+    team.set_network(:lost_reply(1))
+    team.click("Disable bob@example.com")
+    wait(10s)
+    expect team.is_focused(css(".withdrawn"))
+    team.click("Settings")
+    team.click("Team")
+    expect team.texts(css(".withdrawn li")) == ["rob · Owner · rob@example.com"]
+    team.click("Dismiss")
+    expect team.count(css(".withdrawn")) == 0
   })
 }
 
@@ -111,7 +131,7 @@ test "disabling the front desk leaves an invitation working" with scenarios {
   play(() => {
     (pat, (_, ann_id)) = (signed_in("owner"), invited("ann"))
     code = send_invitation(pat, "dee", :front_desk)
-    pat.send(Server.people.set_disabled(ann_id, true))
+    _ = pat.send(Server.people.set_disabled(ann_id, true))
     accept(code)
     expect signed_in("dee").send(Server.account.me()).name == "dee"
   })
@@ -167,7 +187,7 @@ test "invitations are withdrawn just when the team loses an owner who could sign
       listed = pat.send(Server.people.list()).filter(it => it.may_change)
       expect listed.map(it => it.id) == model.colleagues.map(it => it.id)
       expect listed.map(account_of) == model.colleagues.map(it => it.account)
-      for gone in model.withdrawn { expect accept(gone.code) fails e and e.code == "bad_code" }
+      for gone in model.withdrawn { expect accept(gone.code) fails e and e.code == "bad-link" }
     }
   })
 }
@@ -183,7 +203,7 @@ fn TeamModel.add(edit self, pat: TestClient, name: Str, added: Account) {
 fn TeamModel.change(edit self, pat: TestClient, place: Int, change: AccountChange) {
   owners_before = @working_owners()
   edit changed = @colleagues[place]
-  match change {
+  told = match change {
     :disable | :enable => {
       changed.account.is_disabled = change is :disable
       pat.send(Server.people.set_disabled(changed.id, changed.account.is_disabled))
@@ -195,8 +215,12 @@ fn TeamModel.change(edit self, pat: TestClient, place: Int, change: AccountChang
   }
 
   if @working_owners() < owners_before {
-    @withdrawn += @colleagues.filter(it => not it.account.has_accepted)
+    waiting = @colleagues.filter(it => not it.account.has_accepted)
+    expect told.map(it => it.name) == waiting.map(it => it.name)
+    @withdrawn += waiting
     @colleagues.retain(it => it.account.has_accepted)
+  } else {
+    expect told.is_empty()
   }
 }
 

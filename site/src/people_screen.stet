@@ -1,7 +1,7 @@
 // The owner's list of accounts. For anyone else the query is refused, and they get the error page.
 import avatar { Avatar }
 import widgets/toasts
-import ../../src/people { Person }
+import ../../src/people { Invitee, Person }
 import ../../src/roles { Role }
 import ./layout { Field }
 import ./shell { Shell }
@@ -11,16 +11,42 @@ table role_label(role: Role) -> Str {
   :owner      => "Owner"
 }
 
+// Whose invitations were withdrawn. The server forgets them, so this outlasts the screen.
+var withdrawn: List<Invitee> = []
+
+fn note_withdrawn(invitees: [Invitee]) {
+  @withdrawn.retain(earlier => not invitees.any(it => it.email == earlier.email))
+  @withdrawn.extend(invitees)
+}
+
 view PeopleScreen() at "/people" in Shell {
   live everyone = await Server.people.list()
 
   <title>"Team"</title>
   <header><hgroup><h1>"Team"</h1><p>"Only the people you invite can sign in."</p></hgroup></header>
+  if not @withdrawn.is_empty() { <WithdrawnNotice/> }
   <div class="with-side">
     <ul class="list">
       for person in @everyone { <PersonRow person={person}/> }
     </ul>
     <InviteForm/>
+  </div>
+}
+
+// It takes the focus, since the button that was pressed may be far down the page.
+view WithdrawnNotice() {
+  <div class="alert warning withdrawn" role="alert" tabindex="-1" autofocus>
+    <div>
+      <p>
+        "These invitations were withdrawn, since an owner was disabled or made front desk. Send again any that you still want."
+      </p>
+      <ul>
+        for invitee in @withdrawn {
+          <li>"{invitee.name} · {role_label(invitee.role)} · {invitee.email}"</li>
+        }
+      </ul>
+    </div>
+    <button class="ghost small end" on.click={@withdrawn = []}>"Dismiss"</button>
   </div>
 }
 
@@ -63,7 +89,7 @@ view AccountButtons(person: Person) {
     <button
       class="ghost small"
       aria-label="Make {person.email} {label}"
-      on.click={await Server.people.set_role(person.id, role)}
+      on.click={note_withdrawn(await Server.people.set_role(person.id, role))}
     >
       "Make {label}"
     </button>
@@ -74,7 +100,7 @@ view AccountButtons(person: Person) {
   <button
     class="ghost small"
     aria-label="{verb} {person.email}"
-    on.click={await Server.people.set_disabled(person.id, not person.is_disabled)}
+    on.click={note_withdrawn(await Server.people.set_disabled(person.id, not person.is_disabled))}
   >
     {verb}
   </button>
