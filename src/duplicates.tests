@@ -127,3 +127,28 @@ test "a stray space or a tablet's apostrophe doesn't make someone a new person" 
     }
   })
 }
+
+test "a country code doesn't make someone a new person" {
+  play(() => {
+    studio = open_studio()
+    (bare, abroad) =
+      (Details { name: "Jo Li" }, Details { name: "Jo Li", phone: "+1 555 010 2030" })
+    aside = enter(studio, abroad, studio.radio)
+    studio.owner.send(Server.corrections.set_aside(aside, "A muddle"))
+    _ = enter(studio, Details { ..bare, phone: "555 010 2030" }, studio.flyer)
+
+    editing = Server.newcomers.update(enter(studio, bare, studio.radio), Edit.of(bare, abroad))
+    expect enter(studio, abroad, studio.radio) fails e and e.message == refusal
+    expect studio.ann.send(editing) fails e and e.message == refusal
+    expect studio.owner.send(Server.corrections.bring_back(aside)) fails e and e.message == refusal
+    _ = enter(studio, Details { ..bare, phone: "010 2030" }, studio.radio)
+    _ = enter(studio, Details { ..abroad, name: "Max Li" }, studio.radio)
+
+    _ = enter(studio, Details { name: "Zoë Hart", phone: "07700 900123" }, studio.flyer)
+    expect enter(
+      studio,
+      Details { name: "Zoë Hart", phone: "+44 7700 900123" },
+      studio.radio,
+    ) fails e and e.message.starts_with("Zoë Hart has already been entered")
+  })
+}
