@@ -79,7 +79,7 @@ pub fn Contact.is_same_person(self, other: Contact) -> Bool {
   spec are_namesakes = names.key(@name) == names.key(other.name)
   spec have_phones = not @phone.is_blank() and not other.phone.is_blank()
   spec have_emails = not @email.is_blank() and not other.email.is_blank()
-  spec share_phone = have_phones and digits(@phone) == digits(other.phone)
+  spec share_phone = have_phones and are_one_number(digits(@phone), digits(other.phone))
   spec share_email = have_emails and other.email.equals_no_case_ascii(@email)
   claim if share_phone or share_email { result == are_namesakes } else { not result }
 
@@ -88,6 +88,11 @@ pub fn Contact.is_same_person(self, other: Contact) -> Bool {
   same_email =
     @email.equals_no_case_ascii(other.email) and not (@email.is_blank() or other.email.is_blank())
   (same_phone or same_email) and names.key(@name) == names.key(other.name)
+}
+
+spec fn are_one_number(one: [u8], other: [u8]) -> Bool {
+  if one.size < 9 or other.size < 9 { return one == other }
+  every back in 1..=9 { one[one.size - back] == other[other.size - back] }
 }
 
 // One line of a newcomer's history.
