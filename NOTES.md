@@ -42,6 +42,7 @@ The records:
 - The front desk may change a newcomer's name. The history gives both names, and Corrections shows nothing.
 - A source can't be given another's name. A renamed source shows its former names. A retired one keeps its people, and isn't offered for new ones.
 - Two entries are duplicates if they have the same name and the same phone or email, and neither is set aside. A phone and an email are both optional. Duplicates that an earlier release let in can still be edited. To bring back an entry whose person has another, first set the other aside.
+- For duplicates, two phones are the same if their last nine digits are. A phone with fewer than nine only matches the very same digits.
 - There is no list of likely duplicates. Any that weren't refused are counted twice until the owner sets one aside.
 - Someone who comes back keeps their first contact and their source, so a join a year later is a late one.
 - Nobody is erased, for now. Their contact details can be blanked, but their history keeps earlier names and the notes from calls.

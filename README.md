@@ -7,6 +7,8 @@ A trial-signup tracker for a fitness studio. It compares where customers come fr
 - **Newcomers** and **Add** are where the front desk enters people and records their visits, joins and declines.
 - **Settings** and **Team** are the owner's. Only an owner can correct a saved source, and the whole team can always see the correction.
 
+A second entry with the same name and the same phone or email is refused, and phones are compared by their last nine digits. A nickname, a difference in accents or an extension isn't noticed.
+
 NOTES.md has the exact rules, and the questions that the brief left open.
 
 ## Starting it
@@ -25,7 +27,7 @@ Open http://127.0.0.1:8081 and sign in with those, as the owner. List your sourc
 - The source that was first entered and every correction stay saved. A correction has its real author and time.
 - A source's former names are all those that it has had, in order.
 - No newcomer or source is deleted. A newcomer is saved with their details. Their source is on the owner's list, and the one that they were entered with wasn't retired then.
-- No entry becomes a duplicate of another, whether it's being entered, edited or brought back. Which spellings of a name or a phone count as the same is only tested.
+- No entry becomes a duplicate of another, whether it's being entered, edited or brought back. Two phones count as the same just if their last nine digits are, or all their digits if either has fewer. Picking the digits out of a phone, and which spellings of a name count as the same, are only tested.
 - No visit, join or decline is before the first contact, and no date is entered later than the studio's today. A join or a decline can be removed, but not overwritten.
 - Every change to someone's dates or details adds a line to their history, and a change of name gives both names. Each line has its real author and time, and is never rewritten. What a line says about a date is only tested.
 

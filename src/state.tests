@@ -240,6 +240,8 @@ test "no entry becomes a duplicate, though one that already is can be edited or 
     (("5551234567", true), ("5551234567", false), false),
     (("5551234567", false), ("555-123-4567", false), true),
     (("5551234567", false), ("5551234567", true), true),
+    (("", false), ("+1 5551234567", false), false),
+    (("+1 5551234567", false), ("+1 555 123 4567", false), true),
   )
   var before = saved_studio()
   put_second(edit before, contact("Jo Li", was.0), was.1)
