@@ -1,0 +1,41 @@
+// The owner has to be able to tell which of the chart's lines is whose.
+import test_tabs { BrowserTab, css }
+import server/scenarios
+import ./main { play }
+import ./scenes { open_studio }
+import ./sources
+
+with scenarios, test_tabs
+
+test "sixteen lines among twenty sources each have a look of their own" {
+  play(() => {
+    studio = open_studio()
+    added = List.filled_by(18, i => studio.owner.send(Server.sources.add("Source {i}")))
+    for number, source_id in [studio.flyer, studio.radio] + added {
+      if number is 5 | 6 | 10 | 13 {
+        studio.owner.send(Server.sources.set_retired(source_id, true))
+      } else {
+        for _ in 0..10 { _ = studio.enter("Someone", source_id, 40) }
+      }
+    }
+
+    tab = studio.ann.open_tab("/")
+    expect tab.count(css(".plot polyline")) == 16 and tab.count(css(".dashed")) == 0
+    expect Set.of(looks(tab).values()).size == 16
+  })
+}
+
+// Reads each source's look from the legend, and checks that the line which it picks out has it too.
+fn looks(tab: BrowserTab) -> Map<Text, Text> {
+  var found = Map<Text, Text>()
+  for i, name in tab.texts(css(".legend p span")) {
+    entry = css(".legend p:nth-of-type({i + 1})")
+    look = tab.attribute(entry, "class") else panic("it has no look")
+    tab.hover(entry)
+    expect tab.count(css(".plot polyline:not(.dimmed)")) == 1
+    expect tab.count(css(".plot polyline.{look.replace(" ", ".")}:not(.dimmed)")) == 1
+    found[name] = look
+  }
+
+  found
+}
