@@ -25,6 +25,40 @@ test "sixteen lines among twenty sources each have a look of their own" {
   })
 }
 
+// A source that has nobody has no line, but still has a place in the list.
+type Gap = Int where 0 <= it <= 3
+data Line { empty_sources_before: Gap, has_joined: Bool, is_recent: Bool }
+type Lines = List<Line> where 2 <= it.size <= 16
+
+test "however the lines are spread among the sources, no two look alike" (lines: Lines) {
+  set_time_limit(5m)
+  play(() => {
+    studio = open_studio()
+    var names: List<Text> = ["Flyer", "Radio"]
+    for line in lines {
+      var source_id = ""
+      for _ in 0..=line.empty_sources_before {
+        name = "Source {names.size}"
+        source_id = studio.owner.send(Server.sources.add(name))
+        names.push(name)
+      }
+
+      id = studio.enter("Someone", source_id, if line.is_recent { 40 } else { 200 })
+      if line.has_joined { studio.record(id, :joined, 40) }
+    }
+
+    all_time = looks(studio.ann.open_tab("/"))
+    recent = looks(studio.ann.open_tab("/?period=quarter"))
+    expect Set.of(all_time.values()).size == lines.size
+    expect Set.of(recent.values()).size == lines.count(it => it.is_recent)
+
+    // The first sixteen sources keep their looks, whichever others are drawn.
+    for name in names[..min(16, names.size)] {
+      if recent.get(name) is some(look) { expect all_time.get(name) == look }
+    }
+  })
+}
+
 // Reads each source's look from the legend, and checks that the line which it picks out has it too.
 fn looks(tab: BrowserTab) -> Map<Text, Text> {
   var found = Map<Text, Text>()
