@@ -53,4 +53,5 @@ The records:
 - A correction gives all of a renamed source's names, as in "Leaflet (formerly Flyer)".
 - An entry that the owner has set aside is left out of the comparison and the call list, and its dates and source can't be changed until it's brought back.
 - A source with fewer than 10 people counted is marked "Few people", and listed after the rest. One is only called clearly ahead of another if their likely ranges (95%) don't meet. Shares are rounded to a whole percent, and of two sources with the same one, the one with more people counted comes first. The verdict only compares the first source with each of the others.
+- With up to 16 lines on the chart, each has a look of its own, and a dashed one has few people. The first 16 sources that were ever listed always keep their looks. A later one borrows a look that's spare, so its own can change as other lines come and go.
 - Logging a call, even one with no answer, moves that person to "Called today" until midnight. People leave the call list after their span's last day.

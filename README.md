@@ -2,7 +2,7 @@
 
 A trial-signup tracker for a fitness studio. It compares where customers come from at equal ages, so a new source isn't judged against one that has had months to ripen.
 
-- **Compare** shows what share of each source's newcomers joined within the span, how much of that could be chance, and how soon they joined. Click a source to see the people behind its fraction.
+- **Compare** shows what share of each source's newcomers joined within the span, how much of that could be chance, and how soon they joined. Click a source to see the people behind its fraction. The chart gives each of up to 16 lines a look of its own, and with more than that, some repeat.
 - **Calls** lists the undecided people who are nearing the end of the span, and who has been called today.
 - **Newcomers** and **Add** are where the front desk enters people and records their visits, joins and declines.
 - **Settings** and **Team** are the owner's. Only an owner can correct a saved source, and the whole team can always see the correction.

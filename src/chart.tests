@@ -25,6 +25,18 @@ test "sixteen lines among twenty sources each have a look of their own" {
   })
 }
 
+const styles: Str = embed "../site/src/ripening_chart.css"
+
+// A scene has no style sheet, so it only sees the looks' names.
+test "each of the sixteen looks has a color of its own" {
+  colors = List.filled_by(16, look => {
+    rule = styles.cut_text(".series-{look} \{ --series: #").1 else panic("it has no color")
+    Text(rule.first_bytes(6))
+  })
+
+  expect Set.of(colors).size == 16
+}
+
 // A source that has nobody has no line, but still has a place in the list.
 type Gap = Int where 0 <= it <= 3
 data Line { empty_sources_before: Gap, has_joined: Bool, is_recent: Bool }
@@ -47,7 +59,10 @@ test "however the lines are spread among the sources, no two look alike" (lines:
       if line.has_joined { studio.record(id, :joined, 40) }
     }
 
-    all_time = looks(studio.ann.open_tab("/"))
+    tab = studio.ann.open_tab("/")
+    for part in [".plot", ".legend"] { expect tab.count(css("{part} .dashed")) == lines.size }
+
+    all_time = looks(tab)
     recent = looks(studio.ann.open_tab("/?period=quarter"))
     expect Set.of(all_time.values()).size == lines.size
     expect Set.of(recent.values()).size == lines.count(it => it.is_recent)
@@ -67,7 +82,8 @@ fn looks(tab: BrowserTab) -> Map<Text, Text> {
     look = tab.attribute(entry, "class") else panic("it has no look")
     tab.hover(entry)
     expect tab.count(css(".plot polyline:not(.dimmed)")) == 1
-    expect tab.count(css(".plot polyline.{look.replace(" ", ".")}:not(.dimmed)")) == 1
+    expect tab.count(css(".plot polyline.{look}:not(.dimmed)")) == 1
+    expect tab.count(css(".plot .beads:not(.dimmed)")) == tab.count(css(".legend .{look} .beads"))
     found[name] = look
   }
 

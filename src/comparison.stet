@@ -15,7 +15,7 @@ const enough_people = 10
 // `share` is none while nobody is old enough to count.
 pub data SourceFigures {
   key id: Text,
-  number: Int,  // This never changes, so nor does the source's color in the chart.
+  number: Int,  // This never changes, so the chart picks the source's look by it.
   name: Text,
   is_retired: Bool,
   tally: Tally,

@@ -6,16 +6,19 @@
 .days input { flex: none; width: calc(100% + 1rem); max-width: none; margin-inline: -0.5rem }
 
 svg { width: 100%; height: 15rem; overflow: visible }
-line, polyline { vector-effect: non-scaling-stroke }
+line, polyline, path { vector-effect: non-scaling-stroke }
 .grid { stroke: var(--border) }
 .cursor { stroke: var(--muted-foreground) }
 polyline { fill: none; stroke: var(--series); stroke-width: 2.5; stroke-linejoin: round }
 .dashed { stroke-dasharray: 4 5; stroke-width: 1.5 }
+path.beads { stroke: var(--series); stroke-width: 9; stroke-linecap: round }
 .dimmed { opacity: 0.15 }
 
 .legend { flex: 1 1 12rem }
 .legend p { display: flex; align-items: center; gap: 0.5rem; padding-block: 0.3rem }
-.legend p::before { content: ""; flex: none; width: 0.7rem; height: 0.7rem; border-radius: 50%; background: var(--series) }
+.sample { flex: none; display: grid; place-content: center; width: 1.75rem; height: 3px; background: var(--series) }
+.sample.dashed { height: 2px; background: repeating-linear-gradient(to right, var(--series) 0 4px, transparent 4px 8px) }
+.sample.beads::before { content: ""; width: 9px; height: 9px; border-radius: 50%; background: var(--series) }
 .legend strong { margin-inline-start: auto; font-variant-numeric: tabular-nums }
 
 .series-0 { --series: #7165e8 }
@@ -26,3 +29,11 @@ polyline { fill: none; stroke: var(--series); stroke-width: 2.5; stroke-linejoin
 .series-5 { --series: #8a9a1b }
 .series-6 { --series: #c8402f }
 .series-7 { --series: #8b8178 }
+.series-8 { --series: #2563d8 }
+.series-9 { --series: #d4aa00 }
+.series-10 { --series: #2fa52f }
+.series-11 { --series: #c040d8 }
+.series-12 { --series: #14b8c8 }
+.series-13 { --series: #99602a }
+.series-14 { --series: #f58a7a }
+.series-15 { --series: #5c7890 }

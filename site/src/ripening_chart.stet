@@ -6,6 +6,7 @@ pub view RipeningChart(sources: List<SourceFigures>, span: Int) {
   var chosen_day: Int? = none
   var pointed_at: Text? = none
   live day = min(@chosen_day else span, span)
+  live looks = choose_looks(sources.map(it => it.number))
 
   // The top of the scale is a multiple of 20, so that each quarter of it is a round number.
   live top = max(20, (sources.map(it => it.share?.percent else 0).max() else 0).ceil_div(20) * 20)
@@ -30,13 +31,22 @@ pub view RipeningChart(sources: List<SourceFigures>, span: Int) {
             <line class="grid" x1="0" x2={span} y1={@top * quarter / 4} y2={@top * quarter / 4}/>
           }
           <line class="cursor" x1={@day} x2={@day} y1="0" y2={@top}/>
-          for source in sources {
+          for i, source in sources {
+            look = @looks[i]
+            is_dimmed = @pointed_at is some(id) and id != source.id
             <polyline
-              class="series-{source.number % colors}"
+              class="series-{look}"
               class.dashed={not source.has_enough}
-              class.dimmed={@pointed_at is some(id) and id != source.id}
+              class.dimmed={is_dimmed}
               points={points(source.percent_by_day, @top)}
             />
+            if has_beads(look) {
+              <path
+                class="beads series-{look}"
+                class.dimmed={is_dimmed}
+                d={beads(source.percent_by_day, @top)}
+              />
+            }
           }
         </svg>
         <div class="days">
@@ -54,12 +64,18 @@ pub view RipeningChart(sources: List<SourceFigures>, span: Int) {
       </div>
       <div class="legend">
         <h3>"Joined by day {@day}"</h3>
-        for source in sources {
+        for i, source in sources {
+          look = @looks[i]
           <p
-            class="series-{source.number % colors}"
+            class="series-{look}"
             on.pointerenter={@pointed_at = source.id}
             on.pointerleave={@pointed_at = none}
           >
+            <i
+              class="sample"
+              class.beads={has_beads(look)}
+              class.dashed={not source.has_enough}
+            ></i>
             <span>{source.name}</span>" "<strong>"{source.percent_by_day[@day]}%"</strong>
           </p>
         }
@@ -68,8 +84,34 @@ pub view RipeningChart(sources: List<SourceFigures>, span: Int) {
   </section>
 }
 
-const colors = 8
+const look_count = 16
+
+// A source's look is its number, so that it's the same on every chart. Those whose numbers are too
+// high borrow the looks that this chart leaves spare.
+fn choose_looks(numbers: [Int]) -> List<Int> {
+  spare = List.filled_by(look_count, look => Int(look)).filter(look => not numbers.has(look))
+  numbers.map(number => {
+    if number < look_count { return number }
+    earlier_borrowers = numbers.count(other => look_count <= other < number)
+    spare.get(earlier_borrowers) else number % look_count
+  })
+}
+
+expect choose_looks([19, 0, 16, 2]) == [3, 0, 1, 2]
+expect choose_looks(List.filled_by(18, number => Int(number)))[15..] == [15, 0, 1]
+
+// Sixteen colors alone would be too alike.
+fn has_beads(look: Int) -> Bool { look >= look_count / 2 }
 
 fn points(percents: [Int], top: Int) -> Text {
   List.filled_by(percents.size, day => "{day},{top - percents[day]}").join(" ")
 }
+
+// Each bead is a stroke of no length, which stays round however the chart is stretched.
+fn beads(percents: [Int], top: Int) -> Text {
+  days = List.filled_by(7, sixth => (percents.size - 1) * sixth / 6)
+  days.map(day => "M{day},{top - percents[day]}h0").join(" ")
+}
+
+expect beads([0, 0, 5, 5, 10, 10, 20], 20)
+  == "M0,20h0 M1,20h0 M2,15h0 M3,15h0 M4,10h0 M5,10h0 M6,0h0"
