@@ -74,6 +74,30 @@ test "however the lines are spread among the sources, no two look alike" (lines:
   })
 }
 
+test "the scale stays beside its lines, however tall the legend is" {
+  set_time_limit(2m)
+  test_tabs.browser_only()
+  play(() => {
+    studio = open_studio()
+    tab = studio.ann.open_tab("/")
+    for number in 0..16 {
+      _ = studio.enter("Someone", studio.owner.send(Server.sources.add("Source {number}")), 40)
+      if number % 5 != 0 { continue }
+      tab.reload()
+      for width in [1280, 390] {
+        tab.resize(width, 800)
+        (plot, labels) =
+          (tab.bounding_box(css(".plot svg")), tab.bounding_boxes(css(".scale span")))
+        expect labels.size == 5
+        for quarter, label in labels {
+          grid_line = plot.y + plot.height * F64(quarter) / 4.0
+          expect label.y <= grid_line <= label.y + label.height
+        }
+      }
+    }
+  })
+}
+
 // Reads each source's look from the legend, and checks that the line which it picks out has it too.
 fn looks(tab: BrowserTab) -> Map<Text, Text> {
   var found = Map<Text, Text>()
