@@ -19,6 +19,7 @@ Open http://127.0.0.1:8081 and sign in with those, as the owner. List your sourc
 
     stet prove --thorough
     stet test --thorough --scripts
+    stet test --browser src/chart.tests --only scale   # This one needs Chromium's layout.
 
 ## What's proved and what's tested
 

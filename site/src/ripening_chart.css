@@ -1,4 +1,4 @@
-.ripening { display: flex; flex-wrap: wrap; gap: 1rem 2.5rem; margin-top: 0.5rem }
+.ripening { display: flex; flex-wrap: wrap; align-items: start; gap: 1rem 2.5rem; margin-top: 0.5rem }
 .plot { flex: 4 1 20rem; display: grid; grid-template-columns: auto minmax(0, 1fr); gap: 0.5rem 0.75rem }
 .scale, .days { color: var(--muted-foreground); font-size: 0.75rem; line-height: 1 }
 .scale { display: grid; align-content: space-between; margin-block: -0.5em; text-align: end }
