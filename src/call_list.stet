@@ -155,7 +155,7 @@ spec fn should_be_called(db: State, id: Str, today: Date) -> Bool {
     and db.contact_of(id)?.wants_no_calls == false
 }
 
-spec fn wants_peace(db: State, id: Str) -> Bool {
+pub spec fn wants_peace(db: State, id: Str) -> Bool {
   db.contact_of(id)?.wants_no_calls == true
     or db.leads.row(id)?.dates.joined is not none
     or db.leads.row(id)?.dates.declined is not none

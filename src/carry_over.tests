@@ -15,9 +15,8 @@ fn enter_uncalled(studio: TestStudio, name: Str, age: Int) -> Text {
   studio.ann.send(Server.newcomers.add(details, studio.flyer, days_ago(age), false))
 }
 
-// There's no way yet to say which entry is kept.
-fn set_aside(studio: TestStudio, id: Str, _kept_id: Str) {
-  studio.owner.send(Server.corrections.set_aside(id, "Entered twice"))
+fn set_aside(studio: TestStudio, id: Str, kept_id: Text?) {
+  studio.owner.send(Server.corrections.set_aside(id, "Entered twice", kept_id))
 }
 
 fn to_call(studio: TestStudio) -> List<Text> {

@@ -4,6 +4,8 @@ import fields
 import server/backend { Tx, User }
 import ./access
 import ./account
+import ./call_list { wants_peace }
+import ./carry_over
 import ./duplicates
 import ./history
 import ./lead { Correction, Lead }
@@ -46,7 +48,36 @@ export mutation correct_source(
   db.leads.put(id, lead)
 }
 
-export mutation set_aside(user: User, edit db: State, edit tx: Tx, id: Text, reason: Reason) {
+// If the entry is a duplicate, `kept_id` may name the one that's kept.
+export mutation set_aside(
+  user: User,
+  edit db: State,
+  edit tx: Tx,
+  id: Text,
+  reason: Reason,
+  kept_id: Text? = none,
+) {
+  claim if succeeds and kept_id is some(kept) { carry_over.has_taken(old db, db, id, kept) }
+  claim if succeeds { db.leads.row(id)?.is_set_aside == true }
+  claim if (old db).is_whole() and (old db).is_active(id) and access.is_owner(user) {
+    fails
+      == (kept_id is some(kept)
+        and not carry_over.may_keep(old db, id, kept, (old db).today(old tx.now)))
+  }
+
+  // Nobody is called after deciding or asking not to be, whichever entry that was saved on.
+  claim if succeeds and kept_id is some(kept) {
+    if wants_peace(old db, id) or wants_peace(old db, kept) { wants_peace(db, kept) }
+  }
+
+  // An entry that wasn't named takes nothing.
+  claim every other: Text {
+    if other != id and kept_id != other {
+      db.leads.row(other) == (old db).leads.row(other)
+        and db.contact_of(other) == (old db).contact_of(other)
+    }
+  }
+
   access.permit(user, :set_aside)
   db.leads.put(id, Lead { ..access.lead_to_change(db, user, id), is_set_aside: true })
   history.note(edit db, edit tx, id, :set_aside(reason.trim()))

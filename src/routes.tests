@@ -14,7 +14,7 @@ data Typed { is_jo: Bool, has_phone: Bool, wants_no_calls: Bool }
 data Arrival { typed: Typed, origin: Origin, age: Few }
 
 type Deed = retype(Typed) | join | decline | call | correct | set_aside | bring_back
-type Step = enter(Arrival) | deed(Few, Deed) | set_span(Few) | next_day | restart
+type Step = enter(Arrival) | deed(Few, Deed) | keep(Few, Few) | set_span(Few) | next_day | restart
 type Steps = List<Step> where 8 <= it.size <= 20
 
 data Person {
@@ -24,7 +24,7 @@ data Person {
   first_day: Int,
   joined_day: Int? = none,
   called_day: Int? = none,
-  has_declined: Bool = false,
+  declined_day: Int? = none,
   is_aside: Bool = false,
 }
 
@@ -68,6 +68,18 @@ fn Model.take_step(edit self, desk: TestStudio, step: Step) {
         @people[index] = changed
       } else {
         expect send(desk, @people[index], deed, @today) fails e and e.kind is :invalid
+      }
+    }
+    :keep(kept_choice, duplicate_choice) => {
+      (kept, duplicate) = (kept_choice % @people.size, duplicate_choice % @people.size)
+      keeping =
+        Server.corrections.set_aside(@people[duplicate].id, "Entered twice", @people[kept].id)
+      if @people[kept].kept_over(@people[duplicate]) is some(changed) {
+        desk.owner.send(keeping)
+        @people[kept] = changed
+        @people[duplicate].is_aside = true
+      } else {
+        expect desk.owner.send(keeping) fails e and e.kind is :invalid
       }
     }
     :set_span(extra_days) => {
@@ -114,12 +126,31 @@ fn Model.after(self, person: Person, deed: Deed) -> Person? {
     }
     _ if person.is_aside => none
     :join if person.joined_day is none => Person { ..person, joined_day: @today }
-    :decline if person.is_undecided() => Person { ..person, has_declined: true }
+    :decline if person.is_undecided() => Person { ..person, declined_day: @today }
     :call => Person { ..person, called_day: @today }
     :correct => Person { ..person, origins: person.origins + [person.origin().other()] }
     :set_aside => Person { ..person, is_aside: true }
     else => none
   }
+}
+
+// What this person's entry becomes when it's the one that's kept, or none if that has to be
+// refused.
+fn Person.kept_over(self, duplicate: Person) -> Person? {
+  if @id == duplicate.id or @is_aside or duplicate.is_aside { return none }
+  var kept = copy self
+  if duplicate.typed.wants_no_calls { kept.typed.wants_no_calls = true }
+  if @is_undecided() and duplicate.declined_day is some(day) {
+    if day < @first_day { return none }
+    kept.declined_day = day
+  }
+
+  if @joined_day is none and duplicate.joined_day is some(day) {
+    if day < (@declined_day else @first_day) { return none }
+    kept.joined_day = day
+  }
+
+  kept
 }
 
 fn Model.entries_of(self, typed: Typed, but: Str = "") -> Int {
@@ -188,4 +219,4 @@ fn Origin.other(self) -> Origin {
 
 fn Person.origin(self) -> Origin { @origins[@origins.size - 1] }
 
-fn Person.is_undecided(self) -> Bool { @joined_day is none and not @has_declined }
+fn Person.is_undecided(self) -> Bool { @joined_day is none and @declined_day is none }
