@@ -1,7 +1,7 @@
 # Notes
 
 ## Open questions for the owner
-- **Should "don't call me" or a join carry over from an entry that's set aside?** Neither does. If the entry that's kept doesn't say so too, that person is called, or counted as not joining. The alternative is to merge the two entries.
+None.
 
 ## Rules that must always hold
 Who may see and do what:
@@ -21,6 +21,7 @@ The call list:
 - It has every undecided person who is nearing the end of the span, unless they've asked not to be called.
 - Each of them is on just one of its two parts.
 - Nobody who has joined, declined or asked not to be called is on it.
+- Naming a kept entry leaves it off the list if either entry had joined, declined or asked not to be called, and never changes its source or first contact.
 
 The records:
 - Only an owner can correct a saved source.
@@ -52,6 +53,9 @@ The records:
 - A correction needs a reason, may choose a retired source, and moves the person's figures to their new source.
 - A correction gives all of a renamed source's names, as in "Leaflet (formerly Flyer)".
 - An entry that the owner has set aside is left out of the comparison and the call list, and its dates and source can't be changed until it's brought back.
+- In setting an entry aside, the owner may name the one that's kept, which has to be another that isn't set aside. That takes the duplicate's request not to be called, its decline if the kept entry is undecided, and its join if the kept entry has none. So it can take both a decline and a later join. Nothing else about it changes, and with no kept entry nothing is carried over.
+- If the rules for dates refuse a date that would be taken, the whole step is refused, with that date and the reason. That includes a join that's earlier than the kept entry's decline.
+- Both histories name the other entry, as it was called then, and link to it. The kept one's has a line for each thing that it took. Bringing the duplicate back takes nothing away, so a join is then on both.
 - A source with fewer than 10 people counted is marked "Few people", and listed after the rest. One is only called clearly ahead of another if their likely ranges (95%) don't meet. Shares are rounded to a whole percent, and of two sources with the same one, the one with more people counted comes first. The verdict only compares the first source with each of the others.
 - With up to 16 lines on the chart, each has a look of its own, and a dashed one has few people. The first 16 sources that were ever listed always keep their looks. A later one borrows a look that's spare, so its own can change as other lines come and go.
 - Logging a call, even one with no answer, moves that person to "Called today" until midnight. People leave the call list after their span's last day.

@@ -32,6 +32,11 @@ Open http://127.0.0.1:8081 and sign in with those, as the owner. List your sourc
 - No visit, join or decline is before the first contact, and no date is entered later than the studio's today. A join or a decline can be removed, but not overwritten.
 - Every change to someone's dates or details adds a line to their history, and a change of name gives both names. Each line has its real author and time, and is never rewritten. What a line says about a date is only tested.
 
+**Proved of setting an entry aside** (src/corrections.stet, src/carry_over.stet):
+- The kept entry takes the duplicate's request not to be called, its decline if the kept entry is undecided, and its join if it has none. Its source, first contact and other dates and details stay as they are, and so do everyone else's.
+- So if either entry had joined, declined or asked not to be called, the kept one has afterward, which keeps it off the call list.
+- Naming a kept entry is refused just if that's missing, the same entry or set aside, or if a date that it would take is before its first contact, before 2000 or after today, or is a join before its decline.
+
 **Proved of what the screens are sent:**
 - *The comparison* (src/comparison.stet) is never refused to anyone on the team. Each person in the period who isn't set aside is in exactly one row, that of their corrected source, and is judged at the span that's shown. Every source has one row, unless it's retired and has nobody in the period. Those with 10 or more people counted come first, and within each group the higher percentage does. A source's own page lists just the people in its row.
 - *The fraction* (src/cohort.stet) has on the bottom exactly those who are at least as old as the span, and on top exactly those of them who joined within it. Adding someone newer than the span changes neither number. Once a group is all counted, neither does the passing of time, or a join on a later day. A join on someone's last day, or one that's entered late, still can.
@@ -44,13 +49,13 @@ Open http://127.0.0.1:8081 and sign in with those, as the owner. List your sourc
 **Where the proofs stop:**
 - They end at the reply, and at the choice of sources for the verdict. The verdict's wording and all that the page draws are only tested.
 - They take the studio's today as given. Working it out from the time zone is only tested.
-- They go by entries, and not by people. So they don't stop the front desk from putting another name on an entry, or a call to someone who only asked for none on an entry that's set aside (see NOTES.md).
+- They go by entries, and not by people. So they don't stop the front desk from putting another name on an entry, or a call to someone who only asked for none on an entry that was set aside with no kept entry named, or after it was set aside.
 - They trust Stet's store and sign-in, and say nothing of a call that panics.
 - The rules about changes don't reach back to what an earlier release saved, so a duplicate that it let in is still counted. A new release only checks, as it starts, that each newcomer's details and sources are there.
 
 **Checked on every change, but not proved:** only an owner can set a colleague's name.
 
-**Only tested:** that a fair change is accepted and saves what was typed; that a logged call always moves someone to "Called today"; the rest of a call's card and of a newcomer's page; the chart, search and spreadsheet; that a source can't be given another's name; that a correction's author keeps their name; that only an owner manages the team; that waiting invitations are withdrawn just when an owner who can sign in is disabled or demoted; and that outsiders learn nothing of a newcomer, nor the front desk of a colleague's address. src/routes.tests plays generated days on the server and on a plain list, and src/people.tests does so with changes to the team. src/state.tests breaks each saved rule on purpose. The other scenes in src/ read the figures back from the page, and try out-of-date screens, people acting at once, lost replies and restarts. test/many_newcomers.py enters 3,000 people into the built server, recounts them and times the longest searches.
+**Only tested:** that a fair change is accepted and saves what was typed; that both histories name the other entry when one is kept, and what a refusal says; that a logged call always moves someone to "Called today"; the rest of a call's card and of a newcomer's page; the chart, search and spreadsheet; that a source can't be given another's name; that a correction's author keeps their name; that only an owner manages the team; that waiting invitations are withdrawn just when an owner who can sign in is disabled or demoted; and that outsiders learn nothing of a newcomer, nor the front desk of a colleague's address. src/routes.tests plays generated days on the server and on a plain list, and src/people.tests does so with changes to the team. src/state.tests breaks each saved rule on purpose. The other scenes in src/ read the figures back from the page, and try out-of-date screens, people acting at once, lost replies and restarts. test/many_newcomers.py enters 3,000 people into the built server, recounts them and times the longest searches.
 
 ## Reading the code
 

@@ -10,6 +10,10 @@ pub type Status = undecided | joined | declined
 pub type CallResult = spoke | left_message | no_answer
 pub CallResult is Json
 
+// Another newcomer's entry, with the name that it had at the time.
+pub data OtherEntry { id: Text, name: Text }
+pub OtherEntry is Json
+
 pub type Happening =
   | entered(source_name: Text)
   | renamed(was: Text, now: Text)
@@ -20,5 +24,9 @@ pub type Happening =
   | called(outcome: CallResult, note: Text)
   | set_aside(reason: Text)
   | restored
+  | duplicate_of(kept: OtherEntry)
+  | kept_over(duplicate: OtherEntry)
+  | took_date(milestone: Milestone, day: Date)
+  | took_no_calls
 
 pub Happening is Json

@@ -7,10 +7,12 @@ import ../share/happenings { CallResult, Milestone }
 import ./account { joined, signed_in }
 import ./call_list
 import ./comparison
+import ./corrections
 import ./dates
 import ./main { play }
 import ./newcomers
 import ./people { invited }
+import ./profile
 import ./sources
 import ./studio
 
@@ -45,7 +47,7 @@ test "neither a stranger nor someone who has left can tell that a newcomer was e
     _ = owner.send(Server.people.set_disabled(leaver_id, true))
     change_settings(owner)
     flyer = owner.send(Server.sources.add("Flyer"))
-    work_the_desk(owner, "noor", flyer)
+    _ = work_the_desk(owner, "noor", flyer)
     mia = Details { name: "Mia", phone: "555 010 2030", email: "mia@example.com" }
     entering = Server.newcomers.add(mia, flyer, owner.send(Server.studio.current()).today, true)
     _ = worlds.secretly(
@@ -80,7 +82,8 @@ fn set_up_users(name: Str) -> Customer {
   (leaver, leaver_id) = invited("left-{name}", :owner)
   _ = owner.send(Server.people.set_disabled(leaver_id, true))
   change_settings(owner)
-  work_the_desk(desk, name, owner.send(Server.sources.add(name)))
+  id = work_the_desk(desk, name, owner.send(Server.sources.add(name)))
+  set_a_duplicate_aside(desk, owner, id)
   Customer {
     people: [copy desk],
     staff: [owner],
@@ -100,7 +103,8 @@ fn change_settings(owner: TestClient) {
   _ = owner.send(Server.studio.set_zone(Edit.of(saved.zone, "Europe/Oslo")))
 }
 
-fn work_the_desk(desk: TestClient, name: Str, source_id: Str) {
+// Returns the newcomer's id.
+fn work_the_desk(desk: TestClient, name: Str, source_id: Str) -> Text {
   entered = Details { name, phone: "555 010 2030", email: "{name}@example.org", note: name }
   today = desk.send(Server.studio.current()).today
   id = desk.send(Server.newcomers.add(entered, source_id, today, true))
@@ -110,4 +114,15 @@ fn work_the_desk(desk: TestClient, name: Str, source_id: Str) {
     desk.send(Server.dates.record(id, milestone, today))
     desk.send(Server.dates.take_back(id, milestone, today))
   }
+
+  id
+}
+
+// The two end up with the same details, so that the test's copy of an Edit fits either.
+fn set_a_duplicate_aside(desk: TestClient, owner: TestClient, kept_id: Str) {
+  kept = desk.send(Server.profile.of(kept_id))
+  entered = Details { ..kept.details, name: "{kept.details.name}-again" }
+  id = desk.send(Server.newcomers.add(entered, kept.source.source_id, kept.today, true))
+  owner.send(Server.corrections.set_aside(id, "Entered twice", kept_id))
+  _ = desk.send(Server.newcomers.update(id, Edit.of(entered, kept.details)))
 }

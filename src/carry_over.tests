@@ -1,3 +1,6 @@
+import calls { Edit }
+import tasks
+import test_tabs { css }
 import server/scenarios
 import ../share/details { Details }
 import ./call_list
@@ -6,7 +9,10 @@ import ./comparison
 import ./corrections
 import ./main { play }
 import ./newcomers
+import ./people { invited }
+import ./profile
 import ./scenes { TestStudio, days_ago, open_studio }
+import ./studio
 
 with scenarios
 
@@ -51,5 +57,130 @@ test "a duplicate's join counts for the kept entry, unless that has its own" {
     expect rows.map(it => it.name) == ["Radio", "Flyer"]
     expect rows[0].tally == cohort.Tally { joined, counted: 1, joined_late, too_new: 0 }
     expect rows[1].tally == cohort.Tally { joined: 0, counted: 0, joined_late: 0, too_new: 0 }
+  })
+}
+
+test "with no kept entry, nothing is carried over" {
+  play(() => {
+    studio = open_studio()
+    _ = studio.enter("Katherine Lund", studio.flyer, 25)
+    set_aside(studio, enter_uncalled(studio, "Kate Lund", 25), none)
+    expect to_call(studio) == ["Katherine Lund: 5"]
+  })
+}
+
+test "both histories name the other entry, and the kept one's shows just what it took"
+    with test_tabs {
+  play(() => {
+    studio = open_studio()
+    katherine = studio.enter("Katherine Lund", studio.radio, 25)
+    for name in ["Kate Lund", "Katie Lund"] {
+      id = enter_uncalled(studio, name, 20)
+      studio.record(id, :visited, 15)
+      studio.record(id, :declined, 10)
+      studio.record(id, :joined, 5)
+      set_aside(studio, id, katherine)
+    }
+
+    tab = studio.ann.open_tab("/newcomers/{katherine}")
+    expect tab.is_visible("Asked not to be called")
+      and tab.is_visible("Radio · first contact Feb 4, 2027")
+    expect tab.texts(css(".history .note")) == [
+      "Kept this entry in place of its duplicate, Katie Lund",
+      "Took the duplicate's request not to be called",
+      "Took the duplicate's join on Feb 24, 2027",
+      "Took the duplicate's decline on Feb 19, 2027",
+      "Kept this entry in place of its duplicate, Kate Lund",
+      "Entered, with the source Radio",
+    ]
+    expect tab.texts(css(".history small"))[..5].all(it => it.starts_with("Owner · Mar 1, 2027"))
+
+    tab.click(css(".history li:nth-child(5) a"))
+    expect tab.texts(css("h1")) == ["Kate Lund"]
+    expect tab.texts(css(".history .note"))[..2] == [
+      "Marked this entry as a duplicate of Katherine Lund",
+      "Set this entry aside: Entered twice",
+    ]
+  })
+}
+
+// ## Refusals
+
+// Returns why the owner is refused, and checks that neither entry nor history has changed.
+fn why_refused(studio: TestStudio, id: Text, kept_id: Text) -> Text {
+  pages = [id, kept_id].map(it => studio.ann.send(Server.profile.of(it)))
+  set_aside(studio, id, kept_id) catch e {
+    expect [id, kept_id].map(it => studio.ann.send(Server.profile.of(it))) == pages
+    return e.message
+  }
+
+  panic("it wasn't refused")
+}
+
+test "a date before the kept entry's first contact refuses the whole step" {
+  milestone = each(Milestone.joined, Milestone.declined)
+  play(() => {
+    studio = open_studio()
+    (sam, samuel) =
+      (studio.enter("Sam Oh", studio.radio, 20), enter_uncalled(studio, "Samuel Oh", 38))
+    studio.record(samuel, milestone, 25)
+    expect why_refused(studio, samuel, sam)
+      == "The kept entry can't be marked as {milestone.name} on Feb 4, 2027. That's before their first contact, on Feb 9, 2027."
+    set_aside(studio, sam, samuel)
+  })
+}
+
+test "a join is refused if it's before the kept entry's decline, or hasn't come" {
+  play(() => {
+    studio = open_studio()
+    sam = studio.enter("Sam Oh", studio.radio, 20)
+    studio.record(sam, :declined, 5)
+    expect why_refused(studio, studio.enter_joiner("Samuel Oh", studio.flyer, 6, 0), sam)
+      .contains("joined on Feb 23, 2027. They declined after that, on Feb 24, 2027.")
+
+    // It's still the day before in Honolulu.
+    sammy = studio.enter_joiner("Sammy Oh", studio.flyer, 6, 6)
+    _ = studio.owner.send(Server.studio.set_zone(Edit.of(none, "Pacific/Honolulu")))
+    expect why_refused(studio, sammy, sam)
+      .ends_with("joined on Mar 1, 2027. That day hasn't come yet.")
+  })
+}
+
+test "only an owner can name a kept entry, and only another one that isn't set aside" {
+  play(() => {
+    studio = open_studio()
+    (sam, samuel) =
+      (studio.enter("Sam Oh", studio.radio, 20), enter_uncalled(studio, "Samuel Oh", 38))
+    expect studio.ann.send(Server.corrections.set_aside(samuel, "Entered twice", sam)) fails e
+      and e.kind is :forbidden
+    expect set_aside(studio, samuel, "unknown") fails e and e.kind is :not_found
+    for id in [sam, samuel] {
+      expect studio.ann.send(Server.profile.of(id)).history.size == 1
+    }
+
+    expect why_refused(studio, samuel, samuel) == "Choose another entry to keep."
+    set_aside(TestStudio { ..studio, owner: invited("bob", :owner).0 }, sam, none)
+    expect why_refused(studio, samuel, sam)
+      == "Sam Oh has been set aside. Choose another entry to keep."
+  })
+}
+
+test "if two owners each keep the entry that the other sets aside, one of them is refused" {
+  play(() => {
+    studio = open_studio()
+    owners = [studio.owner, invited("bob", :owner).0]
+    ids = [
+      enter_uncalled(studio, "Sam Oh", 25),
+      studio.enter_joiner("Samuel Oh", studio.radio, 25, 3),
+    ]
+    first = each(0..2)
+    replies = tasks.map_index(2, i => {
+      (id, kept_id) = (ids[(first + i) % 2], ids[(first + i + 1) % 2])
+      owners[i].post_call(Server.corrections.set_aside(id, "Entered twice", kept_id))
+    })
+
+    expect replies.count(reply => reply.status() == 200) == 1
+    left = ids.map(id => studio.ann.send(Server.profile.of(id))).filter(it => not it.is_set_aside)
+    expect left is [kept] and kept.status is :joined and kept.details.wants_no_calls
   })
 }

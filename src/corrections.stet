@@ -81,6 +81,7 @@ export mutation set_aside(
   access.permit(user, :set_aside)
   db.leads.put(id, Lead { ..access.lead_to_change(db, user, id), is_set_aside: true })
   history.note(edit db, edit tx, id, :set_aside(reason.trim()))
+  if kept_id is some(kept) { carry_over.to_kept(user, edit db, edit tx, id, kept) }
 }
 
 export mutation bring_back(user: User, edit db: State, edit tx: Tx, id: Text) {

@@ -18,22 +18,24 @@ export mutation record(
   day: Date,
 ) {
   var lead = access.lead_to_change(db, user, id)
-  check_day(day, db.today(tx.now))
-  if day < lead.dates.first_contact {
-    fail calls.invalid(
-      "That's before their first contact, on {in_words(lead.dates.first_contact)}."
-    )
-  }
-
-  if clash(lead.dates, milestone, day) is some(reason) { fail calls.invalid(reason) }
-  match milestone {
-    :visited => lead.dates.visits.push(day)
-    :joined => lead.dates.joined = day
-    :declined => lead.dates.declined = day
-  }
-
+  add_to(edit lead.dates, milestone, day, db.today(tx.now))
   db.leads.put(id, lead)
   history.note(edit db, edit tx, id, :recorded(milestone, day))
+}
+
+// Fails if the rules for dates refuse that day.
+pub fn add_to(edit dates: Timeline, milestone: Milestone, day: Date, today: Date) {
+  check_day(day, today)
+  if day < dates.first_contact {
+    fail calls.invalid("That's before their first contact, on {in_words(dates.first_contact)}.")
+  }
+
+  if clash(dates, milestone, day) is some(reason) { fail calls.invalid(reason) }
+  match milestone {
+    :visited => dates.visits.push(day)
+    :joined => dates.joined = day
+    :declined => dates.declined = day
+  }
 }
 
 // A saved date is never overwritten, since whoever is typing may not have seen it.
@@ -99,4 +101,4 @@ pub fn check_day(day: Date, today: Date) {
   if day.year < 2000 { fail calls.invalid("That's too long ago. Check the year.") }
 }
 
-fn in_words(day: Date) -> Text { zone.format("%b %-d, %Y", day.start_of_day()) }
+pub fn in_words(day: Date) -> Text { zone.format("%b %-d, %Y", day.start_of_day()) }

@@ -150,9 +150,12 @@ pub fn edits_are_noted(before: State, after: State, reader: Reader) -> Bool {
     was = old_contact.read(reader) else return false
     contact = new_contact.read(reader) else return false
     same_details = (Contact { ..contact, name: was.name }) == was
+    only_stops_calls = contact == (Contact { ..was, wants_no_calls: true })
     (contact.name == was.name
         or adds_line(before, after, reader, id, :renamed(was.name, contact.name)))
-      and (same_details or adds_line(before, after, reader, id, :details_changed))
+      and (same_details
+        or adds_line(before, after, reader, id, :details_changed)
+        or (only_stops_calls and adds_line(before, after, reader, id, :took_no_calls)))
   })
 }
 

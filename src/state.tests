@@ -208,6 +208,20 @@ test "any other edit takes a new line too, and an old one won't do" {
   expect who_may_edit(contact("Al Li", ""), [renamed, :details_changed]) == [:front_desk, :owner]
 }
 
+test "a line about taking a request for no calls covers that edit, and no other" {
+  uncalled = Contact {
+    name: "Jo Li",
+    phone: "5551234567",
+    email: "",
+    note: "",
+    wants_no_calls: true,
+  }
+
+  expect who_may_edit(Private(team, uncalled), [:took_no_calls]) == [:front_desk, :owner]
+  expect who_may_edit(Private(team, uncalled), []) == []
+  expect who_may_edit(Private(team, Contact { ..uncalled, phone: "" }), [:took_no_calls]) == []
+}
+
 fn put_second(edit db: State, person: Private<Contact>, is_set_aside: Bool = false) {
   dates = Timeline { first_contact: january(20) }
   db.leads.put("2", Lead { entered_source_id: "flyer", dates, is_set_aside })

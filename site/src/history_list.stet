@@ -13,6 +13,9 @@ pub view HistoryList(lines: List<HistoryLine>) {
             <p class="note">{describe(line.happening)}</p>
             <small>"{line.author} · {locale.date_time(line.at)}"</small>
           </div>
+          if line.happening is :duplicate_of(other) | :kept_over(other) {
+            <a href="/newcomers/{other.id}">"See that entry"</a>
+          }
         </li>
       }
     </ol>
@@ -35,6 +38,10 @@ pub fn describe(happening: Happening) -> Text {
     }
     :set_aside(reason) => "Set this entry aside: {reason}"
     :restored => "Brought this entry back"
+    :duplicate_of(kept) => "Marked this entry as a duplicate of {kept.name}"
+    :kept_over(duplicate) => "Kept this entry in place of its duplicate, {duplicate.name}"
+    :took_date(milestone, day) => "Took the duplicate's {noun(milestone)} on {locale.date(day)}"
+    :took_no_calls => "Took the duplicate's request not to be called"
   }
 }
 
