@@ -54,6 +54,7 @@ The records:
 - A correction gives all of a renamed source's names, as in "Leaflet (formerly Flyer)".
 - An entry that the owner has set aside is left out of the comparison and the call list, and its dates and source can't be changed until it's brought back.
 - In setting an entry aside, the owner may name the one that's kept, which has to be another that isn't set aside. That takes the duplicate's request not to be called, its decline if the kept entry is undecided, and its join if the kept entry has none. So it can take both a decline and a later join. Nothing else about it changes, and with no kept entry nothing is carried over.
+- The entry to keep is found by name, phone or email. The first 100 matches are offered, shortest name first, each with its phone, email, source, first contact, visits and status.
 - If the rules for dates refuse a date that would be taken, the whole step is refused, with that date and the reason. That includes a join that's earlier than the kept entry's decline.
 - Both histories name the other entry, as it was called then, and link to it. The kept one's has a line for each thing that it took. Bringing the duplicate back takes nothing away, so a join is then on both.
 - A source with fewer than 10 people counted is marked "Few people", and listed after the rest. One is only called clearly ahead of another if their likely ranges (95%) don't meet. Shares are rounded to a whole percent, and of two sources with the same one, the one with more people counted comes first. The verdict only compares the first source with each of the others.

@@ -7,7 +7,7 @@ A trial-signup tracker for a fitness studio. It compares where customers come fr
 - **Newcomers** and **Add** are where the front desk enters people and records their visits, joins and declines.
 - **Settings** and **Team** are the owner's. Only an owner can correct a saved source, and the whole team can always see the correction.
 
-A second entry with the same name and the same phone or email is refused, and phones are compared by their last nine digits. A nickname, a difference in accents or an extension isn't noticed.
+A second entry with the same name and the same phone or email is refused, and phones are compared by their last nine digits. A nickname, a difference in accents or an extension isn't noticed. If someone has two entries, an owner can set one aside from its page and name the one to keep, which takes the other's join, decline or request not to be called.
 
 NOTES.md has the exact rules, and the questions that the brief left open.
 

@@ -41,6 +41,11 @@ fieldset[name=code] { display: contents }
 .correction { padding-top: 0.6rem; border-top: 1px solid var(--border) }
 .pair { display: grid; grid-template-columns: repeat(auto-fill, minmax(14rem, 1fr)); gap: 1rem }
 
+/* Each option is a long line, so that namesakes can be told apart. */
+dialog:has(.kept-entry) { width: 44rem }
+.kept-entry input { width: 100%; max-width: none }
+.kept-entry [role=option] { padding-block: 0.4rem; white-space: normal; overflow-wrap: anywhere }
+
 /* Radio buttons that are large enough to tap on the desk's tablet. */
 .choices { display: grid; gap: 0.5rem }
 .choices > div { display: flex; flex-wrap: wrap; gap: 0.5rem }

@@ -9,6 +9,7 @@ import ./call_list
 import ./comparison
 import ./corrections
 import ./dates
+import ./directory
 import ./main { play }
 import ./newcomers
 import ./people { invited }
@@ -36,6 +37,12 @@ test "only an owner can tell what a colleague's email address is" with scenarios
       () => owner.post_call(Server.people.invite("Ann", "ann@example.com", :front_desk)),
       () => owner.post_call(Server.people.invite("Ann", "amy@example.com", :front_desk)),
     )
+
+    // These queries have too many combinations of arguments for the test to try them all.
+    for outsider in [bo, anonymous()] {
+      _ = outsider.post_call(Server.comparison.people_from("ann@example.com", none, :all_time))
+      _ = outsider.post_call(Server.directory.could_keep("", "ann@example.com"))
+    }
   })
 }
 
@@ -56,9 +63,10 @@ test "neither a stranger nor someone who has left can tell that a newcomer was e
       () => owner.post_call(entering),
     )
 
-    // This query has too many combinations of arguments for the test to try them all.
+    // These queries have too many combinations of arguments for the test to try them all.
     for outsider in [leaver, anonymous()] {
       _ = outsider.post_call(Server.comparison.people_from(flyer, none, :all_time))
+      _ = outsider.post_call(Server.directory.could_keep("", "Mia"))
     }
   })
 }

@@ -35,7 +35,7 @@ export query page(user: User, db: State, query: Query) -> ServerPage<ListedNewco
       and (statuses.is_empty() or statuses.has(status))
   })
 
-  words = asked.with_search(names.key(asked.search)).search_words()
+  words = search_words(asked)
   var rows = List<ListedNewcomer>()
   for newcomer in filtered {
     if words.all(word => mentions(newcomer.contact, word)) { rows.push(listed(db, user, newcomer)) }
@@ -53,6 +53,10 @@ fn shortened(query: Query, source_count: Int) -> Query {
     filter: query.filter.first_bytes(100 * (source_count + 1)),
     sort: query.sort.first_bytes(100),
   }
+}
+
+fn search_words(query: Query) -> List<Text> {
+  query.with_search(names.key(query.search)).search_words()
 }
 
 // A phone number is found however it's punctuated.
@@ -88,4 +92,21 @@ fn sort(edit rows: List<ListedNewcomer>, order: data_table.Sort) {
   }
 
   if order.is_descending { rows.reverse() }
+}
+
+// ## Finding the entry to keep
+
+pub data Candidate { listed: ListedNewcomer, email: Text }
+
+const most_candidates = 100  // A list to pick from draws all of its options.
+
+// The entries that could be kept if the entry `id` were set aside. The shortest names come first,
+// so that Al isn't crowded out by every Sally.
+export query could_keep(user: User, db: State, id: Text, search: Text) -> List<Candidate> {
+  words = search_words(shortened(Query { search }, db.sources.size()))
+  var found = access.newcomers_where(db, user, lead => not lead.is_set_aside)
+  found.retain(it => it.id != id and words.all(word => mentions(it.contact, word)))
+  found.sort_by(it => it.contact.name.size)
+  found.truncate(most_candidates)
+  found.map(it => Candidate { listed: listed(db, user, it), email: it.contact.email })
 }
