@@ -60,6 +60,23 @@ def enter_people(owner):
     return people
 
 
+def join_by_duplicates(owner, people):
+    """Some of those who hadn't joined do so on a second entry, which is then set aside."""
+    started = time.monotonic()
+    chosen = [number for number, (_, _, joined) in enumerate(people) if not joined][:20]
+    for number in chosen:
+        source, first, _ = people[number]
+        duplicate = owner.call(
+            "newcomers/add", details={"name": "Twin"}, source_id=people[0][0], first_contact=first, has_visited=False
+        )
+        owner.call("dates/record", id=duplicate, milestone="joined", day=first)
+        kept = owner.call("directory/could_keep", id=duplicate, search=f"Person {number}")
+        kept_id = next(it["listed"]["id"] for it in kept if it["listed"]["name"] == f"Person {number}")
+        owner.call("corrections/set_aside", id=duplicate, reason="Entered twice", kept_id=kept_id)
+        people[number] = (source, first, first)
+    print(f"Each duplicate took {1000 * (time.monotonic() - started) / len(chosen):.0f} ms.")
+
+
 def check_comparison(owner, people, span):
     started = time.monotonic()
     compared = owner.call("comparison/of_sources", tried_span=span, period="all_time")
@@ -88,10 +105,13 @@ def check_long_queries(owner):
         for pattern in ("{} ", "source:{:032},", "status:{:09},")
     ]
     slow = []
-    for field in ("search", "filter", "sort"):
+    for field in ("search", "filter", "sort", "entry to keep"):
         for text in runs + lists:
             started = time.monotonic()
-            owner.call("directory/page", query={field: text})
+            if field == "entry to keep":
+                owner.call("directory/could_keep", id="", search=text)
+            else:
+                owner.call("directory/page", query={field: text})
             if (seconds := time.monotonic() - started) >= 2:
                 slow.append(f"{field}={text[:8]}… took {seconds:.0f} s")
     assert not slow, slow
@@ -106,6 +126,7 @@ def main():
         owner = Client()
         owner.call("account/sign_in", **LOGIN)
         people = enter_people(owner)
+        join_by_duplicates(owner, people)
         for span in (1, 30, 365):
             check_comparison(owner, people, span)
         check_call_list(owner, people)
