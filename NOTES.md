@@ -1,7 +1,7 @@
 # Notes
 
 ## Open questions for the owner
-None.
+- **Should the rule about invitations reach back to an owner who was disabled or made front desk under an earlier release?** It doesn't, since nothing saved says when that was. A link lasts a week, so if an owner left in the week before the upgrade, withdraw the invitations on Team by hand.
 
 ## Rules that must always hold
 Who may see and do what:
@@ -57,6 +57,7 @@ The records:
 - The entry to keep is found by name, phone or email. The first 100 matches are offered, shortest name first, each with its phone, email, source, first contact, visits and status.
 - If the rules for dates refuse a date that would be taken, the whole step is refused, with that date and the reason. That includes a join that's earlier than the kept entry's decline.
 - Both histories name the other entry, as it was called then, and link to it. The kept one's has a line for each thing that it took. Bringing the duplicate back takes nothing away, so a join is then on both.
+- Things are only carried over as an entry is set aside. For one that's already aside, bring it back and set it aside again, or record them on the kept entry by hand.
 - A source with fewer than 10 people counted is marked "Few people", and listed after the rest. One is only called clearly ahead of another if their likely ranges (95%) don't meet. Shares are rounded to a whole percent, and of two sources with the same one, the one with more people counted comes first. The verdict only compares the first source with each of the others.
 - With up to 16 lines on the chart, each has a look of its own, and a dashed one has few people. The first 16 sources that were ever listed always keep their looks. A later one borrows a look that's spare, so its own can change as other lines come and go.
 - Logging a call, even one with no answer, moves that person to "Called today" until midnight. People leave the call list after their span's last day.
