@@ -35,7 +35,7 @@ Open http://127.0.0.1:8081 and sign in with those, as the owner. List your sourc
 **Proved of setting an entry aside** (src/corrections.stet, src/carry_over.stet):
 - The kept entry takes the duplicate's request not to be called, its decline if the kept entry is undecided, and its join if it has none. Its source, first contact and other dates and details stay as they are, and so do everyone else's.
 - So if either entry had joined, declined or asked not to be called, the kept one has afterward, which keeps it off the call list.
-- Naming a kept entry is refused just if that's missing, the same entry or set aside, or if a date that it would take is before its first contact, before 2000 or after today, or is a join before its decline.
+- An owner who could set the entry aside is refused just if the kept one is missing, the same entry or set aside, or if a date that it would take is before its first contact, before 2000 or after today, or is a join before its decline.
 
 **Proved of what the screens are sent:**
 - *The comparison* (src/comparison.stet) is never refused to anyone on the team. Each person in the period who isn't set aside is in exactly one row, that of their corrected source, and is judged at the span that's shown. Every source has one row, unless it's retired and has nobody in the period. Those with 10 or more people counted come first, and within each group the higher percentage does. A source's own page lists just the people in its row.

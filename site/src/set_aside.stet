@@ -19,6 +19,7 @@ pub view SetAsideButton(id: Text, is_set_aside: Bool) {
     <dialog.Dialog aria-label="Set this entry aside" on.close={@is_asking = false}>
       <form
         on.submit={
+          // allow(unchecked-edit): Both fields start empty.
           await Server.corrections.set_aside(id, form)
           @is_asking = false
         }
