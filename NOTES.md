@@ -1,7 +1,8 @@
 # Notes
 
 ## Open questions for the owner
-- **Should the rule about invitations reach back to an owner who was disabled or made front desk under an earlier release?** It doesn't, since nothing saved says when that was. A link lasts a week, so if an owner left in the week before the upgrade, withdraw the invitations on Team by hand.
+- **Is spending on future days inside "The last 3 months", and the other periods that run back from today?** It is, so it shows as too new, as it does under "Any time". Only a period between two dates has an end.
+- **Should a row on Costs that counts nobody be marked "Few people"?** It is, since that's fewer than 10, though Compare doesn't mark such a row.
 
 ## Rules that must always hold
 Who may see and do what:
@@ -9,6 +10,7 @@ Who may see and do what:
 - No invitation that was waiting when an owner who could sign in was disabled or made front desk ever lets anyone in.
 - The front desk sees every newcomer, the call list and the comparison. They enter newcomers, mend their details and dates, and log calls.
 - An owner can do all of that too. Only an owner can manage the sources, choose the span and the other settings, correct a saved source, set an entry aside, download the spreadsheet and manage the team.
+- Only an owner can see or change spending. What the front desk is sent doesn't depend on it.
 
 The comparison:
 - A source's share is those who joined within the span of their first contact, out of all its newcomers who are at least as old as the span.
@@ -16,6 +18,10 @@ The comparison:
 - Someone newer than the span is left out of both sides of the fraction, even if they've already joined or declined.
 - Joining after the span doesn't count within it. That person stays in the bottom of the fraction.
 - The span's last day counts. First contact is day 0, so with a span of 30 days a join on day 30 counts, and one on day 31 doesn't. A person is counted from the morning of that last day, while they're still on the call list, so a share can rise during the day.
+
+The costs:
+- At any span and period, every cent of an unvoided expense is in exactly one of counted, too new and outside the period. A voided expense is in no figure.
+- No cost includes spending or people newer than the span.
 
 The call list:
 - It has every undecided person who is nearing the end of the span, unless they've asked not to be called.
@@ -31,10 +37,12 @@ The records:
 - Each history line has its real author and time. A change to someone's dates or details adds one, and a change of name gives both names.
 - A source keeps every name that it has had, so renaming it can't quietly change where its people came from.
 - A newcomer is saved with their details, and is only ever given a source that's on the owner's list.
-- Nobody visits, joins or declines before their first contact, and no date is entered before it has come.
+- Nobody visits, joins or declines before their first contact, and none of a newcomer's dates is entered before it has come.
+- No expense is edited or deleted, or voided twice. Who recorded it and when stays visible for good, and so does who voided it, when and why.
 
 ## Other rules that a user would notice
 - Disabling an owner who can sign in, or making them front desk, withdraws every invitation that hasn't been accepted, whoever sent it. Undoing that restores none, and accepted accounts stay. No other change to an account withdraws anyone else's, even a change to an owner who is only invited or is already disabled.
+- That rule doesn't reach back to an owner who was disabled or made front desk under an earlier release.
 - Team tells the owner who made that change whose invitations were withdrawn, until they dismiss the notice or reload the page.
 - The span is 30 days and the notice for calls is 7, until the owner chooses others from 1 to 365. A new span applies to everyone who has ever been entered.
 - The front desk may see the comparison. They can also look at it with another span, which changes nothing for anyone else.
@@ -61,3 +69,13 @@ The records:
 - A source with fewer than 10 people counted is marked "Few people", and listed after the rest. One is only called clearly ahead of another if their likely ranges (95%) don't meet. Shares are rounded to a whole percent, and of two sources with the same one, the one with more people counted comes first. The verdict only compares the first source with each of the others.
 - With up to 16 lines on the chart, each has a look of its own, and a dashed one has few people. The first 16 sources that were ever listed always keep their looks. A later one borrows a look that's spare, so its own can change as other lines come and go.
 - Logging a call, even one with no answer, moves that person to "Called today" until midnight. People leave the call list after their span's last day.
+- A period between two dates includes both, starts in 2000 or later, and may end in the future but not before it starts. It picks people by first contact, so ages still run to today, and a join after its end can count. It's kept in the address, and is the last calendar month until other dates are chosen.
+- An expense has a source, which may be retired, an amount, a first and a last day, and an optional note of up to 200 characters. It covers 1 to 366 days, none before 2000 or more than 366 days after today. Expenses that overlap add up.
+- An amount is from 0.01 to 1,000,000.00, with at most two decimals and no sign. If it has commas, they separate all its thousands, so "1000,000" and "0,500" are refused. ".5" is 0.50, and spaces around an amount are ignored.
+- Voiding needs a reason. An attempt on an expense that's already voided is refused, and says who did it.
+- Costs lists every expense, last recorded first, whatever the span and period. It gives all of a renamed source's names.
+- Each day of an expense gets an equal part, rounded down to the cent, and leftover cents go one each to its earliest days. A day in the period is counted just when someone first contacted that day would be, and is otherwise too new.
+- Costs has a row for each source with at least a cent in the period, whether that's counted or too new.
+- Costs counts people as Compare does, but leaves out anyone whose first contact is before the earliest day of all their source's unvoided expenses, in the period or not. The row says how many of Compare's counted people that is. People who came after an expense ended still count. A row links to its source's page, which counts as Compare does.
+- A cost is counted spending divided by those counted, or by those who joined in time, to the nearest cent with halves up. With no counted spending it says so, and otherwise it says if there's nobody to divide by. The total adds up the rows' spending and people, and divides likewise.
+- On Costs, rows with a cost per member come first, cheapest as shown first, but those that count fewer than 10 people after the others. The rest follow, most counted spending first. Ties go to the source that was added first.
