@@ -10,11 +10,3 @@ pub table Standing | is_counted: Bool {
   too_new          | false
   set_aside        | false
 }
-
-// How far back the first contacts in a comparison go.
-pub table Period | months: Int? | label: Str {
-  all_time       | none         | "Any time"
-  year           | 12           | "The last 12 months"
-  half_year      | 6            | "The last 6 months"
-  quarter        | 3            | "The last 3 months"
-}

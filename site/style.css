@@ -41,6 +41,11 @@ fieldset[name=code] { display: contents }
 .correction { padding-top: 0.6rem; border-top: 1px solid var(--border) }
 .pair { display: grid; grid-template-columns: repeat(auto-fill, minmax(14rem, 1fr)); gap: 1rem }
 
+.chosen-dates { display: flex; flex-flow: row wrap; align-items: end; justify-content: end; gap: 0.5rem; max-width: none }
+.chosen-dates > div { flex: 1 1 8rem; max-width: 11rem; min-width: 0 }
+.chosen-dates > button { align-self: end }
+.chosen-dates .form-error { flex-basis: 100% }
+
 /* Each option is a long line, so that namesakes can be told apart. */
 dialog:has(.kept-entry) { width: 44rem }
 .kept-entry input { width: 100%; max-width: none }

@@ -1,8 +1,10 @@
 // The sources side by side, each judged by its people at the same age.
+import calls
 import fields
 import time { Date }
 import server/backend { Now, User }
-import ../share/spans { Period, Span, Standing }
+import ../share/periods { Period }
+import ../share/spans { Span, Standing }
 import ./access
 import ./cohort { Tally }
 import ./lead { Lead }
@@ -46,19 +48,24 @@ export query of_sources(
 ) -> Comparison {
   spec day = db.today(now)
   spec everyone = in_period(db, period, day)
-  claim succeeds and result.span == (tried_span else db.span)
-  claim succeeds and has_totals_of(result, everyone, day)
+  claim succeeds == may_be_chosen(period)
+  claim if succeeds { result.span == (tried_span else db.span) }
+  claim if succeeds { has_totals_of(result, everyone, day) }
 
   // Each row counts just its own people, at the span that's shown.
-  claim succeeds and every row in result.sources { is_row_of(db, row, everyone, result.span, day) }
-  claim succeeds and has_each_source_once(db, result.sources, everyone)
-  claim succeeds and is_best_first(result.sources)
+  claim if succeeds {
+    every row in result.sources { is_row_of(db, row, everyone, result.span, day) }
+  }
+
+  claim if succeeds { has_each_source_once(db, result.sources, everyone) }
+  claim if succeeds { is_best_first(result.sources) }
 
   // Nobody is lost between the rows, or is in two of them.
   claim if db.is_whole() and succeeds {
     every lead in everyone { result.sources.count(row => row.id == lead.source_id()) == 1 }
   }
 
+  check_period(period)
   (span, today) = (tried_span else db.span, db.today(now))
   leads = access.leads(db, user).filter(lead => is_in(lead, period, today))
   prove identical(leads[..], everyone)
@@ -83,12 +90,16 @@ export query of_sources(
   }
 }
 
+pub fn check_period(period: Period) {
+  claim succeeds == may_be_chosen(period)
+
+  if period.problem() is some(reason) { fail calls.invalid(reason) }
+}
+
 fn is_in(lead: Lead, period: Period, today: Date) -> Bool {
   claim result == belongs_in(lead, period, today)
 
-  if lead.is_set_aside { return false }
-  months = period.months else return true
-  today.plus_months(-months) is some(start) and lead.dates.first_contact >= start
+  not lead.is_set_aside and period.has(lead.dates.first_contact, today)
 }
 
 fn by_source(db: State, user: User, leads: [Lead], span: Span, today: Date) -> List<SourceFigures> {
@@ -166,7 +177,10 @@ export query people_from(
   period: Period,
 ) -> SourcePeople {
   spec day = db.today(now)
-  claim if db.is_whole() { succeeds == (db.sources.row(source_id) is not none) }
+  claim if db.is_whole() {
+    succeeds == (db.sources.row(source_id) is not none and may_be_chosen(period))
+  }
+
   claim if succeeds {
     result.span == (tried_span else db.span)
       and db.sources.row(source_id)?.former_names == result.former_names
@@ -194,6 +208,7 @@ export query people_from(
       and result.tally.joined == result.people.count(person => person.standing is :joined_in_time)
   }
 
+  check_period(period)
   (span, today) = (tried_span else db.span, db.today(now))
   found = access.newcomers_where(db, user, lead => {
     lead.source_id() == source_id and is_in(lead, period, today)
@@ -224,14 +239,24 @@ spec fn in_period(db: State, period: Period, today: Date) -> [Lead] {
 }
 
 spec fn belongs_in(lead: Lead, period: Period, today: Date) -> Bool {
+  not lead.is_set_aside and is_within(lead.dates.first_contact, period, today)
+}
+
+pub spec fn is_within(day: Date, period: Period, today: Date) -> Bool {
   start = match period {
-    :all_time => some(lead.dates.first_contact)
+    :between(first, last) => return first.day_number() <= day.day_number() <= last.day_number()
+    :all_time => some(day)
     :year => today.plus_months(-12)
     :half_year => today.plus_months(-6)
     :quarter => today.plus_months(-3)
   }
 
-  not lead.is_set_aside and start is some(day) and day <= lead.dates.first_contact
+  start is some(earliest) and earliest <= day
+}
+
+pub spec fn may_be_chosen(period: Period) -> Bool {
+  :between(first, last) = period else return true
+  first.year >= 2000 and first.day_number() <= last.day_number()
 }
 
 spec fn has_totals_of(shown: Comparison, leads: [Lead], today: Date) -> Bool {

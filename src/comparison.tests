@@ -1,10 +1,11 @@
 import calls { Edit }
 import test_tabs { css }
 import server/scenarios { becomes_true, wait }
+import ../share/periods
 import ./account { signed_in }
 import ./corrections
 import ./main { play }
-import ./scenes { TestStudio, open_studio, table_rows }
+import ./scenes { TestStudio, choose_dates, date, open_studio, table_rows }
 import ./sources
 
 with scenarios
@@ -101,6 +102,80 @@ test "a period leaves out earlier first contacts" with test_tabs {
   })
 }
 
+// Of those from January 10 to January 19, Bea and Cal joined in time, and Dee didn't.
+fn mid_january() -> TestStudio {
+  studio = open_studio()
+  _ = studio.enter_joiner("Al", studio.radio, 51, 1)
+  _ = studio.enter_joiner("Bea", studio.radio, 50, 1)
+  _ = studio.enter_joiner("Cal", studio.radio, 41, 20)
+  _ = studio.enter("Dee", studio.radio, 45)
+  _ = studio.enter("Eve", studio.radio, 40)
+  _ = studio.enter("Fay", studio.radio, 0)
+  studio
+}
+
+test "a period between two dates includes both, and survives a reload, a span and a click"
+    with test_tabs {
+  play(() => {
+    tab = mid_january().ann.open_tab("/")
+    choose_dates(tab, "2027-01-10", "2027-01-19")
+    expect table_rows(tab, 3)[0] == "Radio Few people | 67% | 2 of 3"
+    tab.reload()
+    expect table_rows(tab, 3)[0] == "Radio Few people | 67% | 2 of 3"
+    expect (tab.value("From"), tab.value("To")) == ("2027-01-10", "2027-01-19")
+    expect tab.texts(css(".legend p")) == ["Radio 67%"]
+    tab.click("14 days")
+    expect table_rows(tab, 3)[0] == "Radio Few people | 33% | 1 of 3"
+    tab.click(css("a", text: "Radio"))
+    tab.reload()
+    expect table_rows(tab, 1) == ["Cal", "Dee", "Bea"]
+    expect tab.has_text(css("main > header"), "1 of 3 joined in time")
+    expect tab.has_text(css("main > header"), "are from Jan 10, 2027 to Jan 19, 2027.")
+    tab.back()
+    expect table_rows(tab, 3)[0] == "Radio Few people | 33% | 1 of 3"
+    tab.type("First contact", "Any time")
+    expect table_rows(tab, 3)[0] == "Radio Few people | 40% | 2 of 5" and not tab.is_visible("From")
+  })
+}
+
+test "chosen dates start as last month, and may be one day or end in the future" with test_tabs {
+  play(() => {
+    tab = mid_january().ann.open_tab("/")
+    tab.type("First contact", "Between two dates")
+    expect (tab.value("From"), tab.value("To")) == ("2027-02-01", "2027-02-28")
+    choose_dates(tab, "2027-01-10", "2027-01-10")
+    expect tab.is_visible("1 of 1 counted")
+    choose_dates(tab, "2000-01-01", "9999-12-31")
+    expect tab.texts(css(".stats dt + dd")) == ["60%", "0", "1"]
+    tab.click("Compare")
+    tab.reload()
+    expect tab.value("First contact") == "all_time" and not tab.is_visible("From")
+  })
+}
+
+test "dates that are backward or before 2000 are refused, with the reason" with test_tabs {
+  (first, last, reason) = each(
+    (date(1, 19), date(1, 10), "A period can't end before it starts."),
+    (date(12, 31, 1999), date(1, 10), "A period can't start before 2000. Check the year."),
+  )
+  play(() => {
+    studio = mid_january()
+    tab = studio.ann.open_tab("/?period=2027-01-10_to_2027-01-19")
+    choose_dates(tab, "{first}", "{last}")
+    expect tab.is_visible(reason) and tab.is_visible("2 of 3 counted")
+    choose_dates(tab, "2027-01-10", "2027-01-19")
+    expect not tab.is_visible(reason)
+    for path in ["/", "/sources/{studio.radio}"] {
+      tab.visit("{path}?period={first}_to_{last}")
+      expect tab.is_visible(reason)
+    }
+  })
+}
+
+test "a period reads back from its address" (period: Period) {
+  expect Period.read("{period}") == period
+}
+
 test "a source with only earlier people isn't said to have had nobody" with test_tabs {
   play(() => {
     studio = open_studio()
@@ -115,7 +190,9 @@ test "however a list is narrowed, it doesn't say that there's nobody yet" with t
   play(() => {
     studio = open_studio()
     _ = studio.enter("Al", studio.flyer, 400)
-    var addresses = Period.all.map(period => "/sources/{studio.flyer}?period={period.name}")
+    var addresses = (periods.presets + [Period.between(date(1, 1), date(1, 31))]).map(
+      period => "/sources/{studio.flyer}?period={period}"
+    )
     for query in ["search=zed", "filter=status:joined", "filter=source:{studio.radio}", "page=9"] {
       addresses.push("/newcomers?{query}")
     }

@@ -27,6 +27,10 @@ pub fn days_ago(days: Int) -> Date {
   Date.of(2027, 3, 1)?.plus_days(-days) else panic("that's outside the calendar")
 }
 
+pub fn date(month: Int, day: Int, year: Int = 2027) -> Date {
+  Date.of(year, month, day) else panic("there's no such day")
+}
+
 // Has Ann enter someone whose first contact was `age` days ago, and returns their id.
 pub fn TestStudio.enter(self, name: Str, source_id: Str, age: Int) -> Text {
   @ann.send(Server.newcomers.add(Details { name }, source_id, days_ago(age), false))
@@ -47,6 +51,13 @@ pub fn TestStudio.enter_joiner(self, name: Str, source_id: Str, age: Int, joined
 pub fn TestStudio.correct(self, id: Str, source_id: Str, reason: Str) {
   seen = Seen.of(@owner.send(Server.profile.of(id)).source)
   @owner.send(Server.corrections.correct_source(seen, source_id, reason))
+}
+
+pub fn choose_dates(tab: BrowserTab, first: Str, last: Str) {
+  tab.type("First contact", "Between two dates")
+  tab.type("From", first)
+  tab.type("To", last)
+  tab.click("Show")
 }
 
 // Reads the first few cells of each row of the screen's table.

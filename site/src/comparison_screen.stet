@@ -1,10 +1,11 @@
 // The first screen, which compares the sources.
-import calls { Edit }
 import locale
-import ../../share/spans { Period, Span }
+import ../../share/periods { Period }
+import ../../share/spans { Span }
 import ../../src/account
 import ../../src/comparison { Comparison }
-import ../../src/studio { Timing }
+import ../../src/studio
+import ./choices { Choices }
 import ./ripening_chart { RipeningChart }
 import ./shell { Shell }
 import ./source_table { SourceTable }
@@ -43,48 +44,8 @@ view ComparisonScreen(edit span: Span? = none, edit period: Period = :all_time) 
       }
     </div>
   } else {
-    <div class="row">
-      <SpanPicker timing={@current.timing} tried={edit @span} may_choose={@me.is_owner}/>
-      <label class="row end">
-        "First contact"
-        <select value={edit @period}>
-          for choice in Period.all { <option value={choice}>{choice.label}</option> }
-        </select>
-      </label>
-    </div>
+    <Choices current={@current} span={edit @span} period={edit @period} is_owner={@me.is_owner}/>
     <Figures compared={@compared} period={@period}/>
-  }
-}
-
-const usual_spans: List<Span> = [7, 14, 30, 60, 90]
-
-// Trying a span only changes this screen. The owner can then make it the studio's.
-view SpanPicker(timing: Timing, edit tried: Span?, may_choose: Bool) {
-  live shown = @tried else timing.span
-
-  <div class="segmented" role="group" aria-label="Span">
-    for span in 1..=365 if usual_spans.has(span) or span == timing.span or span == @shown {
-      <button
-        aria-pressed={span == @shown}
-        on.click={@tried = if span == timing.span { none } else { span }}
-      >
-        {days(span)}
-      </button>
-    }
-  </div>
-  if @shown != timing.span {
-    <span class="muted">"The studio's span is {days(timing.span)}."</span>
-    if may_choose {
-      <button
-        class="link"
-        on.click={
-          await Server.studio.set_timing(Edit.of(timing, Timing { ..timing, span: @shown }))
-          @tried = none
-        }
-      >
-        "Make it {days(@shown)}"
-      </button>
-    }
   }
 }
 

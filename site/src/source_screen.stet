@@ -1,8 +1,10 @@
 // The people behind one source's fraction, so that it can be checked by hand.
 import locale
 import extra/data_table { DataTable, FilterOption }
-import ../../share/spans { Period, Span, Standing }
+import ../../share/periods { Period }
+import ../../share/spans { Span, Standing }
 import ../../src/comparison
+import ./choices { in_words }
 import ./shell { Shell }
 import ./standings { standing_label }
 
@@ -31,9 +33,7 @@ view SourceScreen(
       <h1>"{@source.name} at day {@source.span}"</h1>
       <p>
         "{@source.tally.joined} of {@source.tally.counted} joined in time, leaving out {@source.tally.too_new} too new to count."
-        if period is not :all_time {
-          " These first contacts are from {period.label.lower_ascii()}."
-        }
+        if period is not :all_time { " These first contacts are from {in_words(period)}." }
         if not @source.former_names.is_empty() {
           " It used to be called {locale.list(@source.former_names)}."
         }

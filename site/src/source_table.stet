@@ -1,6 +1,6 @@
 // Each source's share, with the counts behind it.
 import extra/data_table
-import ../../share/spans { Period }
+import ../../share/periods { Period }
 import ../../src/comparison { Comparison, SourceFigures }
 import ../../src/shares { Share }
 
@@ -20,7 +20,7 @@ pub view SourceTable(compared: Comparison, period: Period) {
       match (field, source.share) {
         ("name", _) => <SourceName
           source={source}
-          href="/sources/{source.id}?span={compared.span}&period={period.name}"
+          href="/sources/{source.id}?span={compared.span}&period={period.text()}"
         />
         ("share.percent", some(share)) => <ShareBar share={share} is_faint={not source.has_enough}/>
         ("share.percent", none) => <span class="muted">"Nobody to count yet"</span>
