@@ -3,16 +3,18 @@
 import calls
 import server/backend { User }
 import server/private_rows { Private }
+import ./expense { Expense }
 import ./lead { Contact, Entry, Lead }
 import ./roles { Role }
 import ./source { Source }
-import ./state { State, team }
+import ./state { State, owners, team }
 
 pub table OwnerAction | words: Str {
   manage_sources      | "change the list of sources"
   change_settings     | "change the settings"
   correct_source      | "correct a saved source"
   set_aside           | "set an entry aside or bring one back"
+  manage_spending     | "see or change spending"
 }
 
 pub fn is_owner(user: User) -> Bool { user.role >= Role.owner.rank() }
@@ -129,6 +131,19 @@ pub fn history(db: State, user: User, id: Str) -> List<Entry> {
   db.history.all().under(id).values().map(stored => opened(user, stored))
 }
 
+// ## Spending
+
+// Each comes with its id, in the order in which they were recorded.
+pub fn expenses(db: State, user: User) -> List<(Text, Expense)> {
+  permit(user, :manage_spending)
+  db.expenses.all().map(row => (row.key(), opened_for_owner(user, row.value())))
+}
+
+pub fn expense(db: State, user: User, id: Str) -> Expense {
+  permit(user, :manage_spending)
+  opened_for_owner(user, db.expenses.get(id) else fail calls.not_found("There's no such expense."))
+}
+
 // ## Private rows
 
 pub fn for_the_team<T>(take row: T) -> Private<T> {
@@ -139,5 +154,13 @@ pub fn for_the_team<T>(take row: T) -> Private<T> {
 
 // This takes a User, so an export that's open to visitors can't call it for one.
 pub fn opened<T: Copy + Owned>(_user: User, stored: Private<T>) -> T {
-  stored.read(private_rows.read_as(team)) else panic("every private row is the team's")
+  stored.read(private_rows.read_as(team)) else panic("this row is the team's")
+}
+
+pub fn for_the_owners(take row: Expense) -> Private<Expense> { Private(owners, row) }
+
+pub fn opened_for_owner(user: User, stored: Private<Expense>) -> Expense {
+  proved require user.role >= Role.owner.rank()
+
+  stored.read(private_rows.read_as(owners)) else panic("every expense is the owners'")
 }

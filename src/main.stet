@@ -17,9 +17,14 @@ import ./people
 import ./routes
 import ./state { database }
 
-// Contact details and histories are only opened for someone who is signed in, and for the rules,
-// which show them to nobody.
-claim never uses private_rows.read_as except [access.opened, state.State.rules]
+// Contact details and histories are only opened for someone who is signed in, and expenses for an
+// owner. The rules open them too, and show them to nobody.
+claim never uses private_rows.read_as except [
+  access.opened,
+  access.opened_for_owner,
+  state.State.rules,
+  state.State.invariants,
+]
 
 fn main() {
   system.private_file_modes()  // so that this machine's other users can't read what it saves

@@ -8,6 +8,7 @@ import ./comparison
 import ./corrections
 import ./dates
 import ./directory
+import ./expenses
 import ./newcomers
 import ./people
 import ./profile
@@ -31,6 +32,7 @@ pub fn add(edit router: backend.Router) {
   corrections.add_routes(edit router)
   dates.add_routes(edit router)
   directory.add_routes(edit router)
+  expenses.add_routes(edit router)
   newcomers.add_routes(edit router)
   people.add_routes(edit router)
   profile.add_routes(edit router)

@@ -3,6 +3,7 @@ import time { Date }
 import server/private_rows { Reader }
 import server/saved_state { Tx }
 import ../share/happenings { Happening }
+import ./expense { Expense }
 import ./lead { Contact, Lead, Timeline }
 import ./state { State }
 
@@ -220,4 +221,40 @@ fn are_twins(db: State, reader: Reader, id: Str, other_id: Str) -> Bool {
 fn active_contact(db: State, reader: Reader, id: Str) -> Contact? {
   stored = try db.contacts.get(id)
   if db.is_active(id) { stored.read(reader) } else { none }
+}
+
+pub fn same_expenses(before: State, after: State) -> Bool {
+  after.expenses.all_changes(before.expenses, (_, _, _) => false)
+}
+
+pub fn expenses_stay(before: State, after: State, reader: Reader, tx: Tx) -> Bool {
+  after.expenses.all_changes(before.expenses, (_, old_row, new_row) => {
+    stored = new_row else return false
+    saved = stored.read(reader) else return false
+    if old_row is some(was_stored) {
+      return was_stored.read(reader) is some(was) and only_voids(was, saved, tx)
+    }
+
+    saved.author_id == tx.user_id
+      and saved.at == tx.now
+      and saved.voiding is none
+      and time.days_between(before.today(tx.now), saved.last_day) <= 366
+  })
+}
+
+// All that can happen to an expense is one voiding, which says who did it, when and why.
+fn only_voids(was: Expense, saved: Expense, tx: Tx) -> Bool {
+  voiding = saved.voiding else return false
+  was == (Expense { ..saved, voiding: none })
+    and voiding.author_id == tx.user_id
+    and voiding.at == tx.now
+    and not voiding.reason.is_blank()
+}
+
+// Since no source is deleted, only the expenses that have changed have to be looked at.
+pub fn paid_sources_are_listed(before: State, after: State, reader: Reader) -> Bool {
+  after.expenses.all_changes(before.expenses, (_, _, new_row) => {
+    stored = new_row else return true
+    stored.read(reader) is some(saved) and after.sources.has(saved.source_id)
+  })
 }

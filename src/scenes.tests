@@ -9,6 +9,7 @@ import ../share/happenings { Milestone }
 import ./account { joined, signed_in }
 import ./corrections
 import ./dates
+import ./expenses
 import ./newcomers
 import ./profile
 import ./sources
@@ -51,6 +52,11 @@ pub fn TestStudio.enter_joiner(self, name: Str, source_id: Str, age: Int, joined
 pub fn TestStudio.correct(self, id: Str, source_id: Str, reason: Str) {
   seen = Seen.of(@owner.send(Server.profile.of(id)).source)
   @owner.send(Server.corrections.correct_source(seen, source_id, reason))
+}
+
+// Has the owner record an expense, and returns its id.
+pub fn TestStudio.spend(self, source_id: Str, amount: Str, first: Date, last: Date) -> Text {
+  @owner.send(Server.expenses.record(source_id, amount, first, last))
 }
 
 pub fn choose_dates(tab: BrowserTab, first: Str, last: Str) {

@@ -6,6 +6,7 @@ import server/private_rows { Private }
 import server/saved_state { Tx }
 import server/store
 import ../share/spans { Span }
+import ./expense { Expense }
 import ./lead { Contact, Entry, Lead }
 import ./roles { Role }
 import ./rules
@@ -26,11 +27,16 @@ pub type State {
   // These have names, phone numbers and notes, so only access.stet and the rules can open them.
   pub contacts: store.Table<Text, Private<Contact>> = store.Table(),       // By lead id.
   pub history: store.Table<(Text, Text), Private<Entry>> = store.Table(),  // By lead and entry id.
+
+  // These are only opened for an owner.
+  pub expenses: store.Table<Text, Private<Expense>> = store.Table(),
 }
 
 pub State is store.Tables
 
-pub const team = "team"  // The owner of every private row.
+// Whose the private rows are. Expenses are the owners', and the rest are the team's.
+pub const team = "team"
+pub const owners = "owners"
 
 // The studio's date, which is the one in UTC until the owner has chosen a time zone.
 pub fn State.today(self, now: Moment) -> Date { date_in(@zone else "UTC", now) }
@@ -95,8 +101,18 @@ pub State is saved_state.Stored {
   // shows that no mutation can break that rule, including any that's added later.
   fn rules(before: State, after: State, edit tx: Tx) {
     // A new field won't compile until it's listed here, which is the time to give it a rule.
-    State { span: _, notice: _, zone: _, names: _, sources: _, leads: _, contacts: _, history: _ } =
-      after
+    State {
+      span: _,
+      notice: _,
+      zone: _,
+      names: _,
+      sources: _,
+      leads: _,
+      contacts: _,
+      history: _,
+      expenses: _,
+    } = after
+
     is_owner = tx.role >= Role.owner.rank()
     reader = private_rows.read_as(team)
 
@@ -188,6 +204,18 @@ pub State is saved_state.Stored {
     kept_distinct =
       tx.keeps_rule("nobody gets a second entry", rules.no_new_duplicates(before, after, reader))
     proved require kept_distinct
+
+    kept_spending = tx.keeps_rule(
+      "only an owner can change spending",
+      is_owner or rules.same_expenses(before, after),
+    )
+    proved require kept_spending
+
+    kept_expenses = tx.keeps_rule(
+      "an expense is only recorded and voided, each with its real author and time",
+      rules.expenses_stay(before, after, private_rows.read_as(owners), tx),
+    )
+    proved require kept_expenses
   }
 
   // A new release also checks these of the rows that are already saved, before it starts.
@@ -198,5 +226,11 @@ pub State is saved_state.Stored {
     )
     proved require kept_whole
     proved require if before.is_whole() and checks.have_passed() { after.is_whole() }
+
+    kept_paid_sources = checks.keeps_rule(
+      "an expense's source is on the list",
+      rules.paid_sources_are_listed(before, after, private_rows.read_as(owners)),
+    )
+    proved require kept_paid_sources
   }
 }

@@ -1,6 +1,7 @@
 // These tests break each rule in rules.stet on purpose. The mutations never do, so nothing else
 // would notice if a rule were weakened or removed.
 import ../share/happenings { Happening }
+import ./expense { Voiding }
 import ./lead { Correction, Timeline }
 
 const now = january(20).start_of_day()
@@ -261,6 +262,71 @@ test "no entry becomes a duplicate, though one that already is can be edited or 
   put_second(edit before, contact("Jo Li", was.0), was.1)
   expect is_allowed(before, :owner, db => put_second(edit db, contact("Jo Li", now_is.0), now_is.1))
     == is_fine
+}
+
+const bill = Expense {
+  source_id: "fair",
+  amount: 7500,
+  first_day: january(30),
+  last_day: january(31),
+  note: "",
+  author_id: "ann",
+  at: now,
+}
+
+const voided_by_ann = Voiding { reason: "Wrong source", author_id: "ann", at: now }
+
+fn who_may_record(added: Expense, whose: Str = owners) -> List<Role> {
+  who_may(db => db.expenses.insert("e", Private(whose, added)))
+}
+
+test "only an owner can record an expense, and only in their own name, at the real time" {
+  expect who_may_record(bill) == [:owner]
+  expect who_may_record(bill, whose: team) == []
+  expect who_may_record(Expense { ..bill, author_id: "bo" }) == []
+  expect who_may_record(Expense { ..bill, at: now - 1ms }) == []
+  expect who_may_record(Expense { ..bill, voiding: voided_by_ann }) == []
+}
+
+test "an expense's source is on the list, and it ends within 366 days of today" {
+  expect who_may_record(Expense { ..bill, source_id: "unknown" }) == []
+  for days in [366, 367] {
+    last_day = january(20).plus_days(days) else panic("that's in the calendar")
+    expect who_may_record(Expense { ..bill, last_day }).is_empty() == (days == 367)
+  }
+}
+
+// With no `changed`, the expense is deleted.
+fn who_may_change_expense(was: Expense, changed: Expense?) -> List<Role> {
+  var before = saved_studio()
+  before.expenses.insert("e", Private(owners, was))
+  Role.all.filter(role => is_allowed(before, role, db => {
+    if changed is some(it) {
+      db.expenses.put("e", Private(owners, it))
+    } else {
+      db.expenses.remove("e")
+    }
+  }))
+}
+
+test "only an owner can void an expense, with a reason, in their own name, at the real time" {
+  expect who_may_change_expense(bill, Expense { ..bill, voiding: voided_by_ann }) == [:owner]
+  voiding = each(
+    Voiding { ..voided_by_ann, reason: " " },
+    Voiding { ..voided_by_ann, author_id: "bo" },
+    Voiding { ..voided_by_ann, at: now - 1ms },
+  )
+  expect who_may_change_expense(bill, Expense { ..bill, voiding }) == []
+}
+
+test "no expense is edited, deleted, brought back or voided again" {
+  voided = Expense { ..bill, voiding: voided_by_ann }
+  expect who_may_change_expense(bill, none) == []
+  expect who_may_change_expense(bill, Expense { ..bill, note: "Edited" }) == []
+  expect who_may_change_expense(bill, Expense { ..voided, amount: 1 }) == []
+  expect who_may_change_expense(voided, bill) == []
+  voided_by_bo = Expense { ..bill, voiding: Voiding { ..voided_by_ann, author_id: "bo" } }
+  expect who_may_change_expense(voided_by_bo, voided) == []
 }
 
 test "the studio's day turns at its own midnight, whatever the clocks have done" {

@@ -80,7 +80,13 @@ view DatesForm(edit period: Period, first: Date, last: Date) {
     @period = chosen
   }
 
-  <form class="chosen-dates" on.submit={show(form); form.reset()}>
+  <form
+    class="chosen-dates"
+    on.submit={
+      show(form)
+      form.reset()
+    }
+  >
     <Field label="From" name="start" type="date" value={first} required/>
     <Field label="To" name="end" type="date" value={last} required/>
     <button>"Show"</button>
