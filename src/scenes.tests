@@ -67,9 +67,9 @@ pub fn choose_dates(tab: BrowserTab, first: Str, last: Str) {
 }
 
 // Reads the first few cells of each row of the screen's table.
-pub fn table_rows(tab: BrowserTab, cells: Int) -> List<Text> {
-  List.filled_by(tab.count(css("tbody tr")), i => {
-    tab.texts(css("tbody tr:nth-child({i + 1}) > *"))[..cells].join(" | ")
+pub fn table_rows(tab: BrowserTab, cells: Int, inside: Str = "main") -> List<Text> {
+  List.filled_by(tab.count(css("{inside} tbody tr")), i => {
+    tab.texts(css("{inside} tbody tr:nth-child({i + 1}) > *"))[..cells].join(" | ")
   })
 }
 

@@ -7,6 +7,7 @@ import ./add_screen
 import ./calls_screen
 import ./comparison_screen
 import ./corrections_screen
+import ./costs_screen
 import ./directory_screen
 import ./layout { Plain }
 import ./people_screen

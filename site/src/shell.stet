@@ -32,6 +32,7 @@ pub view Shell(children: view()) in Layout {
         </a>
         <a href="/add" aria-current={current("add")}><Icon name={icons.user_plus}/>"Add"</a>
         if @me.is_owner {
+          <a href="/costs" aria-current={current("costs")}><Icon name={icons.coins}/>"Costs"</a>
           <a href="/settings" aria-current={current("settings")}>
             <Icon name={icons.sliders_horizontal}/>"Settings"
           </a>
