@@ -96,7 +96,7 @@ pub fn check_period(period: Period) {
   if period.problem() is some(reason) { fail calls.invalid(reason) }
 }
 
-fn is_in(lead: Lead, period: Period, today: Date) -> Bool {
+pub fn is_in(lead: Lead, period: Period, today: Date) -> Bool {
   claim result == belongs_in(lead, period, today)
 
   not lead.is_set_aside and period.has(lead.dates.first_contact, today)
