@@ -10,10 +10,12 @@ import ./comparison
 import ./corrections
 import ./dates
 import ./directory
+import ./expenses
 import ./main { play }
 import ./newcomers
 import ./people { invited }
 import ./profile
+import ./scenes { date }
 import ./sources
 import ./studio
 
@@ -67,6 +69,27 @@ test "neither a stranger nor someone who has left can tell that a newcomer was e
     for outsider in [leaver, anonymous()] {
       _ = outsider.post_call(Server.comparison.people_from(flyer, none, :all_time))
       _ = outsider.post_call(Server.directory.could_keep("", "Mia"))
+    }
+  })
+}
+
+test "only an owner can tell what was spent" with scenarios {
+  set_time_limit(5m)
+  two_worlds.run(play, worlds => {
+    (owner, (bo, _)) = (signed_in("owner"), invited("bo"))
+    change_settings(owner)
+    flyer = owner.send(Server.sources.add("Flyer"))
+    _ = work_the_desk(owner, "noor", flyer)
+    _ = worlds.secretly(
+      owner: owner,
+      outsiders: [bo, anonymous()],
+      () => owner.post_call(Server.expenses.record(flyer, "75", date(1, 1), date(3, 1))),
+    )
+
+    // These queries have too many combinations of arguments for the test to try them all.
+    for outsider in [bo, anonymous()] {
+      _ = outsider.post_call(Server.comparison.people_from(flyer, none, :all_time))
+      _ = outsider.post_call(Server.directory.could_keep("", "noor"))
     }
   })
 }

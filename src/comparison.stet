@@ -12,7 +12,7 @@ import ./shares { Share }
 import ./state { State }
 
 // With fewer people than this counted, a share says more about luck than about the source.
-const enough_people = 10
+pub const enough_people = 10
 
 // `share` is none while nobody is old enough to count.
 pub data SourceFigures {

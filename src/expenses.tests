@@ -3,6 +3,7 @@ import tasks
 import test_tabs { BrowserTab, css }
 import server/scenarios { anonymous, becomes_true, kill, start, wait }
 import ./account { signed_in }
+import ./costs
 import ./main { play }
 import ./people { invited }
 import ./scenes { date, open_studio, table_rows }
@@ -51,7 +52,7 @@ test "an expense's source may be retired or renamed, but has to be on the list" 
   })
 }
 
-test "the front desk and a stranger can't list, record or void" {
+test "the front desk and a stranger can't see the costs or the list, or record or void" {
   play(() => {
     studio = open_studio()
     id = studio.spend(studio.radio, "75", date(1, 1), date(1, 1))
@@ -59,6 +60,7 @@ test "the front desk and a stranger can't list, record or void" {
     for (caller, status) in [(studio.ann, 403), (anonymous(), 401)] {
       recording = Server.expenses.record(studio.radio, "75", date(1, 1), date(1, 1))
       expect caller.post_call(recording).status() == status
+      expect caller.post_call(Server.costs.of_sources(none, :all_time)).status() == status
       expect caller.post_call(Server.expenses.list()).status() == status
       expect caller.post_call(Server.expenses.void(id, "Why not")).status() == status
       expect caller.post_call(Server.expenses.void("unknown", "Why not")).status() == status

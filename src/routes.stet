@@ -6,6 +6,7 @@ import ./account_mail
 import ./call_list
 import ./comparison
 import ./corrections
+import ./costs
 import ./dates
 import ./directory
 import ./expenses
@@ -30,6 +31,7 @@ pub fn add(edit router: backend.Router) {
   call_list.add_routes(edit router)
   comparison.add_routes(edit router)
   corrections.add_routes(edit router)
+  costs.add_routes(edit router)
   dates.add_routes(edit router)
   directory.add_routes(edit router)
   expenses.add_routes(edit router)
