@@ -99,6 +99,11 @@ pub fn busy_studio() -> TestClient {
   var rng = random.new(7)
   for (source, people, days, chance, slowest) in busy_sources {
     source_id = owner.send(Server.sources.add(source))
+    if source is not "A friend" | "Walked past" {
+      (amount, first) = ("{days * 12}", days_ago(days * 4 / 5))
+      _ = owner.send(Server.expenses.record(source_id, amount, first, days_ago(0), "Winter offer"))
+    }
+
     for _ in 0..people {
       name = "{first_names[rng.below(first_names.size)]} {last_names[rng.below(last_names.size)]}"
       details = Details { name, phone: "(555) 010-{rng.below(10_000).zero_pad(4)}" }

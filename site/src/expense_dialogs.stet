@@ -28,7 +28,9 @@ pub view ExpenseDialog(offered: List<ListedSource>, on.close) {
           }
         </select>
       </label>
-      <Field label="Amount" name="amount" inputmode="decimal" required autocomplete="off"/>
+
+      // A phone's decimal keypad may have a comma and no point, so this doesn't ask for it.
+      <Field label="Amount" name="amount" required autocomplete="off"/>
       <Field label="First day" name="first_day" type="date" required/>
       <Field label="Last day" name="last_day" type="date" required/>
       <Field label="Note (optional)" name="note" autocomplete="off"/>

@@ -13,13 +13,19 @@ pub view ExpenseList(recorded: List<ListedExpense>) {
     data_table.column("note", "Note", cell_class: "wrap"),
     data_table.column("at", "Recorded", cell_class: "wrap"),
     data_table.column("voided", "Voided", cell_class: "wrap", has_data: false),
+    data_table.actions_column("Actions", width: 84),
   ]
   live table = data_table.table(recorded, expense => expense.id, @columns)
   var to_void: ListedExpense? = none
 
   <section class="stack expenses">
     <h2>"Every expense"</h2>
-    <data_table.Table table={@table} label="Expenses" empty="No expense has been recorded yet.">
+    <data_table.Table
+      table={@table}
+      label="Expenses"
+      class="in-pane"
+      empty="No expense has been recorded yet."
+    >
       view cell(expense, field) {
         match (field, expense.voiding) {
           ("amount", none) => "{money.text(expense.amount)}"
@@ -30,13 +36,14 @@ pub view ExpenseList(recorded: List<ListedExpense>) {
             <div class="note">{voiding.reason}</div>
             <Signature author={voiding.author} at={voiding.at}/>
           </div>
-          ("voided", none) => <button
+          ("actions", none) => <button
             class="small"
             aria-label="Void {describe(expense)}"
             on.click={@to_void = expense}
           >
             "Void…"
           </button>
+          ("voided" | "actions", _) => ""
           else => <span class="note">{@table.cell_text(expense, field)}</span>
         }
       }
