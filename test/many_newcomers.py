@@ -1,5 +1,5 @@
 #!/usr/bin/env python3
-"""Enters five years of newcomers into the built server, and recounts its figures."""
+"""Enters five years of newcomers and expenses into the built server, and recounts its figures."""
 import datetime
 import http.client
 import json
@@ -11,6 +11,7 @@ import uuid
 
 PEOPLE = 3000
 SOURCES = 12
+EXPENSES = 2000
 LOGIN = {"email": "owner@example.com", "password": "a-long-test-password"}
 
 
@@ -96,6 +97,51 @@ def check_call_list(owner, people):
     assert [person["days_left"] for person in listed["to_call"]] == [n for n in days_left if 0 <= n <= 7]
 
 
+def record_expenses(owner, people):
+    """Records long, large expenses, and returns the source, first day and cents of the unvoided."""
+    today = datetime.date.fromisoformat(owner.call("studio/current")["today"])
+    rng, unvoided = random.Random(2), []
+    for number in range(EXPENSES):
+        source, first, cents = rng.choice(people)[0], today - days(rng.randrange(4 * 365)), 100_000_000 - number
+        expense_id = owner.call(
+            "expenses/record",
+            source_id=source,
+            amount=f"{cents // 100:,}.{cents % 100:02}",
+            first_day=first,
+            last_day=first + days(365),
+            note="é" * 200,
+        )
+        if number % 10 == 9:
+            owner.call("expenses/void", id=expense_id, reason="A muddle")
+        else:
+            unvoided.append((source, first, cents))
+    assert len(owner.call("expenses/list")) == EXPENSES
+    return unvoided
+
+
+def check_costs(owner, people, unvoided):
+    started = time.monotonic()
+    costs = owner.call("costs/of_sources", tried_span=30, period="2000-01-01_to_9999-12-31")
+    print(f"Working out the costs took {1000 * (time.monotonic() - started):.0f} ms.")
+    cutoff = datetime.date.fromisoformat(costs["cutoff"])
+    assert len(costs["sources"]) == SOURCES
+    assert costs["total"]["counted_cents"] + costs["total"]["too_new_cents"] == sum(it[2] for it in unvoided)
+    for row in costs["sources"]:
+        bills = [(first, cents) for source, first, cents in unvoided if source == row["id"]]
+        spent = sum(
+            cents // 366 + (day < cents % 366)
+            for first, cents in bills
+            for day in range(min(366, (cutoff - first).days + 1))
+        )
+        members = sum(
+            source == row["id"] and min(bills)[0] <= first <= cutoff and joined <= first + days(30)
+            for source, first, joined in people
+            if joined
+        )
+        assert (row["sums"]["counted_cents"], row["sums"]["joined"]) == (spent, members), row
+        assert row["per_member"] == spent // members + (2 * (spent % members) >= members), row
+
+
 def check_long_queries(owner):
     """No text that fits in a request may keep the server busy."""
     size = 1_000_000
@@ -131,6 +177,7 @@ def main():
             check_comparison(owner, people, span)
         check_call_list(owner, people)
         check_long_queries(owner)
+        check_costs(owner, people, record_expenses(owner, people))
     finally:
         server.terminate()
         server.wait()
