@@ -135,8 +135,11 @@ pub fn history(db: State, user: User, id: Str) -> List<Entry> {
 
 // Each comes with its id, in the order in which they were recorded.
 pub fn expenses(db: State, user: User) -> List<(Text, Expense)> {
+  claim succeeds == (user.role >= Role.owner.rank())
+  claim if succeeds { identical(result[..], db.saved_expenses()) }
+
   permit(user, :manage_spending)
-  db.expenses.all().map(row => (row.key(), opened_for_owner(user, row.value())))
+  db.expenses.all().to_list().map(((id, stored)) => (id, opened_for_owner(user, stored)))
 }
 
 pub fn expense(db: State, user: User, id: Str) -> Expense {
@@ -157,7 +160,11 @@ pub fn opened<T: Copy + Owned>(_user: User, stored: Private<T>) -> T {
   stored.read(private_rows.read_as(team)) else panic("this row is the team's")
 }
 
-pub fn for_the_owners(take row: Expense) -> Private<Expense> { Private(owners, row) }
+pub fn for_the_owners(take row: Expense) -> Private<Expense> {
+  claim identical(result.read(private_rows.read_as(owners)), some(old row))
+
+  Private(owners, row)
+}
 
 pub fn opened_for_owner(user: User, stored: Private<Expense>) -> Expense {
   proved require user.role >= Role.owner.rank()

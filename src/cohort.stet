@@ -54,11 +54,11 @@ pub spec fn is_tally_of(total: Tally, leads: [Lead], span: Int, today: Date) -> 
       == leads.count(lead => not lead.is_set_aside and not is_old_enough(lead, span, today))
 }
 
-spec fn is_old_enough(lead: Lead, span: Int, today: Date) -> Bool {
+pub spec fn is_old_enough(lead: Lead, span: Int, today: Date) -> Bool {
   not lead.is_set_aside and lead.dates.first_contact.day_number() + span <= today.day_number()
 }
 
-spec fn joined_within(lead: Lead, span: Int) -> Bool {
+pub spec fn joined_within(lead: Lead, span: Int) -> Bool {
   lead.dates.joined is some(day)
     and day.day_number() <= lead.dates.first_contact.day_number() + span
 }

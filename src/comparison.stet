@@ -234,7 +234,7 @@ export query people_from(
 // ## What the comparison has to show
 // The only code that these share with the queries is `source_id`, which has a claim of its own.
 
-spec fn in_period(db: State, period: Period, today: Date) -> [Lead] {
+pub spec fn in_period(db: State, period: Period, today: Date) -> [Lead] {
   db.leads.entries().map(entry => entry.1).filter(lead => belongs_in(lead, period, today))
 }
 

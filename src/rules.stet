@@ -251,10 +251,12 @@ fn only_voids(was: Expense, saved: Expense, tx: Tx) -> Bool {
     and not voiding.reason.is_blank()
 }
 
-// Since no source is deleted, only the expenses that have changed have to be looked at.
+// Since no source is deleted, only a source that's new to an expense has to be looked up.
 pub fn paid_sources_are_listed(before: State, after: State, reader: Reader) -> Bool {
-  after.expenses.all_changes(before.expenses, (_, _, new_row) => {
+  after.expenses.all_changes(before.expenses, (_, old_row, new_row) => {
     stored = new_row else return true
-    stored.read(reader) is some(saved) and after.sources.has(saved.source_id)
+    saved = stored.read(reader) else return false
+    after.sources.has(saved.source_id)
+      or (old_row is some(was) and was.read(reader)?.source_id == saved.source_id)
   })
 }

@@ -22,6 +22,9 @@ pub fn split(expense: Expense, span: Span, period: Period, today: Date) -> Split
   (equal_part, leftover) = (expense.amount / days.size, expense.amount % days.size)
   var total = Split {}
   for number, day in days {
+    invariant total.counted + total.too_new + total.outside
+      == number * equal_part + min(number, leftover)
+
     part = equal_part + Int(number < leftover)
     if not period.has(day, today) {
       total.outside += part

@@ -66,6 +66,13 @@ pub spec fn State.has_in_history(self, lead_id: Str, entry: Entry) -> Bool {
   }
 }
 
+// Every expense with its id, in the order of the ids. This is for claims too.
+pub spec fn State.saved_expenses(self) -> [(Text, Expense)] {
+  @expenses.entries().filter_map(entry => {
+    some((entry.0, try entry.1.read(private_rows.read_as(owners))))
+  })
+}
+
 // Whether each row that a newcomer needs is there. If one weren't, they'd drop out of the
 // comparison, and the call list and the corrections would be refused.
 pub spec fn State.is_whole(self) -> Bool {
