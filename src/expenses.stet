@@ -91,6 +91,12 @@ pub ListedExpense is fields.Fields
 
 // Every expense, voided or not, with the last that was recorded first.
 export query list(user: User, db: State) -> List<ListedExpense> {
+  spec newest_first = db.saved_expenses().reversed()
+  claim if succeeds { result.size == newest_first.size }
+  claim if succeeds {
+    every i in 0..result.size { shows(db, result[i], newest_first[i].0, newest_first[i].1) }
+  }
+
   access.expenses(db, user).reversed().map(((id, saved)) => ListedExpense {
     id,
     source: access.source(db, user, saved.source_id).with_former_names(),
@@ -106,4 +112,21 @@ export query list(user: User, db: State) -> List<ListedExpense> {
       at: it.at,
     }),
   })
+}
+
+spec fn shows(db: State, listed: ListedExpense, id: Str, saved: Expense) -> Bool {
+  shows_voiding = match (listed.voiding, saved.voiding) {
+    (some(shown), some(voiding)) => shown.reason == voiding.reason
+      and shown.author == (db.names.row(voiding.author_id) else "")
+      and shown.at == voiding.at
+    (none, none) => true
+    else => false
+  }
+
+  listed.id == id
+    and listed.amount == saved.amount
+    and (listed.first_day, listed.last_day) == (saved.first_day, saved.last_day)
+    and listed.author == (db.names.row(saved.author_id) else "")
+    and listed.at == saved.at
+    and shows_voiding
 }

@@ -18,6 +18,11 @@ pub fn split(expense: Expense, span: Span, period: Period, today: Date) -> Split
   claim result.counted + result.too_new + result.outside == expense.amount
   claim result.counted >= 0 and result.too_new >= 0 and result.outside >= 0
 
+  // A campaign that's newer than the span costs nothing yet, and an old one is never held back.
+  claim if time.days_between(expense.first_day, today) < span { result.counted == 0 }
+  claim if time.days_between(expense.last_day, today) >= span { result.too_new == 0 }
+  claim if period is :all_time { result.outside == 0 }
+
   days = expense.first_day.through(expense.last_day)
   (equal_part, leftover) = (expense.amount / days.size, expense.amount % days.size)
   var total = Split {}
