@@ -2,7 +2,8 @@
 
 A trial-signup tracker for a fitness studio. It compares where customers come from at equal ages, so a new source isn't judged against one that has had months to ripen.
 
-- **Compare** shows what share of each source's newcomers joined within the span, how much of that could be chance, and how soon they joined. Click a source to see the people behind its fraction. The chart gives each of up to 16 lines a look of its own, and with more than that, some repeat.
+- **Compare** shows what share of each source's newcomers joined within the span, how much of that could be chance, and how soon they joined. Click a source to see the people behind its fraction. The chart gives each of up to 16 lines a look of its own, and with more than that, some repeat. The period can run back from today, or between two dates.
+- **Costs** is where an owner records what was spent on each source, and sees what a newcomer and a member cost. Spending is counted at the same age as people, so a running campaign isn't charged for those who are too new to count. A wrong expense is voided, and stays on the list.
 - **Calls** lists the undecided people who are nearing the end of the span, and who has been called today.
 - **Newcomers** and **Add** are where the front desk enters people and records their visits, joins and declines.
 - **Settings** and **Team** are the owner's. Only an owner can correct a saved source, and the whole team can always see the correction.
@@ -29,8 +30,9 @@ Open http://127.0.0.1:8081 and sign in with those, as the owner. List your sourc
 - A source's former names are all those that it has had, in order.
 - No newcomer or source is deleted. A newcomer is saved with their details. Their source is on the owner's list, and the one that they were entered with wasn't retired then.
 - No entry becomes a duplicate of another, whether it's being entered, edited or brought back. Two phones count as the same just if their last nine digits are, or all their digits if either has fewer. Picking the digits out of a phone, and which spellings of a name count as the same, are only tested.
-- No visit, join or decline is before the first contact, and no date is entered later than the studio's today. A join or a decline can be removed, but not overwritten.
+- No visit, join or decline is before the first contact, and none of a newcomer's dates is entered later than the studio's today. A join or a decline can be removed, but not overwritten.
 - Every change to someone's dates or details adds a line to their history, and a change of name gives both names. Each line has its real author and time, and is never rewritten. What a line says about a date is only tested.
+- Only an owner can record or void an expense. None is edited, deleted or voided twice, and its recording and its voiding each have their real author and time. A voiding has a reason. An expense's source is on the list, and it ends at most 366 days after the day it's recorded.
 
 **Proved of setting an entry aside** (src/corrections.stet, src/carry_over.stet):
 - The kept entry takes the duplicate's request not to be called, its decline if the kept entry is undecided, and its join if it has none. Its source, first contact and other dates and details stay as they are, and so do everyone else's.
@@ -38,10 +40,13 @@ Open http://127.0.0.1:8081 and sign in with those, as the owner. List your sourc
 - An owner who could set the entry aside is refused just if the kept one is missing, the same entry or set aside, or if a date that it would take is before its first contact, before 2000 or after today, or is a join before its decline.
 
 **Proved of what the screens are sent:**
-- *The comparison* (src/comparison.stet) is never refused to anyone on the team. Each person in the period who isn't set aside is in exactly one row, that of their corrected source, and is judged at the span that's shown. Every source has one row, unless it's retired and has nobody in the period. Those with 10 or more people counted come first, and within each group the higher percentage does. A source's own page lists just the people in its row.
+- *The comparison* (src/comparison.stet) is never refused to anyone on the team, except for dates that start before 2000 or end before they start. Each person in the period who isn't set aside is in exactly one row, that of their corrected source, and is judged at the span that's shown. Every source has one row, unless it's retired and has nobody in the period. Those with 10 or more people counted come first, and within each group the higher percentage does. A source's own page lists just the people in its row.
 - *The fraction* (src/cohort.stet) has on the bottom exactly those who are at least as old as the span, and on top exactly those of them who joined within it. Adding someone newer than the span changes neither number. Once a group is all counted, neither does the passing of time, or a join on a later day. A join on someone's last day, or one that's entered late, still can.
 - *The percentage* (src/shares.stet) is that fraction to the nearest whole percent, and rounding never puts a worse fraction above a better one, though it can tie them. The likely range is Wilson's 95% interval, rounded. It lies within 0–100% and includes the percentage.
 - *"Clearly ahead"* (site/src/verdict.stet) is said of the first source, against just those whose likely range is wholly below its own, and only if both have enough people. Its fraction then really is the higher.
+- *An expense's cents* (src/spending.stet) are each in exactly one of counted, too new and outside the period. Each day has an equal part, with the leftover cents on the earliest, and is counted just when Compare would count someone first contacted that day.
+- *The costs* (src/costs.stet) are sent just to owners, for any period that Compare takes. Each source with unvoided spending in the period has one row, and no other has any. A row has all of that spending, and the people whom Compare counts, less those who came before all the source's unvoided expenses, whose number it gives. Each cost is the counted spending over those people, or over those who joined in time, to the nearest cent with halves up. The total adds up the rows and divides likewise. The rows are in the order that NOTES.md gives, though which source was added first is only tested.
+- *The list of expenses* (src/expenses.stet) has each one once, with its amount and days, who recorded it and when, and who voided it, when and why. Outside the rules, an expense is only ever opened for an owner.
 - *The call list* (src/call_list.stet) has each person who is due a call on exactly one of its two parts, unless they've asked not to be called, and has nobody else. Someone is due exactly when they're undecided, aren't set aside, and are in the span's last days. Each part has the most urgent first, with their own name, phone, email and days left. Nobody is under "Called today" without a call logged that day.
 - *The corrections* (src/corrections.stet, src/profile.stet) each appear once on the newcomer's page and once in the log, whoever on the team is asking, with its reason, its time, the name that's saved for its author, and every name that its two sources have had. Neither those nor the call list can be refused for a missing row.
 - *A newcomer's page* (src/profile.stet) has every line of their history and no other, and says that they count just as the comparison counts them.
@@ -51,15 +56,15 @@ Open http://127.0.0.1:8081 and sign in with those, as the owner. List your sourc
 - They take the studio's today as given. Working it out from the time zone is only tested.
 - They go by entries, and not by people. So they don't stop the front desk from putting another name on an entry, or a call to someone who only asked for none on an entry that was set aside with no kept entry named, or after it was set aside.
 - They trust Stet's store and sign-in, and say nothing of a call that panics.
-- The rules about changes don't reach back to what an earlier release saved, so a duplicate that it let in is still counted. A new release only checks, as it starts, that each newcomer's details and sources are there.
+- The rules about changes don't reach back to what an earlier release saved, so a duplicate that it let in is still counted. A new release only checks, as it starts, that each newcomer's details and sources, and each expense's source, are there.
 
 **Checked on every change, but not proved:** only an owner can set a colleague's name.
 
-**Only tested:** that a fair change is accepted and saves what was typed; that both histories name the other entry when one is kept, and what a refusal says; that a logged call always moves someone to "Called today"; the rest of a call's card and of a newcomer's page; the chart, search and spreadsheet; that a source can't be given another's name; that a correction's author keeps their name; that only an owner manages the team; that waiting invitations are withdrawn just when an owner who can sign in is disabled or demoted; and that outsiders learn nothing of a newcomer, nor the front desk of a colleague's address. src/routes.tests plays generated days on the server and on a plain list, and src/people.tests does so with changes to the team. src/state.tests breaks each saved rule on purpose. The other scenes in src/ read the figures back from the page, and try out-of-date screens, people acting at once, lost replies and restarts. test/many_newcomers.py enters 3,000 people into the built server, sets some duplicates aside, recounts them and times the longest searches.
+**Only tested:** that a fair change is accepted and saves what was typed; that both histories name the other entry when one is kept, and what a refusal says; that a logged call always moves someone to "Called today"; the rest of a call's card and of a newcomer's page; the chart, search and spreadsheet; reading and writing an amount; that the last expense recorded is listed first; that chosen dates survive in the address; that a source can't be given another's name; that a correction's author keeps their name; that only an owner manages the team; that waiting invitations are withdrawn just when an owner who can sign in is disabled or demoted; and that outsiders learn nothing of a newcomer, nor the front desk of a colleague's address or of whether there's an expense. src/routes.tests plays generated days on the server and on a plain list, src/people.tests does so with changes to the team, and src/costs.tests with expenses. src/state.tests breaks each saved rule on purpose. The other scenes in src/ read the figures back from the page, and try out-of-date screens, people acting at once, lost replies and restarts. test/many_newcomers.py enters 3,000 people and 2,000 expenses into the built server, sets some duplicates aside, recounts them and times the longest searches.
 
 ## Reading the code
 
-Start with src/lead.stet (a saved newcomer), src/cohort.stet (the fraction) and src/access.stet (who may do what). Most other files in src/ export what a screen in site/src/ calls, and share/ has the types that both need. To see a studio with a year of newcomers:
+Start with src/lead.stet (a saved newcomer), src/cohort.stet (the fraction), src/spending.stet (an expense's days) and src/access.stet (who may do what). Most other files in src/ export what a screen in site/src/ calls, and share/ has the types that both need. To see a studio with a year of newcomers:
 
     stet eval src/main.stet 'busy_studio().open_tab("/").screenshot("compare")'
 
