@@ -46,6 +46,13 @@ fieldset[name=code] { display: contents }
 .chosen-dates > button { align-self: end }
 .chosen-dates .form-error { flex-basis: 100% }
 
+/* On a tablet these tables are squeezed, so that their last columns stay in view. */
+@media (min-width: 48rem) and (max-width: 75rem) {
+  :is(.by-source, .expenses) :is(th, td) { min-width: 0; padding-inline: 0.5rem }
+  :is(.by-source, .expenses) .wrap { min-width: 4.5rem }
+  .by-source th button { height: auto; white-space: normal; text-align: end }
+}
+
 /* Each option is a long line, so that namesakes can be told apart. */
 dialog:has(.kept-entry) { width: 44rem }
 .kept-entry input { width: 100%; max-width: none }

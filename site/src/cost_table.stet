@@ -17,7 +17,7 @@ pub view CostTable(figures: Costs, period: Period) {
 
   <section class="stack by-source">
     <h2>"Sources at day {figures.span}"</h2>
-    <data_table.Table table={@table} label="Costs by source" class="in-pane">
+    <data_table.Table table={@table} label="Costs by source">
       view cell(source, field) {
         match field {
           "name" => <SourceName

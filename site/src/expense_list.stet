@@ -20,12 +20,7 @@ pub view ExpenseList(recorded: List<ListedExpense>) {
 
   <section class="stack expenses">
     <h2>"Every expense"</h2>
-    <data_table.Table
-      table={@table}
-      label="Expenses"
-      class="in-pane"
-      empty="No expense has been recorded yet."
-    >
+    <data_table.Table table={@table} label="Expenses" empty="No expense has been recorded yet.">
       view cell(expense, field) {
         match (field, expense.voiding) {
           ("amount", none) => "{money.text(expense.amount)}"
