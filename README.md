@@ -60,7 +60,7 @@ Open http://127.0.0.1:8081 and sign in with those, as the owner. List your sourc
 
 **Checked on every change, but not proved:** only an owner can set a colleague's name.
 
-**Only tested:** that a fair change is accepted and saves what was typed; that both histories name the other entry when one is kept, and what a refusal says; that a logged call always moves someone to "Called today"; the rest of a call's card and of a newcomer's page; the chart, search and spreadsheet; reading and writing an amount; that the last expense recorded is listed first; that chosen dates survive in the address; that a source can't be given another's name; that a correction's author keeps their name; that only an owner manages the team; that waiting invitations are withdrawn just when an owner who can sign in is disabled or demoted; and that outsiders learn nothing of a newcomer, nor the front desk of a colleague's address or of whether there's an expense. src/routes.tests plays generated days on the server and on a plain list, src/people.tests does so with changes to the team, and src/costs.tests with expenses. src/state.tests breaks each saved rule on purpose. The other scenes in src/ read the figures back from the page, and try out-of-date screens, people acting at once, lost replies and restarts. test/many_newcomers.py enters 3,000 people and 2,000 expenses into the built server, sets some duplicates aside, recounts them and times the longest searches.
+**Only tested:** that a fair change is accepted and saves what was typed; that both histories name the other entry when one is kept, and what a refusal says; that a logged call always moves someone to "Called today"; the rest of a call's card and of a newcomer's page; the chart, search and spreadsheet; reading and writing an amount; that an owner is never refused the list of expenses, and that the last one recorded comes first; that chosen dates survive in the address; that a source can't be given another's name; that a correction's author keeps their name; that only an owner manages the team; that waiting invitations are withdrawn just when an owner who can sign in is disabled or demoted; and that outsiders learn nothing of a newcomer, nor the front desk of a colleague's address or of whether there's an expense. src/routes.tests plays generated days on the server and on a plain list, src/people.tests does so with changes to the team, and src/costs.tests with expenses. src/state.tests breaks each saved rule on purpose. The other scenes in src/ read the figures back from the page, and try out-of-date screens, people acting at once, lost replies and restarts. test/many_newcomers.py enters 3,000 people and 2,000 expenses into the built server, sets some duplicates aside, recounts them and times the longest searches.
 
 ## Reading the code
 
