@@ -1,8 +1,8 @@
 # Notes
 
 ## Open questions for the owner
-- **Is spending on future days inside "The last 3 months", and the other periods that run back from today?** It is, so it shows as too new, as it does under "Any time". Only a period between two dates has an end.
-- **Should a row on Costs that counts nobody be marked "Few people"?** It is, since that's fewer than 10, though Compare doesn't mark such a row.
+- **Should a day to call back list someone who has joined, declined or asked not to be called?** It doesn't, since they must never be on the call list. The day is still saved and shown in their history.
+- **Should a kept entry take its duplicate's day to call back?** It doesn't, since calls aren't carried over. So that call is forgotten, unless someone logs it on the kept entry.
 
 ## Rules that must always hold
 Who may see and do what:
@@ -25,9 +25,10 @@ The costs:
 
 The call list:
 - It has every undecided person who is nearing the end of the span, unless they've asked not to be called.
-- Each of them is on just one of its two parts.
+- Nobody is on it twice, whether on one part or on both.
 - Nobody who has joined, declined or asked not to be called is on it.
 - Naming a kept entry leaves it off the list if either entry had joined, declined or asked not to be called, and never changes its source or first contact.
+- A day to call back changes no figure on Compare or Costs.
 
 The records:
 - Only an owner can correct a saved source.
@@ -68,14 +69,20 @@ The records:
 - Things are only carried over as an entry is set aside. For one that's already aside, bring it back and set it aside again, or record them on the kept entry by hand.
 - A source with fewer than 10 people counted is marked "Few people", and listed after the rest. One is only called clearly ahead of another if their likely ranges (95%) don't meet. Shares are rounded to a whole percent, and of two sources with the same one, the one with more people counted comes first. The verdict only compares the first source with each of the others.
 - With up to 16 lines on the chart, each has a look of its own, and a dashed one has few people. The first 16 sources that were ever listed always keep their looks. A later one borrows a look that's spare, so its own can change as other lines come and go.
-- Logging a call, even one with no answer, moves that person to "Called today" until midnight. People leave the call list after their span's last day.
+- A call with any outcome may give a day to call back, from tomorrow to 60 days after the studio's today. Any other day is refused with the reason, and the call isn't saved. The call's line in the history gives the day.
+- Only a person's latest call counts. It replaces their day to call back, or clears it if it gives none. Nothing else does, so the day applies again if they're brought back, or if their join, decline or request not to be called is removed.
+- Someone who is nearing the end of their span is under "Called or waiting" before their day to call back. With no day, they're there from a call, even one with no answer, until midnight.
+- From their day to call back until another call is logged, someone is among those to call and in the number beside Calls, wherever they are in their span. That holds even if a change of time zone puts the call on that same day. Everyone else leaves the call list after their span's last day.
+- Both parts of the call list have the earliest first contact first. A card gives the day to call back, and after the span's last day says "Span over" in place of the days left.
+- With nobody to call, Calls says that everyone has been called only if someone on the second part has no day to call back.
 - A period between two dates includes both, starts in 2000 or later, and may end in the future but not before it starts. It picks people by first contact, so ages still run to today, and a join after its end can count. It's kept in the address, and is the last calendar month until other dates are chosen.
+- The periods that run back from today have no end, so spending on future days is too new in them.
 - An expense has a source, which may be retired, an amount, a first and a last day, and an optional note of up to 200 characters. It covers 1 to 366 days, none before 2000 or more than 366 days after today. Expenses that overlap add up.
 - An amount is from 0.01 to 1,000,000.00, with at most two decimals and no sign. If it has commas, they separate all its thousands, so "1000,000" and "0,500" are refused. ".5" is 0.50, and spaces around an amount are ignored.
-- Voiding needs a reason. An attempt on an expense that's already voided is refused, and says who did it.
+- Voiding needs a reason of up to 200 characters, though a longer one that an earlier release saved stays. An attempt on an expense that's already voided is refused, and says who did it.
 - Costs lists every expense, last recorded first, whatever the span and period. It gives all of a renamed source's names.
 - Each day of an expense gets an equal part, rounded down to the cent, and leftover cents go one each to its earliest days. A day in the period is counted just when someone first contacted that day would be, and is otherwise too new.
-- Costs has a row for each source with at least a cent in the period, whether that's counted or too new.
+- Costs has a row for each source with at least a cent in the period, whether that's counted or too new. One that counts nobody is marked "Few people", though Compare doesn't mark such a row.
 - Costs counts people as Compare does, but leaves out anyone whose first contact is before the earliest day of all their source's unvoided expenses, in the period or not. The row says how many of Compare's counted people that is. People who came after an expense ended still count. A row links to its source's page, which counts as Compare does.
 - A cost is counted spending divided by those counted, or by those who joined in time, to the nearest cent with halves up. With no counted spending it says so, and otherwise it says if there's nobody to divide by. The total adds up the rows' spending and people, and divides likewise.
 - On Costs, rows with a cost per member come first, cheapest as shown first, but those that count fewer than 10 people after the others. The rest follow, most counted spending first. Ties go to the source that was added first.
