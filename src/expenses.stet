@@ -15,7 +15,9 @@ pub type TypedAmount = Text
   where money.parse(it) is not none,
     "Enter 0.01 to 1,000,000.00, with at most two decimals and no currency sign. Commas may only separate thousands."
 
-pub type VoidReason = Text where not it.is_blank(), "Say why it's being voided."
+// The limit is only on what's typed, since an earlier release may have saved a longer reason.
+pub type ShortReason = Text where it.char_count() <= 200, "Keep the reason to 200 characters."
+pub type VoidReason = ShortReason where not it.is_blank(), "Say why it's being voided."
 
 export mutation record(
   user: User,

@@ -166,6 +166,28 @@ test "voiding needs a reason, and a second owner can't change it" with test_tabs
   })
 }
 
+test "a reason for voiding may have 200 characters, and no more" with test_tabs {
+  play(() => {
+    studio = open_studio()
+    id = studio.spend(studio.radio, "160", date(12, 31, 2026), date(12, 31, 2026))
+    tab = studio.owner.open_tab("/costs")
+    tab.click("Void 160.00 on Radio, Dec 31, 2026")
+    tab.type("Why?", "é".repeat(201))
+    tab.click("Void expense")
+    expect tab.texts(css(".field-error")) == ["Keep the reason to 200 characters."]
+
+    // The server refuses it too, from a caller that isn't the form.
+    too_long = "\{\"id\": \"{id}\", \"reason\": \"{"é".repeat(201)}\"}"
+    expect studio.owner.post("/_calls/expenses/void", too_long).contains("200 characters")
+    expect studio.owner.send(Server.costs.of_sources(none, :all_time)).total.counted_cents == 16_000
+
+    tab.type("Why?", "é".repeat(200))
+    tab.click("Void expense")
+    expect studio.owner.send(Server.expenses.list())[0].voiding?.reason == "é".repeat(200)
+    expect studio.owner.send(Server.costs.of_sources(none, :all_time)).total.counted_cents == 0
+  })
+}
+
 test "an expense whose reply is lost is saved once, and outlasts a restart" with test_tabs {
   play(() => {
     tab = open_studio().owner.open_tab("/costs")
