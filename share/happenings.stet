@@ -28,5 +28,9 @@ pub type Happening =
   | kept_over(duplicate: OtherEntry)
   | took_date(milestone: Milestone, day: Date)
   | took_no_calls
+  | called_with_day(outcome: CallResult, note: Text, call_back: Date)
 
 pub Happening is Json
+
+// Calls were being saved before they could give a day to call back, so they have two cases.
+pub fn Happening.is_call(self) -> Bool { self is :called(_, _) | :called_with_day(_, _, _) }

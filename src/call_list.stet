@@ -1,10 +1,12 @@
 // The undecided people who are nearing the end of the span, and the calls that are made to them.
+import calls
 import time { Date }
 import server/backend { Now, Tx, User }
 import ../share/details { Details, Note }
 import ../share/happenings { CallResult }
 import ../share/spans { Span }
 import ./access { Newcomer }
+import ./dates
 import ./history { HistoryLine }
 import ./lead { Lead }
 import ./newcomers
@@ -117,9 +119,27 @@ export mutation log_call(
   id: Text,
   outcome: CallResult,
   note: Note,
+  call_back: Date? = none,
 ) {
-  _ = access.lead_to_change(db, user, id)
-  history.note(edit db, edit tx, id, :called(outcome, note.trim()))
+  lead = access.lead_to_change(db, user, id)
+  if call_back is some(day) {
+    check_call_back(day, db.today(tx.now))
+    history.note(edit db, edit tx, id, :called_with_day(outcome, note.trim(), day))
+  } else {
+    history.note(edit db, edit tx, id, :called(outcome, note.trim()))
+  }
+
+  db.leads.put(id, Lead { ..lead, call_back })
+}
+
+fn check_call_back(day: Date, today: Date) {
+  if day <= today {
+    fail calls.invalid("Choose a day after today, {dates.in_words(today)}.", field: "call_back")
+  }
+
+  if time.days_between(today, day) > 60 {
+    fail calls.invalid("That's more than 60 days after today.", field: "call_back")
+  }
 }
 
 fn describe(db: State, user: User, newcomer: Newcomer, today: Date) -> PersonToCall {
@@ -127,7 +147,7 @@ fn describe(db: State, user: User, newcomer: Newcomer, today: Date) -> PersonToC
   claim if db.is_whole() { succeeds }
   claim if succeeds { result.id == newcomer.id and is_true_of(db, result, today) }
   claim if succeeds and result.last_call is some(call) {
-    call.happening is :called(_, _) and history.is_saved(db, result.id, call)
+    call.happening.is_call() and history.is_saved(db, result.id, call)
   }
 
   Newcomer { id, lead, contact } = newcomer
@@ -138,8 +158,7 @@ fn describe(db: State, user: User, newcomer: Newcomer, today: Date) -> PersonToC
     days_left: days_left(lead, db.span, today),
     visits: lead.dates.visits.size,
     last_visit: lead.dates.visits.max(),
-    last_call: history.newest_first(db, user, id)
-      .first_where(line => line.happening is :called(_, _)),
+    last_call: history.newest_first(db, user, id).first_where(line => line.happening.is_call()),
   }
 }
 
@@ -177,6 +196,6 @@ spec fn is_true_of(db: State, person: PersonToCall, today: Date) -> Bool {
 
 spec fn was_called_on(db: State, id: Str, day: Date) -> Bool {
   any line: HistoryLine {
-    history.is_saved(db, id, line) and line.happening is :called(_, _) and db.today(line.at) == day
+    history.is_saved(db, id, line) and line.happening.is_call() and db.today(line.at) == day
   }
 }

@@ -1,9 +1,9 @@
 import calls { Edit }
-import test_tabs { css }
+import test_tabs { BrowserTab, css }
 import server/scenarios { becomes_true, wait }
 import ./corrections
 import ./main { play }
-import ./scenes { days_ago, open_studio }
+import ./scenes { TestStudio, date, days_ago, open_studio }
 import ./studio { Timing }
 
 with scenarios
@@ -107,5 +107,61 @@ test "a pasted blank isn't shown as a phone, an email or a note" with test_tabs 
     tab.type("Name", "Mia")
     wait(1s)
     expect tab.texts(css(".namesakes p")) == ["Mia Feb 4, 2027"]
+  })
+}
+
+// ## A day to call back
+
+// Her last day is March 6.
+fn enter_bea(studio: TestStudio) -> Text { studio.enter("Bea", studio.flyer, 25) }
+
+// Fills in the dialog for a call, which has to be open, and saves it.
+fn save_call(tab: BrowserTab, outcome: Str, call_back: Str = "") {
+  tab.click(outcome)
+  if not call_back.is_empty() { tab.type("Day to call back (optional)", call_back) }
+  tab.click("Save")
+}
+
+test "a day to call back runs from tomorrow to 60 days after the studio's today" with test_tabs {
+  // It's still February 28 in Pago Pago.
+  (zone, day, answer) = each(
+    ("UTC", "2027-03-02", "No answer, to call back on Mar 2, 2027"),
+    ("UTC", "2027-04-30", "No answer, to call back on Apr 30, 2027"),
+    ("UTC", "2027-02-28", "Choose a day after today, Mar 1, 2027."),
+    ("UTC", "2027-03-01", "Choose a day after today, Mar 1, 2027."),
+    ("UTC", "2027-05-01", "That's more than 60 days after today."),
+    ("Pacific/Pago_Pago", "2027-03-01", "No answer, to call back on Mar 1, 2027"),
+    ("Pacific/Pago_Pago", "2027-04-30", "That's more than 60 days after today."),
+  )
+  play(() => {
+    studio = open_studio()
+    if zone != "UTC" {
+      _ = studio.owner.send(Server.studio.set_zone(Edit.of(none, zone)))
+    }
+
+    tab = studio.ann.open_tab("/newcomers/{enter_bea(studio)}")
+    tab.click("Log call")
+    save_call(tab, "No answer", day)
+    refusals = tab.texts(css(".field-error"))
+    tab.reload()
+
+    // The call is either refused or in her history, and never both.
+    expect refusals + tab.texts(css(".history .note")) == [answer, "Entered, with the source Flyer"]
+  })
+}
+
+test "each call's line in the history has its own day, whatever the outcome" with test_tabs {
+  play(() => {
+    studio = open_studio()
+    bea = enter_bea(studio)
+    studio.ann.send(Server.call_list.log_call(bea, :spoke, "After six", date(3, 3)))
+    studio.ann.send(Server.call_list.log_call(bea, :left_message, "", date(3, 5)))
+    studio.ann.send(Server.call_list.log_call(bea, :no_answer, "Rang twice"))
+    expect studio.ann.open_tab("/newcomers/{bea}").texts(css(".history .note")) == [
+      "No answer: Rang twice",
+      "Left a message, to call back on Mar 5, 2027",
+      "Spoke to them, to call back on Mar 3, 2027: After six",
+      "Entered, with the source Flyer",
+    ]
   })
 }

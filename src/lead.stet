@@ -53,6 +53,10 @@ pub data Lead {
   corrections: List<Correction> = [],
   dates: Timeline,
   is_set_aside: Bool = false,  // A duplicate or a mistake, which is left out of every figure.
+
+  // The day that their latest call gave. It's in that call's history line too, but with it here,
+  // the call list needn't read everyone's history.
+  call_back: Date? = none,
 }
 
 pub fn Lead.source_id(self) -> Text {

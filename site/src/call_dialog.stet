@@ -3,6 +3,7 @@ import widgets/dialog
 import ../../share/happenings { CallResult }
 import ../../src/call_list
 import ./history_list { call_label }
+import ./layout { Field }
 
 pub view CallDialog(id: Text, name: Text, on.close) {
   <dialog.Dialog aria-label="Log a call" on.close={on.close()}>
@@ -26,6 +27,8 @@ pub view CallDialog(id: Text, name: Text, on.close) {
         </div>
       </fieldset>
       <label>"Note" <textarea name="note"></textarea></label>
+      <Field label="Day to call back (optional)" name="call_back" type="date"/>
+      <small class="muted">"Only the latest call counts, so no day here clears an earlier one."</small>
       <footer>
         <button type="button" on.click={on.close()}>"Cancel"</button>
         <button class="primary">"Save"</button>

@@ -31,11 +31,9 @@ pub fn describe(happening: Happening) -> Text {
       "Moved the first contact from {locale.date(was)} to {locale.date(now)}"
     :recorded(milestone, day) => "Recorded a {noun(milestone)} on {locale.date(day)}"
     :taken_back(milestone, day) => "Removed the {noun(milestone)} on {locale.date(day)}"
-    :called(outcome, note) => if note.is_blank() {
-      call_label(outcome)
-    } else {
-      "{call_label(outcome)}: {note}"
-    }
+    :called(outcome, note) => with_note(call_label(outcome), note)
+    :called_with_day(outcome, note, day) =>
+      with_note("{call_label(outcome)}, to call back on {locale.date(day)}", note)
     :set_aside(reason) => "Set this entry aside: {reason}"
     :restored => "Brought this entry back"
     :duplicate_of(kept) => "Marked this entry as a duplicate of {kept.name}"
@@ -43,6 +41,10 @@ pub fn describe(happening: Happening) -> Text {
     :took_date(milestone, day) => "Took the duplicate's {noun(milestone)} on {locale.date(day)}"
     :took_no_calls => "Took the duplicate's request not to be called"
   }
+}
+
+fn with_note(words: Str, note: Str) -> Text {
+  if note.is_blank() { words } else { "{words}: {note}" }
 }
 
 pub table noun(milestone: Milestone) -> Str {
