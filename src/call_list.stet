@@ -1,4 +1,5 @@
-// The undecided people who are nearing the end of the span, and the calls that are made to them.
+// The undecided people who are nearing the end of the span or are due a call back, and the calls
+// that are made to them.
 import calls
 import time { Date }
 import server/backend { Now, Tx, User }
@@ -15,7 +16,9 @@ import ./state { State }
 pub fn is_due(lead: Lead, span: Span, notice: Span, today: Date) -> Bool {
   spec last_day = lead.dates.first_contact.day_number() + span
   spec is_open = lead.dates.joined is none and lead.dates.declined is none and not lead.is_set_aside
-  claim result == (is_open and last_day - notice <= today.day_number() <= last_day)
+  spec is_nearing_end = last_day - notice <= today.day_number() <= last_day
+  spec has_day_come = lead.call_back is some(day) and day.day_number() <= today.day_number()
+  claim result == (is_open and (is_nearing_end or has_day_come))
 
   // Nobody is chased once they've decided, and nobody's span runs out without a day's warning.
   claim if result { lead.dates.joined is none and lead.dates.declined is none }
@@ -23,7 +26,8 @@ pub fn is_due(lead: Lead, span: Span, notice: Span, today: Date) -> Bool {
 
   lead.dates.status() is :undecided
     and not lead.is_set_aside
-    and 0 <= days_left(lead, span, today) <= notice
+    and (0 <= days_left(lead, span, today) <= notice
+      or (lead.call_back is some(it) and it <= today))
 }
 
 fn days_left(lead: Lead, span: Span, today: Date) -> Int { span - lead.dates.age_on(today) }
@@ -32,10 +36,11 @@ pub data PersonToCall {
   key id: Text,
   details: Details,
   source_name: Text,
-  days_left: Int,
+  days_left: Int,  // This is negative after the span's last day.
   visits: Int,
   last_visit: Date?,
   last_call: HistoryLine?,
+  call_back: Date?,
 }
 
 // Both lists begin with those who have the least time left.
@@ -44,7 +49,7 @@ pub data CallList {
   notice: Span,
   today: Date,
   to_call: List<PersonToCall> = [],
-  called_today: List<PersonToCall> = [],
+  called_or_waiting: List<PersonToCall> = [],
 }
 
 export query current(user: User, db: State, now: Now) -> CallList {
@@ -66,16 +71,23 @@ export query current(user: User, db: State, now: Now) -> CallList {
   }
 
   claim if succeeds {
-    is_in_order(result.to_call) and is_in_order(result.called_today)
+    is_in_order(result.to_call) and is_in_order(result.called_or_waiting)
   }
 
   claim if succeeds {
-    every person in result.to_call + result.called_today { is_true_of(db, person, day) }
+    every person in result.to_call + result.called_or_waiting { is_true_of(db, person, day) }
   }
 
-  // Nobody is passed over as called, unless a call to them was logged today.
+  // Nobody is passed over unless their day is still to come, or they have none and were called
+  // today.
   claim if succeeds {
-    every person in result.called_today { was_called_on(db, person.id, day) }
+    every person in result.called_or_waiting {
+      if person.call_back is some(wanted) {
+        day < wanted
+      } else {
+        was_called_on(db, person.id, day)
+      }
+    }
   }
 
   today = db.today(now)
@@ -94,20 +106,29 @@ export query current(user: User, db: State, now: Now) -> CallList {
     }
 
     // Each part stays in order, since nobody still to come is more urgent than anyone on it.
-    invariant is_in_order(list.to_call) and is_in_order(list.called_today)
+    invariant is_in_order(list.to_call) and is_in_order(list.called_or_waiting)
     invariant every later in oldest_first[done..] {
-      every listed in list.to_call + list.called_today {
+      every listed in list.to_call + list.called_or_waiting {
         listed.days_left <= days_left(later.lead, db.span, today)
       }
     }
 
     if newcomer.contact.wants_no_calls { continue }
     person = describe(db, user, newcomer, today)
-    was_called = person.last_call is some(call) and db.today(call.at) == today
-    if was_called { list.called_today.push(person) } else { list.to_call.push(person) }
+    if can_wait(db, person, today) {
+      list.called_or_waiting.push(person)
+    } else {
+      list.to_call.push(person)
+    }
   }
 
   list
+}
+
+// A day that has come outranks a call today, which a change of time zone can put on the same day.
+fn can_wait(db: State, person: PersonToCall, today: Date) -> Bool {
+  if person.call_back is some(day) { return today < day }
+  person.last_call is some(call) and db.today(call.at) == today
 }
 
 export query count(user: User, db: State, now: Now) -> Int { current(user, db, now).to_call.size }
@@ -159,13 +180,14 @@ fn describe(db: State, user: User, newcomer: Newcomer, today: Date) -> PersonToC
     visits: lead.dates.visits.size,
     last_visit: lead.dates.visits.max(),
     last_call: history.newest_first(db, user, id).first_where(line => line.happening.is_call()),
+    call_back: lead.call_back,
   }
 }
 
 // ## What the list has to show
 
 spec fn times_listed(list: CallList, id: Str) -> Int {
-  list.to_call.count(it => it.id == id) + list.called_today.count(it => it.id == id)
+  list.to_call.count(it => it.id == id) + list.called_or_waiting.count(it => it.id == id)
 }
 
 spec fn should_be_called(db: State, id: Str, today: Date) -> Bool {

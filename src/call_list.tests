@@ -1,8 +1,12 @@
 import calls { Edit }
+import tasks
 import test_tabs { BrowserTab, css }
-import server/scenarios { becomes_true, wait }
+import server/scenarios { becomes_true, kill, start, wait }
+import ./comparison
 import ./corrections
+import ./costs
 import ./main { play }
+import ./profile
 import ./scenes { TestStudio, date, days_ago, open_studio }
 import ./studio { Timing }
 
@@ -80,12 +84,13 @@ test "someone who was called is back on the list after the studio's midnight" {
     studio.ann.send(
       Server.call_list.log_call(studio.enter("Mia", studio.flyer, 28), :no_answer, "")
     )
-    expect studio.ann.send(Server.call_list.current()).called_today.map(it => it.days_left) == [3]
+    expect studio.ann.send(Server.call_list.current()).called_or_waiting.map(it => it.days_left)
+      == [3]
     wait(1h)
     to_call = studio.ann.send(Server.call_list.current()).to_call
     expect to_call.map(it => it.days_left) == [2]
     studio.ann.send(Server.call_list.log_call(to_call[0].id, :spoke, ""))
-    called = studio.ann.send(Server.call_list.current()).called_today
+    called = studio.ann.send(Server.call_list.current()).called_or_waiting
     expect called[0].last_call?.happening is some(:called(:spoke, _))
   })
 }
@@ -112,8 +117,10 @@ test "a pasted blank isn't shown as a phone, an email or a note" with test_tabs 
 
 // ## A day to call back
 
-// Her last day is March 6.
+// Their last days are March 6, March 26 and March 2.
 fn enter_bea(studio: TestStudio) -> Text { studio.enter("Bea", studio.flyer, 25) }
+fn enter_cal(studio: TestStudio) -> Text { studio.enter("Cal", studio.flyer, 5) }
+fn enter_dev(studio: TestStudio) -> Text { studio.enter("Dev", studio.flyer, 29) }
 
 // Fills in the dialog for a call, which has to be open, and saves it.
 fn save_call(tab: BrowserTab, outcome: Str, call_back: Str = "") {
@@ -163,5 +170,199 @@ test "each call's line in the history has its own day, whatever the outcome" wit
       "Spoke to them, to call back on Mar 3, 2027: After six",
       "Entered, with the source Flyer",
     ]
+  })
+}
+
+// Opens Calls afresh, and reads each card's part, name, days left and day to call back. It also
+// checks the number beside Calls.
+fn cards(studio: TestStudio) -> List<Text> {
+  tab = studio.ann.open_tab("/calls")
+  var found = List<Text>()
+  for (part, label) in [("to-call", "To call"), ("called", "Waiting")] {
+    for number in 1..=tab.count(css(".{part} > li")) {
+      card = ".{part} > li:nth-child({number})"
+      facts = [".name", ".days-left", ".call-back"].flat_map(it => tab.texts(css("{card} {it}")))
+      found.push("{label}: {facts.join(", ")}")
+    }
+  }
+
+  to_call = tab.count(css(".to-call > li"))
+  expect tab.texts(css("nav .badge")).join("") == if to_call == 0 { "" } else { "{to_call}" }
+  tab.close()
+  found
+}
+
+test "someone who is nearing the end waits for their day, and a later call clears it"
+    with test_tabs {
+  play(() => {
+    studio = open_studio()
+    _ = enter_bea(studio)
+    var tab = studio.ann.open_tab("/calls")
+    tab.click("Log a call to Bea")
+    save_call(tab, "Spoke to them", "2027-03-04")
+    expect tab.texts(css("main h2")) == ["Called or waiting"]
+    expect tab.has_text(css(".last-call"), "Spoke to them (ann, Mar 1")
+    for left in [5, 4, 3] {
+      expect cards(studio) == ["Waiting: Bea, {left} days left, Call back on Mar 4"]
+      expect tab.is_visible("There's nobody to call today.")
+      tab.close()
+      wait(24h)
+      tab = studio.ann.open_tab("/calls")
+    }
+
+    expect cards(studio) == ["To call: Bea, 2 days left, Call back on Mar 4"]
+    tab.click("Log a call to Bea")
+    save_call(tab, "No answer")
+    tab.close()
+    wait(14h + 55m)
+    expect cards(studio) == ["Waiting: Bea, 2 days left"]
+    wait(5m)
+    expect cards(studio) == ["To call: Bea, 1 day left"]
+  })
+}
+
+// This closes its tab, since one that's open makes days slow to simulate.
+fn call_from_their_page(studio: TestStudio, id: Str, outcome: Str, call_back: Str = "") {
+  tab = studio.ann.open_tab("/newcomers/{id}")
+  tab.click("Log call")
+  save_call(tab, outcome, call_back)
+  tab.close()
+}
+
+test "someone early in their span is to call from their day until the next call" with test_tabs {
+  play(() => {
+    studio = open_studio()
+    cal = enter_cal(studio)
+    call_from_their_page(studio, cal, "Left a message", "2027-03-03")
+    for _ in 1..=2 {
+      expect cards(studio) == []
+      wait(24h)
+    }
+
+    expect cards(studio) == ["To call: Cal, 23 days left, Call back on Mar 3"]
+    wait(48h)
+    expect cards(studio) == ["To call: Cal, 21 days left, Call back on Mar 3"]
+    call_from_their_page(studio, cal, "Spoke to them")
+    for _ in 5..=18 {
+      expect cards(studio) == []
+      wait(24h)
+    }
+
+    expect cards(studio) == ["To call: Cal, 7 days left"]
+  })
+}
+
+test "a day after the span brings someone back to the list, and changes no figure" with test_tabs {
+  play(() => {
+    studio = open_studio()
+    dev = enter_dev(studio)
+    _ = studio.spend(studio.flyer, "90", date(1, 1), date(3, 31))
+    studio.ann.send(Server.call_list.log_call(dev, :spoke, "", date(3, 10)))
+    for day in 1..=10 {
+      expect cards(studio).join("; ") == match day {
+        1 => "Waiting: Dev, 1 day left, Call back on Mar 10"
+        2 => "Waiting: Dev, Last day, Call back on Mar 10"
+        10 => "To call: Dev, Span over, Call back on Mar 10"
+        else => ""
+      }
+
+      compared = studio.ann.send(Server.comparison.of_sources(none, :all_time))
+      flyer = compared.sources.filter(row => row.id == studio.flyer)[0].tally
+      expect (flyer.joined, flyer.counted) == (0, Int(day >= 2))
+      if day < 10 { wait(24h) }
+    }
+
+    // Another call clears the day, so these are the figures with it and without it.
+    (comparing, costing) =
+      (Server.comparison.of_sources(none, :all_time), Server.costs.of_sources(none, :all_time))
+    figures = (studio.owner.send(comparing), studio.owner.send(costing))
+    studio.ann.send(Server.call_list.log_call(dev, :spoke, ""))
+    expect cards(studio) == []
+    expect (studio.owner.send(comparing), studio.owner.send(costing)) == figures
+  })
+}
+
+test "a second call replaces the day to call back, or clears it" with test_tabs {
+  (second, days_waiting, card) = each(
+    (some(date(3, 5)), 4, "To call: Bea, 1 day left, Call back on Mar 5"),
+    (none, 1, "To call: Bea, 4 days left"),
+  )
+  play(() => {
+    studio = open_studio()
+    bea = enter_bea(studio)
+    studio.ann.send(Server.call_list.log_call(bea, :spoke, "", date(3, 3)))
+    studio.ann.send(Server.call_list.log_call(bea, :spoke, "", second))
+    for _ in 0..days_waiting {
+      expect cards(studio) is [only] and only.starts_with("Waiting: Bea")
+      wait(24h)
+    }
+
+    expect cards(studio) == [card]
+  })
+}
+
+test "days to call back outlast a restart, and the earliest first contact is still first"
+    with test_tabs {
+  play(() => {
+    studio = open_studio()
+    _ = enter_bea(studio)
+    for id in [enter_cal(studio), enter_dev(studio)] {
+      studio.ann.send(Server.call_list.log_call(id, :spoke, "", date(3, 4)))
+    }
+
+    kill()
+    start([])
+    wait(72h)
+    expect cards(studio) == [
+      "To call: Dev, Span over, Call back on Mar 4",
+      "To call: Bea, 2 days left",
+      "To call: Cal, 22 days left, Call back on Mar 4",
+    ]
+  })
+}
+
+test "a day to call back lists nobody who has decided, wants no calls or is set aside" {
+  play(() => {
+    studio = open_studio()
+    ids = ["Joiner", "Decliner", "Quiet", "Aside", "Open"].map(
+      it => studio.enter(it, studio.flyer, 5)
+    )
+    for id in ids {
+      studio.ann.send(Server.call_list.log_call(id, :spoke, "", date(3, 2)))
+    }
+
+    studio.record(ids[0], :joined, 0)
+    studio.record(ids[1], :declined, 0)
+    quiet = Edit.of(Details { name: "Quiet" }, Details { name: "Quiet", wants_no_calls: true })
+    _ = studio.ann.send(Server.newcomers.update(ids[2], quiet))
+    studio.owner.send(Server.corrections.set_aside(ids[3], "A muddle"))
+    wait(24h)
+    list = studio.ann.send(Server.call_list.current())
+    expect list.to_call.map(it => it.details.name) == ["Open"] and list.called_or_waiting.is_empty()
+  })
+}
+
+test "someone is to call on their day, even if a new time zone puts their call on it" {
+  play(() => {
+    studio = open_studio()
+    _ = studio.owner.send(Server.studio.set_zone(Edit.of(none, "Pacific/Pago_Pago")))
+    studio.ann.send(Server.call_list.log_call(enter_bea(studio), :spoke, "", date(3, 1)))
+    _ = studio.owner.send(Server.studio.set_zone(Edit.of("Pacific/Pago_Pago", "Europe/Oslo")))
+    expect studio.ann.send(Server.call_list.current()).to_call.map(it => it.details.name) == ["Bea"]
+  })
+}
+
+test "of two calls that are logged at once, the later in the history gives the day" {
+  play(() => {
+    studio = open_studio()
+    (bea, both) = (enter_bea(studio), [copy studio.ann, copy studio.owner])
+    _ = tasks.map_index(
+      2,
+      i => both[i].send(Server.call_list.log_call(bea, :spoke, "", date(3, 3 + i))),
+    )
+    lines = studio.ann.send(Server.profile.of(bea)).history
+    waiting = studio.ann.send(Server.call_list.current()).called_or_waiting
+    expect lines.size == 3 and waiting.size == 1
+    expect lines[0].happening is :called_with_day(_, _, day) and waiting[0].call_back == day
   })
 }

@@ -1,6 +1,7 @@
 // Each claim is about one change or one reply. This plays whole days on the real server and on a
 // plain list, so it also notices a fair call that's refused, or is saved wrongly.
 import calls { Edit }
+import time { Date }
 import server/scenarios { kill, start, wait }
 import ../share/details { Details }
 import ./main { play }
@@ -13,7 +14,16 @@ type Origin = flyer | radio
 data Typed { is_jo: Bool, has_phone: Bool, wants_no_calls: Bool }
 data Arrival { typed: Typed, origin: Origin, age: Few }
 
-type Deed = retype(Typed) | join | decline | call | correct | set_aside | bring_back
+type Deed =
+  | retype(Typed)
+  | join
+  | decline
+  | call
+  | call_back(Few)
+  | correct
+  | set_aside
+  | bring_back
+
 type Step = enter(Arrival) | deed(Few, Deed) | keep(Few, Few) | set_span(Few) | next_day | restart
 type Steps = List<Step> where 8 <= it.size <= 20
 
@@ -24,6 +34,7 @@ data Person {
   first_day: Int,
   joined_day: Int? = none,
   called_day: Int? = none,
+  call_back_day: Int? = none,
   declined_day: Int? = none,
   is_aside: Bool = false,
 }
@@ -107,6 +118,8 @@ fn send(desk: TestStudio, person: Person, deed: Deed, today: Int) {
     :join => desk.record(id, :joined, -today)
     :decline => desk.record(id, :declined, -today)
     :call => desk.ann.send(Server.call_list.log_call(id, :no_answer, ""))
+    :call_back(days) =>
+      desk.ann.send(Server.call_list.log_call(id, :spoke, "", days_ago(-today - days)))
     :correct => desk.correct(id, person.origin().other().id(desk), "Misheard")
     :set_aside => desk.owner.send(Server.corrections.set_aside(id, "A muddle"))
     :bring_back => desk.owner.send(Server.corrections.bring_back(id))
@@ -127,7 +140,12 @@ fn Model.after(self, person: Person, deed: Deed) -> Person? {
     _ if person.is_aside => none
     :join if person.joined_day is none => Person { ..person, joined_day: @today }
     :decline if person.is_undecided() => Person { ..person, declined_day: @today }
-    :call => Person { ..person, called_day: @today }
+    :call => Person { ..person, called_day: @today, call_back_day: none }
+    :call_back(days) if days > 0 => Person {
+      ..person,
+      called_day: @today,
+      call_back_day: @today + days,
+    }
     :correct => Person { ..person, origins: person.origins + [person.origin().other()] }
     :set_aside => Person { ..person, is_aside: true }
     else => none
@@ -180,14 +198,25 @@ fn Model.check_comparison(self, desk: TestStudio) {
 }
 
 fn Model.check_call_list(self, desk: TestStudio) {
-  due = @people
+  callable = @people
     .filter(it => it.is_undecided() and not it.is_aside and not it.typed.wants_no_calls)
-    .filter(it => @today <= it.first_day + @span <= @today + @notice)
     .sorted_by(it => it.first_day)
+  var to_call = List<(Text, Int?)>(), waiting = List<(Text, Int?)>()
+  for person in callable {
+    card = (person.id, person.call_back_day)
+    is_nearing_end = @today <= person.first_day + @span <= @today + @notice
+    if person.call_back_day is some(day) and day <= @today {
+      to_call.push(card)
+    } else if is_nearing_end and (person.call_back_day is not none or person.called_day == @today) {
+      waiting.push(card)
+    } else if is_nearing_end {
+      to_call.push(card)
+    }
+  }
+
   list = desk.ann.send(Server.call_list.current())
-  expect list.to_call.map(it => it.id) == due.filter(it => it.called_day != @today).map(it => it.id)
-  expect list.called_today.map(it => it.id)
-    == due.filter(it => it.called_day == @today).map(it => it.id)
+  expect list.to_call.map(it => (it.id, it.call_back.map(day_of))) == to_call
+  expect list.called_or_waiting.map(it => (it.id, it.call_back.map(day_of))) == waiting
   expect desk.ann.send(Server.call_list.count()) == list.to_call.size
 }
 
@@ -200,6 +229,8 @@ fn Model.check_corrections(self, desk: TestStudio) {
     expect shown.map(it => it.now.lower_ascii()) == names[1..]
   }
 }
+
+fn day_of(date: Date) -> Int { time.days_between(days_ago(0), date) }
 
 fn Typed.details(self) -> Details {
   Details {

@@ -28,7 +28,7 @@ pub view CallDialog(id: Text, name: Text, on.close) {
       </fieldset>
       <label>"Note" <textarea name="note"></textarea></label>
       <Field label="Day to call back (optional)" name="call_back" type="date"/>
-      <small class="muted">"Only the latest call counts, so no day here clears an earlier one."</small>
+      <small class="muted">"Leaving this blank clears any earlier day to call back."</small>
       <footer>
         <button type="button" on.click={on.close()}>"Cancel"</button>
         <button class="primary">"Save"</button>

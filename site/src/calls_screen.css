@@ -4,6 +4,7 @@ li { display: flex; flex-wrap: wrap; align-items: center; gap: 0.75rem 1.25rem; 
 .about p, .days-left { margin: 0 }
 .name { color: inherit; font-size: 1rem; font-weight: 600; text-decoration: none; overflow-wrap: anywhere }
 .name:hover { text-decoration: underline }
+.call-back { margin-block: 0.2rem }
 
 .days-left {
   flex: none;

@@ -2,7 +2,7 @@
 import icons { Icon }
 import locale
 import widgets/menus
-import ../../share/happenings { Milestone }
+import ../../share/happenings { Happening, Milestone }
 import ../../src/call_list { PersonToCall }
 import ./call_dialog { CallDialog }
 import ./contact_card { ContactLinks }
@@ -22,12 +22,15 @@ view CallsScreen() at "/calls" in Shell {
   <header>
     <hgroup>
       <h1>"Call list"</h1>
-      <p>"Undecided people with up to {days(@list.notice)} of their {@list.span} left."</p>
+      <p>
+        "Undecided people with up to {days(@list.notice)} of their {@list.span} left, "
+        "or whose day to call back has come."
+      </p>
     </hgroup>
   </header>
   if @list.to_call.is_empty() {
     <p class="empty">
-      if @list.called_today.is_empty() {
+      if @list.called_or_waiting.all(person => person.call_back is not none) {
         "There's nobody to call today."
       } else {
         "That's everyone called for today."
@@ -43,10 +46,10 @@ view CallsScreen() at "/calls" in Shell {
       />
     }
   </ul>
-  if not @list.called_today.is_empty() {
-    <h2>"Called today"</h2>
+  if not @list.called_or_waiting.is_empty() {
+    <h2>"Called or waiting"</h2>
     <ul class="called" tabindex="-1">
-      for person in @list.called_today {
+      for person in @list.called_or_waiting {
         <CallRow
           person={person}
           on.call={@calling = person}
@@ -73,8 +76,9 @@ view CallRow(person: PersonToCall, on.call, on.record: Milestone) {
   details = person.details
 
   <li class="card">
-    <p class="days-left" class.urgent={person.days_left <= 1}>
+    <p class="days-left" class.urgent={0 <= person.days_left <= 1}>
       match person.days_left {
+        left if left < 0 => { <strong>"Span"</strong>" over" }
         0 => { <strong>"Last"</strong>" day" }
         1 => { <strong>"1"</strong>" day left" }
         else => { <strong>{person.days_left}</strong>" days left" }
@@ -83,10 +87,13 @@ view CallRow(person: PersonToCall, on.call, on.record: Milestone) {
     <div class="about">
       <a class="name" href="/newcomers/{person.id}">{details.name}</a>
       <p class="muted">"{person.source_name} · {visits_in_words(person)}"</p>
+      if person.call_back is some(day) {
+        <p><span class="badge call-back">"Call back on {locale.date(day, :month_and_day)}"</span></p>
+      }
       if not details.note.is_blank() { <p class="note">{details.note}</p> }
       if person.last_call is some(call) {
         <p class="last-call note">
-          {history_list.describe(call.happening)} <small class="muted">
+          {history_list.describe(without_day(call.happening))} <small class="muted">
             " ({call.author}, {locale.date_time(call.at, :month_and_day)})"
           </small>
         </p>
@@ -105,6 +112,11 @@ view CallRow(person: PersonToCall, on.call, on.record: Milestone) {
       </menus.Menu>
     </div>
   </li>
+}
+
+// The card has a line of its own for the day to call back.
+fn without_day(call: Happening) -> Happening {
+  if call is :called_with_day(outcome, note, _) { :called(outcome, note) } else { call }
 }
 
 fn visits_in_words(person: PersonToCall) -> Text {
