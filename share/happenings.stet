@@ -34,3 +34,7 @@ pub Happening is Json
 
 // Calls were being saved before they could give a day to call back, so they have two cases.
 pub fn Happening.is_call(self) -> Bool { self is :called(_, _) | :called_with_day(_, _, _) }
+
+pub fn Happening.call_back(self) -> Date? {
+  if self is :called_with_day(_, _, day) { day } else { none }
+}

@@ -90,6 +90,11 @@ export query current(user: User, db: State, now: Now) -> CallList {
     }
   }
 
+  // Nobody is put up to be called before the day that they asked for.
+  claim if succeeds {
+    every person in result.to_call { (person.call_back else day) <= day }
+  }
+
   today = db.today(now)
   due = access.newcomers_where(db, user, lead => is_due(lead, db.span, db.notice, today))
   oldest_first = due.sorted_by(it => it.lead.dates.first_contact)
@@ -142,6 +147,14 @@ export mutation log_call(
   note: Note,
   call_back: Date? = none,
 ) {
+  spec today = (old db).today(old tx.now).day_number()
+  spec is_too_soon_or_late = call_back is some(day) and not (today < day.day_number() <= today + 60)
+  claim fails == (not (old db).is_active(id) or is_too_soon_or_late)
+  claim if succeeds { db.leads.row(id)?.call_back == call_back }
+
+  // A call changes nothing that Compare or Costs is worked out from.
+  claim has_same_figures(old db, db)
+
   lead = access.lead_to_change(db, user, id)
   if call_back is some(day) {
     check_call_back(day, db.today(tx.now))
@@ -206,13 +219,15 @@ spec fn is_in_order(people: [PersonToCall]) -> Bool {
   every i in 1..people.size { people[i - 1].days_left <= people[i].days_left }
 }
 
-// The card has that person's own name, phone and email, and the days that they really have left.
+// The card has that person's own name, phone, email and day to call back, and the days that they
+// really have left.
 spec fn is_true_of(db: State, person: PersonToCall, today: Date) -> Bool {
   lead = db.leads.row(person.id) else return false
   contact = db.contact_of(person.id) else return false
   person.details.name == contact.name
     and person.details.phone == contact.phone
     and person.details.email == contact.email
+    and person.call_back == lead.call_back
     and today.day_number() + person.days_left == lead.dates.first_contact.day_number() + db.span
 }
 
@@ -220,4 +235,15 @@ spec fn was_called_on(db: State, id: Str, day: Date) -> Bool {
   any line: HistoryLine {
     history.is_saved(db, id, line) and line.happening.is_call() and db.today(line.at) == day
   }
+}
+
+// Whether all that differs is the histories and the days to call back.
+spec fn has_same_figures(before: State, after: State) -> Bool {
+  identical(after, State { ..before, leads: after.leads, history: after.history })
+    and every id: Text {
+      identical(
+        after.leads.row(id).map(it => Lead { ..it, call_back: none }),
+        before.leads.row(id).map(it => Lead { ..it, call_back: none }),
+      )
+    }
 }

@@ -77,6 +77,13 @@ pub proof fn someone_new_changes_nothing(leads: [Lead], span: Span, today: Date)
   claim tally(leads, span, today).counted == without.counted
 }
 
+// Compare and Costs both count people by this, whatever day to call back they have.
+pub proof fn call_back_changes_nothing(lead: Lead, call_back: Date?, span: Span, today: Date) {
+  spec called = Lead { ..lead, call_back }
+  claim standing(called, span, today) == standing(lead, span, today)
+  claim called.source_id() == lead.source_id()
+}
+
 // An old source gains nothing from its months to ripen. Once its people are all counted, its
 // fraction is the same on any later day, however many of them have joined since.
 pub proof fn ripening_changes_nothing(

@@ -175,6 +175,36 @@ fn adds_line(before: State, after: State, reader: Reader, id: Str, happening: Ha
   })
 }
 
+// Each new call sets the day to call back, or clears it, and nothing else changes that day.
+pub fn calls_give_the_day(before: State, after: State, reader: Reader, now: Moment) -> Bool {
+  follows_calls = after.history.all_changes(before.history, (key, _, new_line) => {
+    stored = new_line else return true
+    line = stored.read(reader) else return false
+    not line.happening.is_call() or after.leads.get(key.0)?.call_back == line.happening.call_back()
+  })
+
+  follows_calls and after.leads.all_changes(before.leads, (id, was, lead) => {
+    if lead?.call_back == was?.call_back { return true }
+    days_ahead = (lead?.call_back).map(day => time.days_between(before.today(now), day))
+    (days_ahead is none | some(1..=60)) and adds_call(before, after, reader, id)
+  })
+}
+
+fn adds_call(before: State, after: State, reader: Reader, id: Str) -> Bool {
+  claim result == any key: (Text, Text) {
+    key.0 == id
+      and before.history.row(key) is none
+      and after.history.row(key) is some(stored)
+      and stored.read(reader)?.happening.is_call() == true
+  }
+
+  after.history.all().under(id).keys().any(key => {
+    not before.history.has(key)
+      and after.history.get(key) is some(stored)
+      and stored.read(reader)?.happening.is_call() == true
+  })
+}
+
 // An entry can become a duplicate by starting to count, or by an edit while it counts. Two that
 // were already alike are let be.
 pub fn no_new_duplicates(before: State, after: State, reader: Reader) -> Bool {

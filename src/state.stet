@@ -208,6 +208,12 @@ pub State is saved_state.Stored {
     )
     proved require kept_edits_noted
 
+    kept_call_back = tx.keeps_rule(
+      "a day to call back is the one that the latest call gave",
+      rules.calls_give_the_day(before, after, reader, tx.now),
+    )
+    proved require kept_call_back
+
     kept_distinct =
       tx.keeps_rule("nobody gets a second entry", rules.no_new_duplicates(before, after, reader))
     proved require kept_distinct

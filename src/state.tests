@@ -223,6 +223,35 @@ test "a line about taking a request for no calls covers that edit, and no other"
   expect who_may_edit(Private(team, Contact { ..uncalled, phone: "" }), [:took_no_calls]) == []
 }
 
+// Whether Ann may change the day to call back from January 25 to `day`, and add this line.
+fn may_call_back(day: Date?, line: Happening, under: Str = "1") -> Bool {
+  var before = saved_studio()
+  _ = before.leads.update("1", it => { it.call_back = january(25) })
+  before.history.insert(("1", "b"), entry("bo", :called_with_day(:spoke, "", january(25))))
+  put_second(edit before, contact("Mia"))
+  is_allowed(before, :front_desk, db => {
+    _ = db.leads.update("1", it => { it.call_back = day })
+    db.history.insert((under, "c"), entry("ann", line))
+  })
+}
+
+test "a new call sets the day to call back or clears it, and nothing else does" {
+  (no_day, with_day) =
+    (Happening.called(:spoke, ""), Happening.called_with_day(:spoke, "", january(22)))
+  expect may_call_back(january(22), with_day) and may_call_back(none, no_day)
+  expect not may_call_back(january(25), with_day) and not may_call_back(january(25), no_day)
+  expect not may_call_back(january(23), with_day) and not may_call_back(none, with_day)
+  expect not may_call_back(january(22), :details_changed)
+  expect not may_call_back(none, :details_changed)
+  expect not may_call_back(none, no_day, under: "2")
+}
+
+test "a new day to call back is from 1 to 60 days after today" {
+  (days, is_fine) = each((0, false), (1, true), (60, true), (61, false))
+  day = january(20).plus_days(days) else panic("that's in the calendar")
+  expect may_call_back(day, :called_with_day(:spoke, "", day)) == is_fine
+}
+
 fn put_second(edit db: State, person: Private<Contact>, is_set_aside: Bool = false) {
   dates = Timeline { first_contact: january(20) }
   db.leads.put("2", Lead { entered_source_id: "flyer", dates, is_set_aside })
