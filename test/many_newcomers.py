@@ -97,6 +97,17 @@ def check_call_list(owner, people):
     assert [person["days_left"] for person in listed["to_call"]] == [n for n in days_left if 0 <= n <= 7]
 
 
+def check_call_backs(owner):
+    """Everyone to call is given the last day that's allowed, with the longest note."""
+    listed = owner.call("call_list/current")
+    day = datetime.date.fromisoformat(listed["today"]) + days(60)
+    for person in listed["to_call"]:
+        owner.call("call_list/log_call", id=person["id"], outcome="spoke", note="é" * 500, call_back=day)
+    waiting = owner.call("call_list/current")["called_or_waiting"]
+    assert waiting and owner.call("call_list/count") == 0
+    assert [(it["id"], it["call_back"]) for it in waiting] == [(it["id"], str(day)) for it in listed["to_call"]]
+
+
 def record_expenses(owner, people):
     """Records long, large expenses, and returns the source, first day and cents of the unvoided."""
     today = datetime.date.fromisoformat(owner.call("studio/current")["today"])
@@ -176,6 +187,7 @@ def main():
         for span in (1, 30, 365):
             check_comparison(owner, people, span)
         check_call_list(owner, people)
+        check_call_backs(owner)
         check_long_queries(owner)
         check_costs(owner, people, record_expenses(owner, people))
     finally:
