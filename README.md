@@ -4,7 +4,7 @@ A trial-signup tracker for a fitness studio. It compares where customers come fr
 
 - **Compare** shows what share of each source's newcomers joined within the span, how much of that could be chance, and how soon they joined. Click a source to see the people behind its fraction. The chart gives each of up to 16 lines a look of its own, and with more than that, some repeat. The period can run back from today, or between two dates.
 - **Costs** is where an owner records what was spent on each source, and sees what a newcomer and a member cost. Spending is counted at the same age as people, so a running campaign isn't charged for those who are too new to count. A wrong expense is voided, and stays on the list.
-- **Calls** lists the undecided people who are nearing the end of the span, and who has been called today.
+- **Calls** lists the undecided people who are nearing the end of the span, and who has been called today. A call may give a day to call back. That person waits until then, and from that day is listed until the next call, even after their span.
 - **Newcomers** and **Add** are where the front desk enters people and records their visits, joins and declines.
 - **Settings** and **Team** are the owner's. Only an owner can correct a saved source, and the whole team can always see the correction.
 
@@ -32,12 +32,17 @@ Open http://127.0.0.1:8081 and sign in with those, as the owner. List your sourc
 - No entry becomes a duplicate of another, whether it's being entered, edited or brought back. Two phones count as the same just if their last nine digits are, or all their digits if either has fewer. Picking the digits out of a phone, and which spellings of a name count as the same, are only tested.
 - No visit, join or decline is before the first contact, and none of a newcomer's dates is entered later than the studio's today. A join or a decline can be removed, but not overwritten.
 - Every change to someone's dates or details adds a line to their history, and a change of name gives both names. Each line has its real author and time, and is never rewritten. What a line says about a date is only tested.
+- Each new call sets that person's day to call back to the one in its history line, or clears it if there's none, and nothing else changes that day. It's only ever changed to a day from tomorrow to 60 days after the studio's today.
 - Only an owner can record or void an expense. None is edited, deleted or voided twice, and its recording and its voiding each have their real author and time. A voiding has a reason. An expense's source is on the list, and it ends at most 366 days after the day it's recorded.
 
 **Proved of setting an entry aside** (src/corrections.stet, src/carry_over.stet):
 - The kept entry takes the duplicate's request not to be called, its decline if the kept entry is undecided, and its join if it has none. Its source, first contact and other dates and details stay as they are, and so do everyone else's.
 - So if either entry had joined, declined or asked not to be called, the kept one has afterward, which keeps it off the call list.
 - An owner who could set the entry aside is refused just if the kept one is missing, the same entry or set aside, or if a date that it would take is before its first contact, before 2000 or after today, or is a join before its decline.
+
+**Proved of logging a call** (src/call_list.stet, src/cohort.stet):
+- It's refused just if the entry is missing or set aside, or its day to call back is outside those 60 days. Otherwise that day is saved.
+- It changes nothing but histories and days to call back, and such a day changes neither how a person is counted nor their source. So it changes no figure on Compare or Costs, whose claims below go by dates, sources and expenses.
 
 **Proved of what the screens are sent:**
 - *The comparison* (src/comparison.stet) is never refused to anyone on the team, except for dates that start before 2000 or end before they start. Each person in the period who isn't set aside is in exactly one row, that of their corrected source, and is judged at the span that's shown. Every source has one row, unless it's retired and has nobody in the period. Those with 10 or more people counted come first, and within each group the higher percentage does. A source's own page lists just the people in its row.
@@ -47,7 +52,7 @@ Open http://127.0.0.1:8081 and sign in with those, as the owner. List your sourc
 - *An expense's cents* (src/spending.stet) are each in exactly one of counted, too new and outside the period. Each day has an equal part, with the leftover cents on the earliest, and is counted just when Compare would count someone first contacted that day.
 - *The costs* (src/costs.stet) are sent just to owners, for any period that Compare takes. Each source with unvoided spending in the period has one row, and no other has any. A row has all of that spending, and the people whom Compare counts, less those who came before all the source's unvoided expenses, whose number it gives. Each cost is the counted spending over those people, or over those who joined in time, to the nearest cent with halves up. The total adds up the rows and divides likewise. The rows are in the order that NOTES.md gives, though which source was added first is only tested.
 - *The list of expenses* (src/expenses.stet) has each one once, with its amount and days, who recorded it and when, and who voided it, when and why. Outside the rules, an expense is only ever opened for an owner.
-- *The call list* (src/call_list.stet) has each person who is due a call on exactly one of its two parts, unless they've asked not to be called, and has nobody else. Someone is due exactly when they're undecided, aren't set aside, and are in the span's last days. Each part has the most urgent first, with their own name, phone, email and days left. Nobody is under "Called today" without a call logged that day.
+- *The call list* (src/call_list.stet) has each person who is due a call on exactly one of its two parts, unless they've asked not to be called, and has nobody else. Someone is due exactly when they're undecided, aren't set aside, and either are in the span's last days or have a day to call back that has come. Each part has the earliest first contact first, with their own name, phone, email, days left and day to call back. Someone with such a day is among those to call just if it has come. Nobody else is under "Called or waiting" without a call logged that day.
 - *The corrections* (src/corrections.stet, src/profile.stet) each appear once on the newcomer's page and once in the log, whoever on the team is asking, with its reason, its time, the name that's saved for its author, and every name that its two sources have had. Neither those nor the call list can be refused for a missing row.
 - *A newcomer's page* (src/profile.stet) has every line of their history and no other, and says that they count just as the comparison counts them.
 
@@ -60,7 +65,7 @@ Open http://127.0.0.1:8081 and sign in with those, as the owner. List your sourc
 
 **Checked on every change, but not proved:** only an owner can set a colleague's name.
 
-**Only tested:** that a fair change is accepted and saves what was typed; that both histories name the other entry when one is kept, and what a refusal says; that a logged call always moves someone to "Called today"; the rest of a call's card and of a newcomer's page; the chart, search and spreadsheet; reading and writing an amount; that an owner is never refused the list of expenses, and that the last one recorded comes first; that chosen dates survive in the address; that a source can't be given another's name; that a correction's author keeps their name; that only an owner manages the team; that waiting invitations are withdrawn just when an owner who can sign in is disabled or demoted; and that outsiders learn nothing of a newcomer, nor the front desk of a colleague's address or of whether there's an expense. src/routes.tests plays generated days on the server and on a plain list, src/people.tests does so with changes to the team, and src/costs.tests with expenses. src/state.tests breaks each saved rule on purpose. The other scenes in src/ read the figures back from the page, and try out-of-date screens, people acting at once, lost replies and restarts. test/many_newcomers.py enters 3,000 people and 2,000 expenses into the built server, sets some duplicates aside, recounts them and times the longest searches.
+**Only tested:** that a fair change is accepted and saves what was typed; that both histories name the other entry when one is kept, and what a refusal says; that a call with no day always moves someone who is nearing the end to "Called or waiting"; the number beside Calls; the limit on a reason for voiding; the rest of a call's card and of a newcomer's page; the chart, search and spreadsheet; reading and writing an amount; that an owner is never refused the list of expenses, and that the last one recorded comes first; that chosen dates survive in the address; that a source can't be given another's name; that a correction's author keeps their name; that only an owner manages the team; that waiting invitations are withdrawn just when an owner who can sign in is disabled or demoted; and that outsiders learn nothing of a newcomer, nor the front desk of a colleague's address or of whether there's an expense. src/routes.tests plays generated days on the server and on a plain list, src/people.tests does so with changes to the team, and src/costs.tests with expenses. src/state.tests breaks each saved rule on purpose. The other scenes in src/ read the figures back from the page, and try out-of-date screens, people acting at once, lost replies and restarts. test/many_newcomers.py enters 3,000 people and 2,000 expenses into the built server, sets some duplicates aside, gives days to call back, recounts them and times the longest searches.
 
 ## Reading the code
 

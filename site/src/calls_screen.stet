@@ -88,7 +88,9 @@ view CallRow(person: PersonToCall, on.call, on.record: Milestone) {
       <a class="name" href="/newcomers/{person.id}">{details.name}</a>
       <p class="muted">"{person.source_name} · {visits_in_words(person)}"</p>
       if person.call_back is some(day) {
-        <p><span class="badge call-back">"Call back on {locale.date(day, :month_and_day)}"</span></p>
+        <p>
+          <span class="badge call-back">"Call back on {locale.date(day, :month_and_day)}"</span>
+        </p>
       }
       if not details.note.is_blank() { <p class="note">{details.note}</p> }
       if person.last_call is some(call) {
