@@ -52,7 +52,7 @@ Open http://127.0.0.1:8081 and sign in with those, as the owner. List your sourc
 - *An expense's cents* (src/spending.stet) are each in exactly one of counted, too new and outside the period. Each day has an equal part, with the leftover cents on the earliest, and is counted just when Compare would count someone first contacted that day.
 - *The costs* (src/costs.stet) are sent just to owners, for any period that Compare takes. Each source with unvoided spending in the period has one row, and no other has any. A row has all of that spending, and the people whom Compare counts, less those who came before all the source's unvoided expenses, whose number it gives. Each cost is the counted spending over those people, or over those who joined in time, to the nearest cent with halves up. The total adds up the rows and divides likewise. The rows are in the order that NOTES.md gives, though which source was added first is only tested.
 - *The list of expenses* (src/expenses.stet) has each one once, with its amount and days, who recorded it and when, and who voided it, when and why. Outside the rules, an expense is only ever opened for an owner.
-- *The call list* (src/call_list.stet) has each person who is due a call on exactly one of its two parts, unless they've asked not to be called, and has nobody else. Someone is due exactly when they're undecided, aren't set aside, and either are in the span's last days or have a day to call back that has come. Each part has the earliest first contact first, with their own name, phone, email, days left and day to call back. Someone with such a day is among those to call just if it has come. Nobody else is under "Called or waiting" without a call logged that day.
+- *The call list* (src/call_list.stet) has each person who is due a call on exactly one of its two parts, unless they've asked not to be called, and has nobody else. Someone is due exactly when they're undecided, aren't set aside, and either are in the span's last days or have a day to call back that has come. Each part has the earliest first contact first, with their own name, phone, email, days left and day to call back. Someone on the list who has a day to call back is among those to call just if it has come. Nobody who has none is under "Called or waiting" without a call logged that day.
 - *The corrections* (src/corrections.stet, src/profile.stet) each appear once on the newcomer's page and once in the log, whoever on the team is asking, with its reason, its time, the name that's saved for its author, and every name that its two sources have had. Neither those nor the call list can be refused for a missing row.
 - *A newcomer's page* (src/profile.stet) has every line of their history and no other, and says that they count just as the comparison counts them.
 

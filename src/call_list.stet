@@ -233,7 +233,9 @@ spec fn is_true_of(db: State, person: PersonToCall, today: Date) -> Bool {
 
 spec fn was_called_on(db: State, id: Str, day: Date) -> Bool {
   any line: HistoryLine {
-    history.is_saved(db, id, line) and line.happening.is_call() and db.today(line.at) == day
+    history.is_saved(db, id, line)
+      and (line.happening is :called(_, _) | :called_with_day(_, _, _))
+      and db.today(line.at) == day
   }
 }
 
