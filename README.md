@@ -29,43 +29,52 @@ Open http://127.0.0.1:8081 and sign in with those, as the owner. List your sourc
 - The source that was first entered and every correction stay saved. A correction has its real author and time.
 - A source's former names are all those that it has had, in order.
 - No newcomer or source is deleted. A newcomer is saved with their details. Their source is on the owner's list, and the one that they were entered with wasn't retired then.
-- No entry becomes a duplicate of another, whether it's being entered, edited or brought back. Two phones count as the same just if their last nine digits are, or all their digits if either has fewer. Picking the digits out of a phone, and which spellings of a name count as the same, are only tested.
+- No entry becomes a duplicate of another, whether it's being entered, edited or brought back. Two phones count as the same just if their last nine digits are, or all their digits if either has fewer. Picking the digits out of a phone, and which spellings of a name count as the same, are only tested. REVIEWS.md has some spellings that are missed.
 - No visit, join or decline is before the first contact, and none of a newcomer's dates is entered later than the studio's today. A join or a decline can be removed, but not overwritten.
 - Every change to someone's dates or details adds a line to their history, and a change of name gives both names. Each line has its real author and time, and is never rewritten. What a line says about a date is only tested.
-- Each new call sets that person's day to call back to the one in its history line, or clears it if there's none, and nothing else changes that day. It's only ever changed to a day from tomorrow to 60 days after the studio's today.
+- Someone's day to call back is the one that their latest call gave, or none if it gave none. A new one is from tomorrow to 60 days after the studio's today.
 - Only an owner can record or void an expense. None is edited, deleted or voided twice, and its recording and its voiding each have their real author and time. A voiding has a reason. An expense's source is on the list, and it ends at most 366 days after the day it's recorded.
 
 **Proved of setting an entry aside** (src/corrections.stet, src/carry_over.stet):
 - The kept entry takes the duplicate's request not to be called, its decline if the kept entry is undecided, and its join if it has none. Its source, first contact and other dates and details stay as they are, and so do everyone else's.
-- So if either entry had joined, declined or asked not to be called, the kept one has afterward, which keeps it off the call list.
-- An owner who could set the entry aside is refused just if the kept one is missing, the same entry or set aside, or if a date that it would take is before its first contact, before 2000 or after today, or is a join before its decline.
+- So the kept entry is left off the call list if either entry had joined, declined or asked not to be called.
+- An owner's choice of an entry to keep is refused in just two cases. One is that it's missing, is set aside or is the duplicate itself. The other is that it would take a date that can't be right: one before its first contact, before 2000 or after today, or a join before its decline.
 
 **Proved of logging a call** (src/call_list.stet, src/cohort.stet):
-- It's refused just if the entry is missing or set aside, or its day to call back is outside those 60 days. Otherwise that day is saved.
-- It changes nothing but histories and days to call back, and such a day changes neither how a person is counted nor their source. So it changes no figure on Compare or Costs, whose claims below go by dates, sources and expenses.
+- A call whose note fits in 500 characters is refused just if the entry is missing or set aside, or its day to call back isn't from tomorrow to 60 days ahead. Otherwise that day is saved. That the call's outcome and note reach the history is only tested.
+- Neither a call nor its day to call back changes any figure on Compare or Costs.
 
 **Proved of what the screens are sent:**
 - *The comparison* (src/comparison.stet) is never refused to anyone on the team, except for dates that start before 2000 or end before they start. Each person in the period who isn't set aside is in exactly one row, that of their corrected source, and is judged at the span that's shown. Every source has one row, unless it's retired and has nobody in the period. Those with 10 or more people counted come first, and within each group the higher percentage does. A source's own page lists just the people in its row.
-- *The fraction* (src/cohort.stet) has on the bottom exactly those who are at least as old as the span, and on top exactly those of them who joined within it. Adding someone newer than the span changes neither number. Once a group is all counted, neither does the passing of time, or a join on a later day. A join on someone's last day, or one that's entered late, still can.
+- *The fraction* (src/cohort.stet) has on the bottom exactly those who are at least as old as the span, and on top exactly those of them who joined within it. Adding someone newer than the span changes neither number. Once everyone in a group is counted, their fraction stays the same as time passes and more of them join. A join that's within the span, made on its last day or entered late, can still raise it.
 - *The percentage* (src/shares.stet) is that fraction to the nearest whole percent, and rounding never puts a worse fraction above a better one, though it can tie them. The likely range is Wilson's 95% interval, rounded. It lies within 0–100% and includes the percentage.
 - *"Clearly ahead"* (site/src/verdict.stet) is said of the first source, against just those whose likely range is wholly below its own, and only if both have enough people. Its fraction then really is the higher.
 - *An expense's cents* (src/spending.stet) are each in exactly one of counted, too new and outside the period. Each day has an equal part, with the leftover cents on the earliest, and is counted just when Compare would count someone first contacted that day.
 - *The costs* (src/costs.stet) are sent just to owners, for any period that Compare takes. Each source with unvoided spending in the period has one row, and no other has any. A row has all of that spending, and the people whom Compare counts, less those who came before all the source's unvoided expenses, whose number it gives. Each cost is the counted spending over those people, or over those who joined in time, to the nearest cent with halves up. The total adds up the rows and divides likewise. The rows are in the order that NOTES.md gives, though which source was added first is only tested.
-- *The list of expenses* (src/expenses.stet) has each one once, with its amount and days, who recorded it and when, and who voided it, when and why. Outside the rules, an expense is only ever opened for an owner.
-- *The call list* (src/call_list.stet) has each person who is due a call on exactly one of its two parts, unless they've asked not to be called, and has nobody else. Someone is due exactly when they're undecided, aren't set aside, and either are in the span's last days or have a day to call back that has come. Each part has the earliest first contact first, with their own name, phone, email, days left and day to call back. Someone on the list who has a day to call back is among those to call just if it has come. Nobody who has none is under "Called or waiting" without a call logged that day.
-- *The corrections* (src/corrections.stet, src/profile.stet) each appear once on the newcomer's page and once in the log, whoever on the team is asking, with its reason, its time, the name that's saved for its author, and every name that its two sources have had. Neither those nor the call list can be refused for a missing row.
-- *A newcomer's page* (src/profile.stet) has every line of their history and no other, and says that they count just as the comparison counts them.
+- *The list of expenses* (src/expenses.stet) has each one once, with its amount and days, who recorded it and when, and who voided it, when and why. Only an owner can read an expense.
+- *The call list* (src/call_list.stet) has everyone who is in the span's last days or whose day to call back has come, once each, and nobody else. It leaves out anyone who has joined, declined, asked not to be called or been set aside, even on their day to call back. Each of its two parts has the earliest first contact first, and each card has that person's own name, phone, email, days left and day to call back.
+- *Who waits.* Someone on the call list who has a day to call back is under "Called or waiting" before that day, and among those to call from then on. Someone with no day only waits if a call to them was logged today. That such a call always makes them wait is only tested.
+- *The corrections* (src/corrections.stet, src/profile.stet) each appear once on the newcomer's page and once in the log, whoever on the team is asking, with its reason, its time, the name that's saved for its author, and every name that its two sources have had. Nobody on the team is refused the corrections, a newcomer's page or the call list.
+- *A newcomer's page* (src/profile.stet) has every line of their history and no other, and says that they count just as the comparison counts them. The order of those lines, which shows which call was the latest, is only tested.
 
 **Where the proofs stop:**
 - They end at the reply, and at the choice of sources for the verdict. The verdict's wording and all that the page draws are only tested.
-- They take the studio's today as given. Working it out from the time zone is only tested.
-- They go by entries, and not by people. So they don't stop the front desk from putting another name on an entry, or a call to someone who only asked for none on an entry that was set aside with no kept entry named, or after it was set aside.
+- They take the studio's today, and who is an owner, as given. Working out today from the time zone is only tested, and so is who can make someone an owner.
+- They go by entries, and not by people. So the front desk can still put another person's name on an entry. And someone with two entries can still be called after asking not to be, if that request was never carried over to the kept one. A duplicate's day to call back is never carried over.
 - They trust Stet's store and sign-in, and say nothing of a call that panics.
 - The rules about changes don't reach back to what an earlier release saved, so a duplicate that it let in is still counted. A new release only checks, as it starts, that each newcomer's details and sources, and each expense's source, are there.
 
 **Checked on every change, but not proved:** only an owner can set a colleague's name.
 
-**Only tested:** that a fair change is accepted and saves what was typed; that both histories name the other entry when one is kept, and what a refusal says; that a call with no day always moves someone who is nearing the end to "Called or waiting"; the number beside Calls; the limit on a reason for voiding; the rest of a call's card and of a newcomer's page; the chart, search and spreadsheet; reading and writing an amount; that an owner is never refused the list of expenses, and that the last one recorded comes first; that chosen dates survive in the address; that a source can't be given another's name; that a correction's author keeps their name; that only an owner manages the team; that waiting invitations are withdrawn just when an owner who can sign in is disabled or demoted; and that outsiders learn nothing of a newcomer, nor the front desk of a colleague's address or of whether there's an expense. src/routes.tests plays generated days on the server and on a plain list, src/people.tests does so with changes to the team, and src/costs.tests with expenses. src/state.tests breaks each saved rule on purpose. The other scenes in src/ read the figures back from the page, and try out-of-date screens, people acting at once, lost replies and restarts. test/many_newcomers.py enters 3,000 people and 2,000 expenses into the built server, sets some duplicates aside, gives days to call back, recounts them and times the longest searches.
+**Also only tested:**
+- *Saving:* that a valid change is accepted and saves what was typed, what a refusal says, and that both histories name the other entry when one is kept.
+- *Screens:* the number beside Calls; the rest of a call's card, a newcomer's page and a source's page; the chart, search and spreadsheet; and that chosen dates survive in the address.
+- *Expenses:* reading and writing an amount; the limit on a reason for voiding; that an owner is never refused the list; and its order, sources and notes.
+- *Names:* that a source can't be given another's name, and that a correction's author keeps theirs.
+- *The team:* that only an owner manages it, and that waiting invitations are withdrawn just when an owner who can sign in is disabled or demoted.
+- *Privacy:* that outsiders learn nothing of a newcomer, nor the front desk of a colleague's address or of whether there's an expense.
+
+src/routes.tests plays generated days on the server and on a plain list, src/people.tests does so with changes to the team, and src/costs.tests with expenses. src/state.tests breaks each saved rule on purpose. The other scenes in src/ read the figures back from the page, and try out-of-date screens, people acting at once, lost replies and restarts. test/many_newcomers.py enters 3,000 people and 2,000 expenses into the built server, sets some duplicates aside, gives days to call back, recounts them and times the longest searches.
 
 ## Reading the code
 
