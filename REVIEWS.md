@@ -35,3 +35,30 @@ README.md or NOTES.md names each of these gaps. I tried them, and they could hur
 - **The front desk can put another person's name on an entry,** which in effect gives that person its source. Only that entry's history shows it.
 - **A disabled owner keeps any second account** that they had invited and accepted before they left. Check Team when an owner leaves.
 - **One old bill is shared among everyone who came later.** Two days of Radio in January were divided among people who came in June and December, so a source whose bills stop being recorded looks cheaper and cheaper.
+
+## 2027-01-08, at c919289
+I looked where the review above didn't, and found two more small bugs, both in finding someone who has already been entered. I saw no lost data, panic or leak. The code hasn't changed, so the three bugs above still stand.
+
+### What I tried
+All of this was on the built server, with Chromium for the pages.
+- **Saved data:** upgrading from 43be8b7 with a call half typed in an old tab, going back to that release (it refuses to start, and loses nothing), a second server on the same folder, a folder reached through a link, and a limit on file size, after which just the 1,776 accepted entries were there. I couldn't try a backup, since this toolchain doesn't make out/backup.
+- **The team:** two owners demoting each other at once 150 times, disabling an owner with 1,200 invitations waiting, old links after a disabling or a second invitation, a mail relay that's down across a restart and then refuses one address, and the front desk signing in over an owner's open expense form. An open front desk page got no request or reply when an expense was recorded.
+- **Pages:** sorting every table both ways with 60 sources, Back from each dialog on a newcomer's page, double clicks, Cancel during a slow save and an outage, a device in another time zone, bad addresses, nine tabs over plain HTTP, and a call list of 3,000 cards, which opened in about 3 seconds.
+- **Text:** names in several scripts, and phones with slashes, remarks and two numbers, in the search, the links and the spreadsheet.
+
+### Bugs, worst first
+**1. Add can leave out the person with the very name that's typed.**
+- *Input:* enter Ann Lee under Flyer, with a phone and a first contact 90 days ago. Enter Joanne Leeson, Hannah Lee, Anna Fleet, Leeanne Cole and Kathleen Mann, each with a later first contact. On Add, type "Ann Lee", give just an email, choose Radio and save.
+- *Right answer:* "Could it be someone who's already here?" offers Ann Lee. It's the only warning when someone comes back with other details, and NOTES.md says that someone who comes back keeps their first contact and their source.
+- *What it did:* it listed the five others, left out Ann Lee, and didn't say that there were more. She was then saved a second time, so she had an entry under each source.
+
+**2. A phone with a slash isn't found by searching for it just as it's saved.**
+- *Input:* enter Greta Vogel and Gretl Vogel, both with 0171/2345678, as German numbers are often written. Search Newcomers for 0171/2345678. Then on Gretl's page choose "Set aside…", and search for the same.
+- *Right answer:* Newcomers lists both, and Greta is offered as the entry to keep. Add accepts that number, the screens show it that way, and NOTES.md says that the entry to keep is found by phone.
+- *What it did:* it said "No results" and "No matches", though 0171-2345678 and 01712345678 did find them. "555-010-2030 x12", "07700900333 (mum)" and "07700 900111, 07700 900222" weren't found by their own text either. Unlike bug 3 above, no country code is involved.
+
+### For the owner to decide
+These follow the rules in NOTES.md, or no rule covers them. I tried them, and they could hurt.
+- **The last nine digits miss some ordinary repeats.** With the same name, each of these pairs was saved as two people: 912 34 567 and +47 912 34 567 (so any country with eight-digit numbers), 555 0123 and (212) 555 0123, 07700 900111 and "07700 900111 (after 6pm)", and a mobile with and without a second number after it.
+- **Add's suggestions are easy to miss.** On a phone they're below "Save newcomer", and off the screen while the name is typed. And someone who was entered as just "Bea" isn't suggested for "Bea Stone".
+- **Every owner whom ADMIN_EMAIL adds is called "Owner",** and nothing can rename them. Corrections and voidings give only their author's name, so with two such owners they don't say which one it was.
