@@ -93,3 +93,15 @@ test "typing a newcomer's name shows who has been entered under it" with test_ta
     expect tab.count(css(".namesakes")) == 0
   })
 }
+
+test "a suggestion is marked just if it's set aside" with test_tabs {
+  play(() => {
+    studio = open_studio()
+    (kit, kitty) = (studio.enter("Kit", studio.flyer, 25), studio.enter("Kitty", studio.flyer, 26))
+    studio.owner.send(Server.corrections.set_aside(kit, "Entered twice", kitty))
+    tab = studio.ann.open_tab("/add")
+    tab.type("Name", "Kit")
+    wait(1s)
+    expect tab.texts(css(".namesakes p")) == ["Kit Set aside Feb 4, 2027", "Kitty Feb 3, 2027"]
+  })
+}

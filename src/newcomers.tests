@@ -2,6 +2,7 @@ import tasks
 import test_tabs { css }
 import server/scenarios { anonymous, kill, start, wait }
 import ./account { joined }
+import ./call_list
 import ./corrections
 import ./main { play }
 import ./profile
@@ -123,5 +124,84 @@ test "an edit from a screen that's out of date doesn't undo a colleague's" {
     late = Edit.of(mia, Details { ..mia, note: "Likes yoga" })
     expect studio.ann.send(Server.newcomers.update(id, late)) fails e
       and e.code == "changed_elsewhere"
+  })
+}
+
+// ## Asking not to be called
+
+const no_calls_box = "They've asked not to be called"
+
+const wrong_entry = "This entry is set aside. Record the request not to be called on the entry "
+  + "that's in use, or have an owner bring this one back."
+
+test "a request for no calls is refused on a duplicate, and works on the kept entry"
+    with test_tabs {
+  play(() => {
+    studio = open_studio()
+    (kit, katherine) =
+      (studio.enter("Kit", studio.flyer, 25), studio.enter("Katherine", studio.flyer, 26))
+    studio.owner.send(Server.corrections.set_aside(kit, "Entered twice", katherine))
+    saved = studio.ann.send(Server.profile.of(kit))
+
+    tab = studio.ann.open_tab("/newcomers/{kit}")
+    tab.click("Edit details")
+    tab.click(no_calls_box)
+    tab.type("Phone", "07700 900111")
+    tab.click("Save")
+    expect tab.is_visible(wrong_entry)
+    ticking = Edit.of(saved.details, Details { ..saved.details, wants_no_calls: true })
+    expect studio.owner.send(Server.newcomers.update(kit, ticking)) fails e
+      and e.message == wrong_entry
+    expect studio.ann.send(Server.profile.of(kit)) == saved
+
+    tab.click(no_calls_box)
+    tab.click("Save")
+    expect studio.ann.send(Server.profile.of(kit)).details
+      == Details { name: "Kit", phone: "07700 900111" }
+
+    expect studio.ann.send(Server.call_list.current()).to_call.map(it => it.id) == [katherine]
+    tab.visit("/newcomers/{katherine}")
+    tab.click("Edit details")
+    tab.click(no_calls_box)
+    tab.click("Save")
+    expect studio.ann.send(Server.call_list.current()).to_call.is_empty()
+  })
+}
+
+test "an entry that's set aside can keep its request for no calls or lose it, but not regain it" {
+  play(() => {
+    studio = open_studio()
+    entered = Details { name: "Max", wants_no_calls: true }
+    id = studio.ann.send(Server.newcomers.add(entered, studio.flyer, days_ago(3), false))
+    studio.owner.send(Server.corrections.set_aside(id, "A muddle"))
+
+    noted = Details { ..entered, note: "Likes yoga" }
+    cleared = Details { ..noted, wants_no_calls: false }
+    expect studio.ann.send(Server.newcomers.update(id, Edit.of(entered, noted))) == noted
+    expect studio.ann.send(Server.newcomers.update(id, Edit.of(noted, cleared))) == cleared
+
+    ticking = Server.newcomers.update(id, Edit.of(cleared, noted))
+    expect studio.ann.send(ticking) fails e and e.message == wrong_entry
+    studio.owner.send(Server.corrections.bring_back(id))
+    expect studio.ann.send(ticking) == noted
+  })
+}
+
+test "a request for no calls that races with setting aside is carried over, or else refused" {
+  play(() => {
+    studio = open_studio()
+    (kit, katherine) =
+      (studio.enter("Kit", studio.flyer, 25), studio.enter("Katherine", studio.flyer, 26))
+    ticking = Edit.of(Details { name: "Kit" }, Details { name: "Kit", wants_no_calls: true })
+    desk_turn = each(0, 1)
+    replies = tasks.map_index(2, i => if i == desk_turn {
+      studio.ann.post_call(Server.newcomers.update(kit, ticking))
+    } else {
+      studio.owner.post_call(Server.corrections.set_aside(kit, "Entered twice", katherine))
+    })
+
+    is_taken = studio.ann.send(Server.profile.of(katherine)).details.wants_no_calls
+    expect is_taken == (replies[desk_turn].status() == 200)
+    expect is_taken or replies[desk_turn].contains(wrong_entry)
   })
 }
