@@ -126,6 +126,15 @@ pub fn set_aside_stays(before: State, after: State) -> Bool {
   })
 }
 
+// The call list never looks at an entry that's set aside, so a request there would stop no calls.
+pub fn requests_stop_calls(before: State, after: State, reader: Reader) -> Bool {
+  after.contacts.all_changes(before.contacts, (id, old_row, new_row) => {
+    had_asked = old_row is some(was) and was.read(reader)?.wants_no_calls == true
+    has_asked = new_row is some(stored) and stored.read(reader)?.wants_no_calls == true
+    had_asked or not has_asked or after.leads.get(id)?.is_set_aside != true
+  })
+}
+
 pub fn changes_are_noted(before: State, after: State) -> Bool {
   after.leads.all_changes(before.leads, (id, was, lead) => {
     (lead?.dates == was?.dates and lead?.is_set_aside == was?.is_set_aside)

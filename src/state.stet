@@ -188,6 +188,12 @@ pub State is saved_state.Stored {
     )
     proved require kept_aside
 
+    kept_requests = tx.keeps_rule(
+      "no new request for no calls is saved on an entry that's set aside",
+      rules.requests_stop_calls(before, after, reader),
+    )
+    proved require kept_requests
+
     kept_noted =
       tx.keeps_rule("the history misses no change of date", rules.changes_are_noted(before, after))
     proved require kept_noted

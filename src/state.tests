@@ -20,8 +20,8 @@ fn entry(
   Private(team, Entry { happening, author_id, at })
 }
 
-fn contact(name: Str, phone: Str = "5551234567") -> Private<Contact> {
-  Private(team, Contact { name, phone, email: "", note: "", wants_no_calls: false })
+fn contact(name: Str, phone: Str = "5551234567", wants_no_calls: Bool = false) -> Private<Contact> {
+  Private(team, Contact { name, phone, email: "", note: "", wants_no_calls })
 }
 
 fn saved_studio() -> State {
@@ -291,6 +291,21 @@ test "no entry becomes a duplicate, though one that already is can be edited or 
   put_second(edit before, contact("Jo Li", was.0), was.1)
   expect is_allowed(before, :owner, db => put_second(edit db, contact("Jo Li", now_is.0), now_is.1))
     == is_fine
+}
+
+test "a new request for no calls is only saved on an entry that's in use" {
+  // These are whether Mia has asked and whether she's set aside, before the change and after.
+  (was, now_is, is_fine) = each(
+    ((false, false), (true, false), true),
+    ((false, true), (true, true), false),
+    ((false, false), (true, true), false),
+    ((true, true), (true, true), true),
+    ((true, true), (false, true), true),
+  )
+  var before = saved_studio()
+  put_second(edit before, contact("Mia", wants_no_calls: was.0), was.1)
+  edited = contact("Mia", "", wants_no_calls: now_is.0)
+  expect is_allowed(before, :owner, db => put_second(edit db, edited, now_is.1)) == is_fine
 }
 
 const bill = Expense {
