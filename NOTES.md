@@ -28,6 +28,7 @@ The call list:
 - Nobody is on it twice, whether on one part or on both.
 - Nobody who has joined, declined or asked not to be called is on it.
 - Naming a kept entry leaves it off the list if either entry had joined, declined or asked not to be called, and never changes its source or first contact.
+- No new request not to be called is saved on an entry while it's set aside.
 - A day to call back changes no figure on Compare or Costs.
 
 The records:
@@ -62,6 +63,7 @@ The records:
 - A correction needs a reason, may choose a retired source, and moves the person's figures to their new source.
 - A correction gives all of a renamed source's names, as in "Leaflet (formerly Flyer)".
 - An entry that the owner has set aside is left out of the comparison and the call list, and its dates and source can't be changed until it's brought back.
+- While an entry is set aside, an edit that ticks "They've asked not to be called" is refused whole, with what to do instead. Its other details can be edited, and a tick that's there can stay or be cleared. Add marks it "Set aside".
 - In setting an entry aside, the owner may name the one that's kept, which has to be another that isn't set aside. That takes the duplicate's request not to be called, its decline if the kept entry is undecided, and its join if the kept entry has none. So it can take both a decline and a later join. Nothing else about it changes, and with no kept entry nothing is carried over.
 - The entry to keep is found by name, phone or email. The first 100 matches are offered, shortest name first, each with its phone, email, source, first contact, visits and status.
 - If the rules for dates refuse a date that would be taken, the whole step is refused, with that date and the reason. That includes a join that's earlier than the kept entry's decline.

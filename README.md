@@ -25,7 +25,7 @@ Open http://127.0.0.1:8081 and sign in with those, as the owner. List your sourc
 ## What's proved and what's tested
 
 **Proved for every change that the server can make,** and checked again before each is saved (src/state.stet, src/rules.stet):
-- Only an owner can change the sources or the settings, correct a saved source, or set an entry aside. While it's set aside, its dates and source can't change.
+- Only an owner can change the sources or the settings, correct a saved source, or set an entry aside. While it's set aside, its dates and source can't change, and no new request not to be called is saved on it.
 - The source that was first entered and every correction stay saved. A correction has its real author and time.
 - A source's former names are all those that it has had, in order.
 - No newcomer or source is deleted. A newcomer is saved with their details. Their source is on the owner's list, and the one that they were entered with wasn't retired then.

@@ -49,7 +49,13 @@ export mutation update(
 ) -> Details {
   saved = access.contact(db, user, id)
   contact = as_contact(change.over(details_of(saved)))
-  if db.is_active(id) { duplicates.refuse_new(db, user, id, contact, was: saved) }
+  if db.is_active(id) {
+    duplicates.refuse_new(db, user, id, contact, was: saved)
+  } else if contact.wants_no_calls and not saved.wants_no_calls {
+    fail calls.invalid(
+      "This entry is set aside. Record the request not to be called on the entry that's in use, or have an owner bring this one back."
+    )
+  }
 
   // Putting another name on a record would change that person's source, so it has to show.
   if contact.name != saved.name {

@@ -129,7 +129,8 @@ fn send(desk: TestStudio, person: Person, deed: Deed, today: Int) {
 // What the deed makes of this person, or none if it has to be refused.
 fn Model.after(self, person: Person, deed: Deed) -> Person? {
   match deed {
-    :retype(typed) if person.is_aside and typed.wants_no_calls and not person.typed.wants_no_calls => none
+    :retype(typed)
+      if person.is_aside and typed.wants_no_calls and not person.typed.wants_no_calls => none
     :retype(typed) if person.is_aside or @entries_of(typed, but: person.id) == 0 => Person {
       ..person,
       typed,

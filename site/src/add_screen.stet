@@ -84,6 +84,7 @@ view Namesakes(name: Text) {
       for person in people {
         <p>
           <a href="/newcomers/{person.id}">{person.name}</a>
+          if person.is_set_aside { " " <span class="badge warning">"Set aside"</span> }
           " "
           <small class="muted">
             "{locale.date(person.first_contact)}"
