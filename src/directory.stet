@@ -94,6 +94,39 @@ fn sort(edit rows: List<ListedNewcomer>, order: data_table.Sort) {
   if order.is_descending { rows.reverse() }
 }
 
+// ## Suggesting who might be here already
+
+// `more` is how many other matches there are.
+pub data Suggestions { people: List<ListedNewcomer>, more: Int }
+
+const most_suggestions = 5
+
+export query suggest(user: User, db: State, name: Text) -> Suggestions {
+  // Someone with this very name is only left out for five others who have it, and never silently.
+  claim if succeeds {
+    every id: Text {
+      if is_called(db, id, name) and not result.people.any(it => it.id == id) {
+        result.people.size == 5
+          and result.more > 0
+          and every person in result.people { is_called(db, person.id, name) }
+      }
+    }
+  }
+
+  words = search_words(shortened(Query { search: name }, db.sources.size()))
+  everyone = access.newcomers_where(db, user, _ => true)
+  latest_first = everyone.sorted_by(it => it.lead.dates.first_contact).reversed()
+  found = latest_first.filter(it => words.all(word => mentions(it.contact, word)))
+  shown = found[..min(found.size, most_suggestions)]
+  Suggestions { people: shown.map(it => listed(db, user, it)), more: found.size - shown.size }
+}
+
+spec fn is_called(db: State, id: Str, name: Str) -> Bool {
+  db.leads.row(id) is not none
+    and db.contact_of(id) is some(contact)
+    and names.key(contact.name) == names.key(name)
+}
+
 // ## Finding the entry to keep
 
 pub data Candidate { listed: ListedNewcomer, email: Text }

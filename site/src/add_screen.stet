@@ -3,7 +3,6 @@ import calls
 import locale
 import router
 import time { Date }
-import extra/data_table { Query }
 import ../../src/directory
 import ../../src/newcomers
 import ../../src/sources { ListedSource }
@@ -75,8 +74,8 @@ view NewcomerForm(offered: List<ListedSource>, today: Date, edit typed_name: Tex
 
 // Someone who phoned last week may not say so when they walk in.
 view Namesakes(name: Text) {
-  live latest = Server.directory.page(Query { search: name, page_size: 5 })
-  live found = calls.keep_previous(@latest?.rows)
+  live latest = Server.directory.suggest(name)
+  live found = calls.keep_previous(@latest?.people)
 
   if @found.value is some(people) and not people.is_empty() {
     <div class="card stack namesakes" role="status">
