@@ -35,6 +35,7 @@ The records:
 - Only an owner can correct a saved source.
 - A correction stays visible for good: what the source was, what it became, who changed it, when and why.
 - No newcomer or source is ever deleted, and a newcomer's history is never rewritten.
+- Add never shows a partial match while leaving out someone with the very name that's typed.
 - No entry becomes a duplicate of another, whether it's being entered, edited or brought back.
 - Each history line has its real author and time. A change to someone's dates or details adds one, and a change of name gives both names.
 - A source keeps every name that it has had, so renaming it can't quietly change where its people came from.
@@ -54,6 +55,7 @@ The records:
 - A source can't be given another's name. A renamed source shows its former names. A retired one keeps its people, and isn't offered for new ones.
 - Two entries are duplicates if they have the same name and the same phone or email, and neither is set aside. A phone and an email are both optional. Duplicates that an earlier release let in can still be edited. To bring back an entry whose person has another, first set the other aside.
 - For duplicates, two phones are the same if their last nine digits are. A phone with fewer than nine only matches the very same digits.
+- Once three bytes of a name are typed, Add suggests up to five entries: those with the same name, and then the other matches, each with the latest first contact first. It says how many more there are, with a link to that search on Newcomers. It shows none while it waits for the answer.
 - There is no list of likely duplicates. Any that weren't refused are counted twice until the owner sets one aside.
 - Someone who comes back keeps their first contact and their source, so a join a year later is a late one.
 - Nobody is erased, for now. Their contact details can be blanked, but their history keeps earlier names and the notes from calls.

@@ -53,6 +53,10 @@ fieldset[name=code] { display: contents }
   .by-source th button { height: auto; white-space: normal; text-align: end }
 }
 
+/* The suggestions are drawn afresh for each letter, so they wait for a pause, or they'd flicker. */
+.namesakes { animation: namesakes-appear 0.1s 0.2s backwards }
+@keyframes namesakes-appear { from { opacity: 0 } }
+
 /* Each option is a long line, so that namesakes can be told apart. */
 dialog:has(.kept-entry) { width: 44rem }
 .kept-entry input { width: 100%; max-width: none }

@@ -116,9 +116,30 @@ export query suggest(user: User, db: State, name: Text) -> Suggestions {
   words = search_words(shortened(Query { search: name }, db.sources.size()))
   everyone = access.newcomers_where(db, user, _ => true)
   latest_first = everyone.sorted_by(it => it.lead.dates.first_contact).reversed()
-  found = latest_first.filter(it => words.all(word => mentions(it.contact, word)))
+  key = names.key(name)
+  namesakes = latest_first.filter(it => names.key(it.contact.name) == key)
+  others = latest_first.filter(
+    it => names.key(it.contact.name) != key and words.all(word => mentions(it.contact, word))
+  )
+
+  prove every it in latest_first { access.is_saved(db, it) }
+  prove every id: Text {
+    if is_called(db, id, name) { latest_first.any(it => it.id == id) }
+  }
+
+  prove every id: Text {
+    if is_called(db, id, name) { namesakes.any(it => it.id == id) }
+  }
+
+  prove every it in namesakes { is_called(db, it.id, name) }
+
+  spec first = namesakes
+  found = namesakes + others
   shown = found[..min(found.size, most_suggestions)]
-  Suggestions { people: shown.map(it => listed(db, user, it)), more: found.size - shown.size }
+  people = shown.map(it => listed(db, user, it))
+  prove people.size == shown.size
+  prove every i in 0..min(first.size, 5) { people[i].id == first[i].id }
+  Suggestions { people, more: found.size - people.size }
 }
 
 spec fn is_called(db: State, id: Str, name: Str) -> Bool {

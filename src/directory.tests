@@ -159,8 +159,10 @@ test "the matches for half a name don't stay while the whole name is looked up" 
 
     tab = studio.ann.open_tab("/add")
     expect not suggested(tab, "Ann Le").has("Ann Lee")
-    tab.set_network(:late_request(5s))
-    expect suggested(tab, "Ann Lee") == []
+    tab.set_network(:offline)
+    tab.press_in("Name", "e")
+    expect tab.value("Name") == "Ann Lee" and tab.count(css(".namesakes")) == 0
+    tab.set_network(:ok)
     wait(10s)
     expect tab.texts(css(".namesakes p a")).first() == "Ann Lee"
   })

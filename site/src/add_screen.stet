@@ -1,5 +1,4 @@
 // Where the front desk enters a newcomer.
-import calls
 import locale
 import router
 import time { Date }
@@ -74,13 +73,13 @@ view NewcomerForm(offered: List<ListedSource>, today: Date, edit typed_name: Tex
 
 // Someone who phoned last week may not say so when they walk in.
 view Namesakes(name: Text) {
-  live latest = Server.directory.suggest(name)
-  live found = calls.keep_previous(@latest?.people)
+  // The last answer isn't kept on show, since the one for half a name may leave the person out.
+  live found = Server.directory.suggest(name)
 
-  if @found.value is some(people) and not people.is_empty() {
+  if @found is some(found) and not found.people.is_empty() {
     <div class="card stack namesakes" role="status">
       <strong>"Could it be someone who's already here?"</strong>
-      for person in people {
+      for person in found.people {
         <p>
           <a href="/newcomers/{person.id}">{person.name}</a>
           if person.is_set_aside { " " <span class="badge warning">"Set aside"</span> }
@@ -90,6 +89,9 @@ view Namesakes(name: Text) {
             if not person.phone.is_blank() { " · {person.phone}" }
           </small>
         </p>
+      }
+      if found.more > 0 {
+        <a href="/newcomers?search={name}">"See {found.more.with_commas()} more on Newcomers"</a>
       }
     </div>
   }
