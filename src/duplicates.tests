@@ -1,14 +1,21 @@
 import calls { Edit }
 import tasks
 import test_tabs { css }
+import extra/data_table { Query }
+import server/saved_state
 import server/scenarios
 import ../share/details { Details }
 import ./account { joined }
+import ./comparison
 import ./corrections
+import ./directory
+import ./lead { Lead, Timeline }
 import ./main { play }
 import ./newcomers
 import ./profile
-import ./scenes { TestStudio, days_ago, open_studio }
+import ./scenes { TestStudio, date, days_ago, open_studio }
+import ./source { Source }
+import ./sources
 
 with scenarios
 
@@ -151,4 +158,76 @@ test "a country code doesn't make someone a new person" {
       studio.radio,
     ) fails e and e.message.starts_with("Zoë Hart has already been entered")
   })
+}
+
+test "another apostrophe, a dash or a Turkish capital doesn't make a new person, but an accent does" {
+  people: List<(Text, List<Text>)> = [
+    ("Sean O'Brien", ["Sean O´Brien", "Sean O`Brien", "Sean O′Brien"]),
+    ("Anne-Marie", ["Anne–Marie", "Anne—Marie"]),
+    ("Işık Yılmaz", ["IŞIK YILMAZ"]),
+    ("İpek Çelik", ["İPEK ÇELİK", "ipek çelik", "i\u{307}pek çelik"]),
+    ("Zoë", []),
+    ("Zoe", []),
+  ]
+
+  play(() => {
+    studio = open_studio()
+    for (saved, repeats) in people {
+      for name in [saved] + repeats {
+        details = Details { name, phone: "07700 900111" }
+        entering = Server.newcomers.add(details, studio.flyer, date(1, 10), false)
+        if name == saved {
+          _ = studio.ann.send(entering)
+        } else {
+          expect studio.ann.send(entering) fails e
+            and e.message.starts_with("{saved} has already been entered")
+        }
+      }
+    }
+
+    rows = studio.ann.send(Server.comparison.of_sources(none, :all_time)).sources
+    expect rows.filter(row => row.id == studio.flyer).map(row => row.tally.counted) == [6]
+  })
+}
+
+// No route can save these, so this test calls the exports on a State of its own.
+fn saved_by_an_earlier_release() -> State {
+  var db = State {}
+  for id, mark in ["'", "´"] {
+    db.sources.insert("{id}", Source { name: "Friend{mark}s post" })
+    dates = Timeline { first_contact: date(1, 10) }
+    db.leads.insert("{id}", Lead { entered_source_id: "0", dates })
+    db.contacts.insert("{id}", access.for_the_team(Contact {
+      name: "Sean O{mark}Brien",
+      phone: "07700 900111",
+      email: "",
+      note: "",
+      wants_no_calls: false,
+    }))
+  }
+
+  db
+}
+
+test "two who were saved under what's now one name are both counted, found and edited" {
+  (ann, now) = (backend.fake_user("ann"), date(3, 1).start_of_day())
+  var db = saved_by_an_earlier_release(), tx = saved_state.fake_tx("ann", now)
+  expect sources.list(ann, db).size == 2
+  expect comparison.of_sources(ann, db, now, none, :all_time).sources.map(it => it.tally.counted)
+    == [2, 0]
+  expect directory.page(ann, db, Query { search: "o'brien" }).total == 2
+
+  for id in ["0", "1"] {
+    saved = newcomers.details_of(access.contact(db, ann, id))
+    noted = Details { ..saved, note: "Likes yoga" }
+    expect newcomers.update(ann, edit db, edit tx, id, Edit.of(saved, noted)) == noted
+  }
+
+  saved_state.run_rules(saved_by_an_earlier_release(), db, edit tx)
+  expect tx.broken_rule is none
+
+  // A test can't make up an owner, so this asks just what bringing the second back would.
+  _ = db.leads.update("1", it => { it.is_set_aside = true })
+  expect refuse_new(db, ann, "1", access.contact(db, ann, "1")) fails e
+    and e.message.starts_with("Sean O'Brien has already been entered")
 }

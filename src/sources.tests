@@ -74,3 +74,12 @@ test "a stray space or a tablet's apostrophe doesn't make a new source" {
     }
   })
 }
+
+test "an accent that's typed for an apostrophe doesn't make a new source" {
+  play(() => {
+    owner = signed_in("owner")
+    _ = owner.send(Server.sources.add("Friend's post"))
+    expect owner.send(Server.sources.add("Friend´s post")) fails e
+      and e.message == "There's already a source called Friend's post."
+  })
+}
