@@ -26,20 +26,68 @@ table Unseen  | typed: Str {
   soft_hyphen | "\u{ad}"
 }
 
+table Apostrophe | typed: Str {
+  straight       | "'"
+  opening        | "‘"
+  closing        | "’"
+  modifier       | "\u{2bc}"
+  acute          | "\u{b4}"
+  grave          | "\u{60}"
+  prime          | "\u{2032}"
+}
+
+table Hyphen | typed: Str {
+  minus      | "-"
+  hyphen     | "\u{2010}"
+  no_break   | "\u{2011}"
+  en_dash    | "\u{2013}"
+  em_dash    | "\u{2014}"
+}
+
+table LetterI | typed: Str {
+  small       | "i"
+  capital     | "I"
+  dotless     | "ı"
+  dotted      | "İ"
+}
+
 data Typing {
   gap: Gap,
   unseen: Unseen,
   is_upper: Bool,
-  has_smart_punctuation: Bool,
+  apostrophe: Apostrophe,
+  hyphen: Hyphen,
+  letter_i: LetterI,
   has_loose_accents: Bool,
 }
 
 fn Typing.text(self, name: Str) -> Text {
   var typed = "{name} ".replace(" ", "{@gap.typed}{@unseen.typed}")
   typed = typed.replace("H", "H{@unseen.typed}")
-  if @has_smart_punctuation { typed = typed.replace("'", "’").replace("-", "\u{2011}") }
+  typed = typed.replace("'", @apostrophe.typed).replace("-", @hyphen.typed)
+  typed = typed.replace("i", @letter_i.typed)
   if @is_upper { typed = unicode.upper(typed) }
   if @has_loose_accents { unicode.nfd(typed) } else { typed }
+}
+
+test "a name has one key however it's typed, and another if an accent differs" (typing: Typing) {
+  plain = "Inès O'Hara-Li"
+  expect key(typing.text(plain)) == key(plain)
+  for other in ["Ines O'Hara-Li", "Înès O'Hara-Li", "Iṅès O'Hara-Li", "Inès O'Hara-Lí"] {
+    expect key(typing.text(other)) != key(plain)
+  }
+}
+
+test "no letter of any alphabet makes another name by changing its case" {
+  for character in every_character() {
+    name = "a{character}a"
+    expect key(unicode.upper(name)) == key(name) and key(unicode.lower(name)) == key(name)
+  }
+}
+
+// Unicode has no letters with two cases beyond these.
+fn every_character() -> List<Char> {
+  List.filled_by(0x20000, code => Char.of(code)).filter_map(it => it)
 }
 
 test "each route takes names for the same just if they read the same" (
