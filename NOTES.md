@@ -50,10 +50,10 @@ The records:
 - The span is 30 days and the notice for calls is 7, until the owner chooses others from 1 to 365. A new span applies to everyone who has ever been entered.
 - The front desk may see the comparison. They can also look at it with another span, which changes nothing for anyone else.
 - "Today" is the date in the studio's time zone, which is UTC until the owner chooses one. Choosing one changes no saved date, so someone entered that evening may be on day -1.
-- Names are the same if they differ only in case, spacing, unseen marks, or the style of an apostrophe or a hyphen. Accents count.
+- Names are the same if they differ only in case, spacing, unseen marks, or the style of an apostrophe or a hyphen, of which README.md lists the marks. i, I, ı and İ are one letter, and other accents count.
 - The front desk may change a newcomer's name. The history gives both names, and Corrections shows nothing.
-- A source can't be given another's name. A renamed source shows its former names. A retired one keeps its people, and isn't offered for new ones.
-- Two entries are duplicates if they have the same name and the same phone or email, and neither is set aside. A phone and an email are both optional. Duplicates that an earlier release let in can still be edited. To bring back an entry whose person has another, first set the other aside.
+- A source can't be given another's name, though two that an earlier release let in both stay. A renamed source shows its former names. A retired one keeps its people, and isn't offered for new ones.
+- Two entries are duplicates if they have the same name and the same phone or email, and neither is set aside. A phone and an email are both optional. Duplicates that an earlier release let in can still be edited or set aside. To bring back an entry whose person has another, first set the other aside.
 - For duplicates, two phones are the same if their last nine digits are. A phone with fewer than nine only matches the very same digits.
 - Once three bytes of a name are typed, Add suggests up to five entries: those with the same name, and then the other matches, each with the latest first contact first. It says how many more there are, with a link to that search on Newcomers. It shows none while it waits for the answer.
 - There is no list of likely duplicates. Any that weren't refused are counted twice until the owner sets one aside.

@@ -10,6 +10,10 @@ A trial-signup tracker for a fitness studio. It compares where customers come fr
 
 A second entry with the same name and the same phone or email is refused, and phones are compared by their last nine digits. A nickname, a difference in accents or an extension isn't noticed. If someone has two entries, an owner can set one aside from its page and name the one to keep, which takes the other's join, decline or request not to be called.
 
+Names of newcomers and of sources are compared and searched without regard to case, spacing or unseen marks, and i, I, ı and İ are one letter. Just these marks count as the same, so any other that looks like them makes a different name:
+- *Apostrophes:* ' (U+0027), ‘ (U+2018), ’ (U+2019), ʼ (U+02BC), ´ (U+00B4), \` (U+0060) and ′ (U+2032), and the Greek copies of ´ and \` (U+1FFD and U+1FEF).
+- *Hyphens:* - (U+002D), ‐ (U+2010), ‑ (U+2011), the en dash – (U+2013) and the em dash — (U+2014).
+
 NOTES.md has the exact rules, and the questions that the brief left open.
 
 ## Starting it
@@ -29,7 +33,7 @@ Open http://127.0.0.1:8081 and sign in with those, as the owner. List your sourc
 - The source that was first entered and every correction stay saved. A correction has its real author and time.
 - A source's former names are all those that it has had, in order.
 - No newcomer or source is deleted. A newcomer is saved with their details. Their source is on the owner's list, and the one that they were entered with wasn't retired then.
-- No entry becomes a duplicate of another, whether it's being entered, edited or brought back. Two phones count as the same just if their last nine digits are, or all their digits if either has fewer. Picking the digits out of a phone, and which spellings of a name count as the same, are only tested. REVIEWS.md has some spellings that are missed.
+- No entry becomes a duplicate of another, whether it's being entered, edited or brought back. Two phones count as the same just if their last nine digits are, or all their digits if either has fewer. Picking the digits out of a phone, and which spellings of a name count as the same, are only tested.
 - No visit, join or decline is before the first contact, and none of a newcomer's dates is entered later than the studio's today. A join or a decline can be removed, but not overwritten.
 - Every change to someone's dates or details adds a line to their history, and a change of name gives both names. Each line has its real author and time, and is never rewritten. What a line says about a date is only tested.
 - Someone's day to call back is the one that their latest call gave, or none if it gave none. A new one is from tomorrow to 60 days after the studio's today.

@@ -59,11 +59,12 @@ fn search_words(query: Query) -> List<Text> {
   query.with_search(names.key(query.search)).search_words()
 }
 
-// A phone number is found however it's punctuated.
+// The word comes from a name's key, so the email has to be read in the same way. A phone number is
+// found however it's punctuated.
 fn mentions(contact: Contact, word: Str) -> Bool {
   is_number = word.bytes.all(byte => byte is '0'..='9' | '(' | ')' | '+' | '-' | '.')
   text_search.contains(names.key(contact.name), word)
-    or text_search.contains(contact.email, word)
+    or text_search.contains(names.key(contact.email), word)
     or (is_number and digits(contact.phone).contains(digits(word)))
 }
 

@@ -53,6 +53,15 @@ test "the list can be searched, filtered and sorted" with test_tabs {
   })
 }
 
+test "an email address is found by its own text, even with a mark that's an apostrophe in a name" {
+  play(() => {
+    studio = open_studio()
+    details = Details { name: "Sean", email: "o`brien@example.com" }
+    _ = studio.ann.send(Server.newcomers.add(details, studio.flyer, days_ago(0), false))
+    expect studio.ann.send(Server.directory.page(Query { search: details.email })).total == 1
+  })
+}
+
 test "the longest search and filter that someone could need are read to their ends" {
   play(() => {
     studio = open_studio()

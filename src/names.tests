@@ -85,7 +85,15 @@ test "no letter of any alphabet makes another name by changing its case" {
   }
 }
 
-// Unicode has no letters with two cases beyond these.
+test "no marks count as an apostrophe or a hyphen but those that README.md lists" {
+  greek_copies: List<Text> = ["\u{1ffd}", "\u{1fef}"]
+  typed = every_character().map(it => "{it}")
+  expect typed.filter(it => key(it) == "'")
+    == (Apostrophe.all.map(it => Text(it.typed)) + greek_copies).sorted()
+  expect typed.filter(it => key(it) == "-") == Hyphen.all.map(it => Text(it.typed)).sorted()
+}
+
+// Unicode has no letters with two cases, and no punctuation, beyond these.
 fn every_character() -> List<Char> {
   List.filled_by(0x20000, code => Char.of(code)).filter_map(it => it)
 }
