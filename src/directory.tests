@@ -176,3 +176,55 @@ test "the matches for half a name don't stay while the whole name is looked up" 
     expect tab.texts(css(".namesakes p a")).first() == "Ann Lee"
   })
 }
+
+// ## Searching by phone
+
+// Returns the ids of Bea, Beatrice, Cal and Dev.
+fn enter_with_phones(studio: TestStudio) -> List<Text> {
+  people = [
+    Details { name: "Bea", phone: "07700 900456" },
+    Details { name: "Beatrice", phone: "+44 7700 900456" },
+    Details { name: "Cal", phone: "07700 900457" },
+    Details { name: "Dev" },
+  ]
+  people.map(it => studio.ann.send(Server.newcomers.add(it, studio.flyer, days_ago(3), false)))
+}
+
+test "Newcomers finds a phone with or without its country code, and still filters" with test_tabs {
+  play(() => {
+    studio = open_studio()
+    studio.record(enter_with_phones(studio)[0], :joined, 0)
+    tab = studio.ann.open_tab("/newcomers?sort=name")
+    cases: List<(Text, Text)> = [
+      ("+44 7700 900456", "Bea, Beatrice"),
+      ("Beatrice 900456", "Beatrice"),
+      ("07700 900456", "Bea, Beatrice"),
+      ("Bea +44 7700 900456", "Beatrice"),
+      ("07700/900456", "Bea, Beatrice"),
+      ("900456", "Bea, Beatrice"),
+    ]
+    for (search, names) in cases {
+      tab.type(css("input[type=search]"), search)
+      wait(1s)
+      expect table_rows(tab, 1).join(", ") == names
+    }
+
+    tab.visit("/newcomers?search=%2B44+7700+900456&filter=status:joined")
+    expect table_rows(tab, 1) == ["Bea"]
+  })
+}
+
+test "the entry to keep is offered for the duplicate's own phone" with test_tabs {
+  cases: List<(Int, Text, Text)> = [
+    (1, "+44 7700 900456", "Bea · "), (0, "07700 900456", "Beatrice · "),
+  ]
+  (duplicate, phone, kept) = cases[each(0..2)]
+  play(() => {
+    studio = open_studio()
+    tab = studio.owner.open_tab("/newcomers/{enter_with_phones(studio)[duplicate]}")
+    tab.click("Set aside…")
+    tab.type("Entry to keep (optional)", phone)
+    wait(1s)
+    expect tab.texts(css("[role=option]")) is [offered] and offered.starts_with(kept)
+  })
+}
