@@ -2,13 +2,14 @@
 import fields
 import text_search
 import time { Date }
+import unicode
 import extra/data_table { Query, ServerPage }
 import extra/text_order
 import server/backend { User }
 import ../share/details { digits }
 import ../share/happenings { Status }
 import ./access { Newcomer }
-import ./lead { Contact }
+import ./lead { Contact, are_one_number }
 import ./names
 import ./state { State }
 
@@ -29,20 +30,34 @@ pub ListedNewcomer is fields.Fields
 export query page(user: User, db: State, query: Query) -> ServerPage<ListedNewcomer> {
   asked = shortened(query, db.sources.size())
   (source_ids, statuses) = (asked.filter_values("source"), asked.filter_values("status"))
+  found = matching(db, user, asked.search, source_ids, statuses)
+  var rows = found.map(it => listed(db, user, it))
+  sort(edit rows, asked.order("-first_contact"))
+  query.page_of(rows)
+}
+
+fn matching(
+  db: State,
+  user: User,
+  search: Str,
+  source_ids: [Text],
+  statuses: [Text],
+) -> List<Newcomer> {
+  // The search never denies knowing a phone that would be refused as a duplicate's.
+  claim if succeeds and source_ids.is_empty() and statuses.is_empty() {
+    every id: Text {
+      if has_phone(db, id, search) { result.any(it => it.id == id) }
+    }
+  }
+
   filtered = access.newcomers_where(db, user, lead => {
     status = if lead.is_set_aside { "set_aside" } else { lead.dates.status().name }
     (source_ids.is_empty() or source_ids.has(lead.source_id()))
       and (statuses.is_empty() or statuses.has(status))
   })
 
-  words = search_words(asked)
-  var rows = List<ListedNewcomer>()
-  for newcomer in filtered {
-    if words.all(word => mentions(newcomer.contact, word)) { rows.push(listed(db, user, newcomer)) }
-  }
-
-  sort(edit rows, asked.order("-first_contact"))
-  query.page_of(rows)
+  words = search_words(Query { search })
+  filtered.filter(it => words.all(word => mentions(it.contact, word)))
 }
 
 // Reading a huge query would tie up the server. This leaves room for the longest name, email and
@@ -143,12 +158,6 @@ export query suggest(user: User, db: State, name: Text) -> Suggestions {
   Suggestions { people, more: found.size - people.size }
 }
 
-spec fn is_called(db: State, id: Str, name: Str) -> Bool {
-  db.leads.row(id) is not none
-    and db.contact_of(id) is some(contact)
-    and names.key(contact.name) == names.key(name)
-}
-
 // ## Finding the entry to keep
 
 pub data Candidate { listed: ListedNewcomer, email: Text }
@@ -164,4 +173,20 @@ export query could_keep(user: User, db: State, id: Text, search: Text) -> List<C
   found.sort_by(it => it.contact.name.size)
   found.truncate(most_candidates)
   found.map(it => Candidate { listed: listed(db, user, it), email: it.contact.email })
+}
+
+// ## Who has to be found
+
+spec fn is_called(db: State, id: Str, name: Str) -> Bool {
+  db.leads.row(id) is not none
+    and db.contact_of(id) is some(contact)
+    and names.key(contact.name) == names.key(name)
+}
+
+spec fn has_phone(db: State, id: Str, search: Str) -> Bool {
+  digits(search).size > 0
+    and not search.chars.any(unicode.is_letter)
+    and db.leads.row(id) is not none
+    and db.contact_of(id) is some(contact)
+    and are_one_number(digits(search), digits(contact.phone))
 }

@@ -228,3 +228,49 @@ test "the entry to keep is offered for the duplicate's own phone" with test_tabs
     expect tab.texts(css("[role=option]")) is [offered] and offered.starts_with(kept)
   })
 }
+
+table Prefix | typed: Str {
+  bare       | ""
+  trunk      | "0"
+  plus       | "+33 "
+  dialed     | "0033 (0)"
+}
+
+table Mark | typed: Str {
+  nothing  | ""
+  space    | " "
+  no_break | "\u{a0}"
+  dash     | "–"
+  slash    | "/"
+  comma    | ", "
+  dot      | "·"
+}
+
+data Dialing { prefix: Prefix, mark: Mark }
+
+fn Dialing.text(self, groups: Str) -> Text { @prefix.typed + groups.replace(" ", @mark.typed) }
+
+// Two of the groups are the same, since a search drops a word that's repeated.
+test "each search finds a phone that Add refuses as a duplicate's, however they're written" (
+  saved: Dialing,
+  typed: Dialing,
+) {
+  set_time_limit(5m)
+  play(() => {
+    studio = open_studio()
+    ids = ["6 12 12 34 56", "7 12 12 34 56"].map(groups => {
+      details = Details { name: "Bea", phone: saved.text(groups) }
+      studio.ann.send(Server.newcomers.add(details, studio.flyer, days_ago(0), false))
+    })
+
+    search = typed.text("6 12 12 34 56")
+    again = Details { name: "Bea", phone: search }
+    expect studio.ann.send(Server.newcomers.add(again, studio.flyer, days_ago(0), false)) fails e
+      and e.message.contains("already")
+    expect studio.ann.send(Server.directory.page(Query { search })).rows.map(it => it.id)
+      == ids[..1]
+    expect studio.owner.send(Server.directory.could_keep("", search)).map(it => it.listed.id)
+      == ids[..1]
+    expect studio.ann.send(Server.directory.suggest(search)).people.map(it => it.id) == ids[..1]
+  })
+}

@@ -106,7 +106,7 @@ expect phone_key("612345678") == phone_key("+34 612345678")
 expect phone_key("612345678") != phone_key("712345678")
 expect phone_key("12345678") != phone_key("+47 12345678")
 
-spec fn are_one_number(one: [u8], other: [u8]) -> Bool {
+pub spec fn are_one_number(one: [u8], other: [u8]) -> Bool {
   if one.size < 9 or other.size < 9 { return one == other }
   every back in 1..=9 { one[one.size - back] == other[other.size - back] }
 }
