@@ -36,6 +36,7 @@ The records:
 - A correction stays visible for good: what the source was, what it became, who changed it, when and why.
 - No newcomer or source is ever deleted, and a newcomer's history is never rewritten.
 - Add never shows a partial match while leaving out someone with the very name that's typed.
+- Searching Newcomers for a phone, with no letters or filter, finds everyone whose phone is the same for duplicates.
 - No entry becomes a duplicate of another, whether it's being entered, edited or brought back.
 - Each history line has its real author and time. A change to someone's dates or details adds one, and a change of name gives both names.
 - A source keeps every name that it has had, so renaming it can't quietly change where its people came from.
@@ -60,6 +61,7 @@ The records:
 - Someone who comes back keeps their first contact and their source, so a join a year later is a late one.
 - Nobody is erased, for now. Their contact details can be blanked, but their history keeps earlier names and the notes from calls.
 - A search only reads its first 1,000 bytes.
+- A search that has digits and no letters also finds each phone that's the same for duplicates, however either is punctuated. That holds on Newcomers, where filters still apply, and for the entry to keep.
 - A date before the year 2000 is refused as a typing mistake.
 - Someone who declined can still join later. A saved date is never overwritten: remove it and record the right one. A person has at most one visit a day.
 - A correction needs a reason, may choose a retired source, and moves the person's figures to their new source.

@@ -59,6 +59,7 @@ Open http://127.0.0.1:8081 and sign in with those, as the owner. List your sourc
 - *The call list* (src/call_list.stet) has everyone who is in the span's last days or whose day to call back has come, once each, and nobody else. It leaves out anyone who has joined, declined, asked not to be called or been set aside, even on their day to call back. Each of its two parts has the earliest first contact first, and each card has that person's own name, phone, email, days left and day to call back.
 - *Who waits.* Someone on the call list who has a day to call back is under "Called or waiting" before that day, and among those to call from then on. Someone with no day only waits if a call to them was logged today. That such a call always makes them wait is only tested.
 - *Add's suggestions* (src/directory.stet) only leave out someone with the very name that's typed if they show five others with that name, and then they say that there are more. Their order, the partial matches and how many more there are are only tested.
+- *A search of Newcomers* (src/directory.stet) that has digits, and no letters or filter, matches everyone whose phone is the same for duplicates. Reading the query, sorting the matches into pages, leaving other people out, and the search for the entry to keep are only tested.
 - *The corrections* (src/corrections.stet, src/profile.stet) each appear once on the newcomer's page and once in the log, whoever on the team is asking, with its reason, its time, the name that's saved for its author, and every name that its two sources have had. Nobody on the team is refused the corrections, a newcomer's page or the call list.
 - *A newcomer's page* (src/profile.stet) has every line of their history and no other, and says that they count just as the comparison counts them. The order of those lines, which shows which call was the latest, is only tested.
 

@@ -9,7 +9,7 @@ import server/backend { User }
 import ../share/details { digits }
 import ../share/happenings { Status }
 import ./access { Newcomer }
-import ./lead { Contact, are_one_number }
+import ./lead { Contact, are_one_number, phone_key }
 import ./names
 import ./state { State }
 
@@ -56,26 +56,40 @@ fn matching(
       and (statuses.is_empty() or statuses.has(status))
   })
 
-  words = search_words(Query { search })
-  filtered.filter(it => words.all(word => mentions(it.contact, word)))
+  sought = Search(search)
+  filtered.filter(it => sought.finds(it.contact))
 }
 
-// Reading a huge query would tie up the server. This leaves room for the longest name, email and
-// phone together, and for a tick on every source and status.
+const longest_search = 1000  // In bytes, which is room for the longest name, email and phone.
+
+// Reading a huge query would tie up the server. This leaves room for a tick on every source and
+// status.
 fn shortened(query: Query, source_count: Int) -> Query {
   Query {
-    search: query.search.first_bytes(1000),
+    search: query.search.first_bytes(longest_search),
     filter: query.filter.first_bytes(100 * (source_count + 1)),
     sort: query.sort.first_bytes(100),
   }
 }
 
-fn search_words(query: Query) -> List<Text> {
-  query.with_search(names.key(query.search)).search_words()
+// What was typed, as words and, if it has digits and no letters, as one whole phone.
+type Search { words: List<Text>, phone_key: List<u8>? }
+
+fn Search.new(typed: Str) -> Search {
+  is_phone = not digits(typed).is_empty() and not typed.chars.any(unicode.is_letter)
+  Search {
+    words: Query { search: names.key(typed) }.search_words(),
+    phone_key: if is_phone { phone_key(typed) } else { none },
+  }
 }
 
-// The word comes from a name's key, so the email has to be read in the same way. A phone number is
-// found however it's punctuated.
+fn Search.finds(self, contact: Contact) -> Bool {
+  (@phone_key is some(key) and key == phone_key(contact.phone))
+    or @words.all(word => mentions(contact, word))
+}
+
+// The word comes from a name's key, so the email has to be read in the same way. Part of a phone
+// is found by its digits.
 fn mentions(contact: Contact, word: Str) -> Bool {
   is_number = word.bytes.all(byte => byte is '0'..='9' | '(' | ')' | '+' | '-' | '.')
   text_search.contains(names.key(contact.name), word)
@@ -129,14 +143,12 @@ export query suggest(user: User, db: State, name: Text) -> Suggestions {
     }
   }
 
-  words = search_words(shortened(Query { search: name }, db.sources.size()))
+  sought = Search(name.first_bytes(longest_search))
   everyone = access.newcomers_where(db, user, _ => true)
   latest_first = everyone.sorted_by(it => it.lead.dates.first_contact).reversed()
   key = names.key(name)
   namesakes = latest_first.filter(it => names.key(it.contact.name) == key)
-  others = latest_first.filter(
-    it => names.key(it.contact.name) != key and words.all(word => mentions(it.contact, word))
-  )
+  others = latest_first.filter(it => names.key(it.contact.name) != key and sought.finds(it.contact))
 
   prove every it in latest_first { access.is_saved(db, it) }
   prove every id: Text {
@@ -167,9 +179,9 @@ const most_candidates = 100  // A list to pick from draws all of its options.
 // The entries that could be kept if the entry `id` were set aside. The shortest names come first,
 // so that Al isn't crowded out by every Sally.
 export query could_keep(user: User, db: State, id: Text, search: Text) -> List<Candidate> {
-  words = search_words(shortened(Query { search }, db.sources.size()))
+  sought = Search(search.first_bytes(longest_search))
   var found = access.newcomers_where(db, user, lead => not lead.is_set_aside)
-  found.retain(it => it.id != id and words.all(word => mentions(it.contact, word)))
+  found.retain(it => it.id != id and sought.finds(it.contact))
   found.sort_by(it => it.contact.name.size)
   found.truncate(most_candidates)
   found.map(it => Candidate { listed: listed(db, user, it), email: it.contact.email })

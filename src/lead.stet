@@ -95,7 +95,7 @@ pub fn Contact.is_same_person(self, other: Contact) -> Bool {
 }
 
 // The last nine digits, which leaves out a country code or the 0 that it replaces.
-fn phone_key(phone: Str) -> List<u8> {
+pub fn phone_key(phone: Str) -> List<u8> {
   var key = digits(phone)
   if key.size > 9 { key.remove_range(0, key.size - 9) }
   key
