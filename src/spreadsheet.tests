@@ -45,3 +45,42 @@ test "a correction doesn't read backward after its two sources swap names" with 
     ]
   })
 }
+
+// There are few names, so that one source often takes a name that the other has had.
+type Title = Int where 0 <= it <= 3
+type Change = rename_first(Title) | rename_second(Title) | correct
+type Changes = List<Change> where 3 <= it.size <= 8
+
+const titles: List<Text> = ["Flyer", "Radio", "Fair, spring", "The \"Post\""]
+
+test "a row gives every name that its two sources have had, and no other" (changes: Changes)
+    with scenarios {
+  set_time_limit(5m)
+  play(() => {
+    studio = open_studio()
+    (mia, ids) = (studio.enter("Mia", studio.flyer, 3), [studio.flyer, studio.radio])
+    var had: List<List<Text>> = [["Flyer"], ["Radio"]]  // Each source's names, latest first.
+    var current = 0
+    for change in changes {
+      (source, title) = match change {
+        :rename_first(title) => (0, titles[title])
+        :rename_second(title) => (1, titles[title])
+        :correct => {
+          current = 1 - current
+          studio.correct(mia, ids[current], "Misheard")
+          continue
+        }
+      }
+
+      if had.any(names => names[0] == title) { continue }
+      _ = studio.owner.send(Server.sources.rename(ids[source], Edit.of(had[source][0], title)))
+      had[source].insert(0, title)
+    }
+
+    cells = source_cells(studio)[0]
+    for column, names in [had[current], had[0]] {
+      expect cells[column].starts_with(names[0])
+      expect titles.all(title => cells[column].contains(title) == names.has(title))
+    }
+  })
+}
