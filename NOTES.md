@@ -65,7 +65,7 @@ The records:
 - A date before the year 2000 is refused as a typing mistake.
 - Someone who declined can still join later. A saved date is never overwritten: remove it and record the right one. A person has at most one visit a day.
 - A correction needs a reason, may choose a retired source, and moves the person's figures to their new source.
-- A correction gives all of a renamed source's names, as in "Leaflet (formerly Flyer)".
+- A correction gives all of a renamed source's names, as in "Leaflet (formerly Flyer)". So do "Source" and "Source as entered" in the spreadsheet.
 - An entry that the owner has set aside is left out of the comparison and the call list, and its dates and source can't be changed until it's brought back.
 - While an entry is set aside, an edit that ticks "They've asked not to be called" is refused whole, with what to do instead. Its other details can be edited, and a tick that's there can stay or be cleared. Add marks it "Set aside".
 - In setting an entry aside, the owner may name the one that's kept, which has to be another that isn't set aside. That takes the duplicate's request not to be called, its decline if the kept entry is undecided, and its join if the kept entry has none. So it can take both a decline and a later join. Nothing else about it changes, and with no kept entry nothing is carried over.

@@ -47,8 +47,8 @@ fn cells(db: State, user: User, newcomer: Newcomer, today: Date) -> List<Text> {
     contact.name,
     contact.phone,
     contact.email,
-    access.source(db, user, lead.source_id()).name,
-    access.source(db, user, lead.entered_source_id).name,
+    access.source(db, user, lead.source_id()).with_former_names(),
+    access.source(db, user, lead.entered_source_id).with_former_names(),
     "{lead.dates.first_contact}",
     "{lead.dates.visits.size}",
     date_cell(lead.dates.declined),
