@@ -78,6 +78,18 @@ def join_by_duplicates(owner, people):
     print(f"Each duplicate took {1000 * (time.monotonic() - started) / len(chosen):.0f} ms.")
 
 
+def check_searches(owner):
+    """Person 1 has over a thousand partial matches."""
+    started = time.monotonic()
+    suggested = owner.call("directory/suggest", name="PERSON 1")
+    print(f"Suggesting took {1000 * (time.monotonic() - started):.0f} ms.")
+    assert len(suggested["people"]) == 5 and suggested["people"][0]["name"] == "Person 1"
+    assert suggested["more"] == sum("1" in str(number) for number in range(PEOPLE)) - 5
+    assert owner.call("directory/page", query={"search": "PERSON 1"})["total"] == suggested["more"] + 5
+    by_phone = owner.call("directory/page", query={"search": "+1 555/000/2999"})
+    assert [row["name"] for row in by_phone["rows"]] == ["Person 2999"]
+
+
 def check_comparison(owner, people, span):
     started = time.monotonic()
     compared = owner.call("comparison/of_sources", tried_span=span, period="all_time")
@@ -162,11 +174,13 @@ def check_long_queries(owner):
         for pattern in ("{} ", "source:{:032},", "status:{:09},")
     ]
     slow = []
-    for field in ("search", "filter", "sort", "entry to keep"):
+    for field in ("search", "filter", "sort", "entry to keep", "name on Add"):
         for text in runs + lists:
             started = time.monotonic()
             if field == "entry to keep":
                 owner.call("directory/could_keep", id="", search=text)
+            elif field == "name on Add":
+                owner.call("directory/suggest", name=text)
             else:
                 owner.call("directory/page", query={field: text})
             if (seconds := time.monotonic() - started) >= 2:
@@ -184,6 +198,7 @@ def main():
         owner.call("account/sign_in", **LOGIN)
         people = enter_people(owner)
         join_by_duplicates(owner, people)
+        check_searches(owner)
         for span in (1, 30, 365):
             check_comparison(owner, people, span)
         check_call_list(owner, people)
