@@ -84,17 +84,18 @@ fn Search.new(typed: Str) -> Search {
 }
 
 fn Search.finds(self, contact: Contact) -> Bool {
-  (@phone_key is some(key) and key == phone_key(contact.phone))
-    or @words.all(word => mentions(contact, word))
+  if @words.is_empty() or (@phone_key is some(key) and key == phone_key(contact.phone)) {
+    return true
+  }
+
+  // The words come from a name's key, so the email has to be read in the same way.
+  text = text_search.fold(names.key("{contact.name} {contact.email}"))
+  @words.all(word => text.contains(word) or is_part_of_phone(word, contact.phone))
 }
 
-// The word comes from a name's key, so the email has to be read in the same way. Part of a phone
-// is found by its digits.
-fn mentions(contact: Contact, word: Str) -> Bool {
-  is_number = word.bytes.all(byte => byte is '0'..='9' | '(' | ')' | '+' | '-' | '.')
-  text_search.contains(names.key(contact.name), word)
-    or text_search.contains(names.key(contact.email), word)
-    or (is_number and digits(contact.phone).contains(digits(word)))
+fn is_part_of_phone(word: Str, phone: Str) -> Bool {
+  word.bytes.all(byte => byte is '0'..='9' | '(' | ')' | '+' | '-' | '.')
+    and digits(phone).contains(digits(word))
 }
 
 fn listed(db: State, user: User, newcomer: Newcomer) -> ListedNewcomer {
@@ -148,7 +149,7 @@ export query suggest(user: User, db: State, name: Text) -> Suggestions {
   latest_first = everyone.sorted_by(it => it.lead.dates.first_contact).reversed()
   key = names.key(name)
   namesakes = latest_first.filter(it => names.key(it.contact.name) == key)
-  others = latest_first.filter(it => names.key(it.contact.name) != key and sought.finds(it.contact))
+  others = latest_first.filter(it => sought.finds(it.contact) and names.key(it.contact.name) != key)
 
   prove every it in latest_first { access.is_saved(db, it) }
   prove every id: Text {
