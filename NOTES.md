@@ -1,8 +1,8 @@
 # Notes
 
 ## Open questions for the owner
-- **Should a day to call back list someone who has joined, declined or asked not to be called?** It doesn't, since they must never be on the call list. The day is still saved and shown in their history.
-- **Should a kept entry take its duplicate's day to call back?** It doesn't, since calls aren't carried over. So that call is forgotten, unless someone logs it on the kept entry.
+- **Should Add suggest anyone for a name of two letters, such as Al or Bo?** It doesn't, since it waits for three bytes. So it gives no warning for such a person until more is typed.
+- **Should a phone that has letters, such as "555-010-2030 x12", be found by its own text?** It isn't, since only a search with no letters is read as a whole phone. Its digits alone find it.
 
 ## Rules that must always hold
 Who may see and do what:
@@ -76,6 +76,7 @@ The records:
 - A source with fewer than 10 people counted is marked "Few people", and listed after the rest. One is only called clearly ahead of another if their likely ranges (95%) don't meet. Shares are rounded to a whole percent, and of two sources with the same one, the one with more people counted comes first. The verdict only compares the first source with each of the others.
 - With up to 16 lines on the chart, each has a look of its own, and a dashed one has few people. The first 16 sources that were ever listed always keep their looks. A later one borrows a look that's spare, so its own can change as other lines come and go.
 - A call with any outcome may give a day to call back, from tomorrow to 60 days after the studio's today. Any other day is refused with the reason, and the call isn't saved. The call's line in the history gives the day.
+- A day to call back lists nobody who has joined, declined or asked not to be called, though it's saved and shown in their history. A kept entry doesn't take its duplicate's day.
 - Only a person's latest call counts. It replaces their day to call back, or clears it if it gives none. Nothing else does, so the day applies again if they're brought back, or if their join, decline or request not to be called is removed.
 - Someone who is nearing the end of their span is under "Called or waiting" before their day to call back. With no day, they're there from a call, even one with no answer, until midnight.
 - From their day to call back until another call is logged, someone is among those to call and in the number beside Calls, wherever they are in their span. That holds even if a change of time zone puts the call on that same day. Everyone else leaves the call list after their span's last day.

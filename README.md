@@ -5,7 +5,7 @@ A trial-signup tracker for a fitness studio. It compares where customers come fr
 - **Compare** shows what share of each source's newcomers joined within the span, how much of that could be chance, and how soon they joined. Click a source to see the people behind its fraction. The chart gives each of up to 16 lines a look of its own, and with more than that, some repeat. The period can run back from today, or between two dates.
 - **Costs** is where an owner records what was spent on each source, and sees what a newcomer and a member cost. Spending is counted at the same age as people, so a running campaign isn't charged for those who are too new to count. A wrong expense is voided, and stays on the list.
 - **Calls** lists the undecided people who are nearing the end of the span, and who has been called today. A call may give a day to call back. That person waits until then, and from that day is listed until the next call, even after their span.
-- **Newcomers** and **Add** are where the front desk enters people and records their visits, joins and declines.
+- **Newcomers** and **Add** are where the front desk enters people and records their visits, joins and declines. As a name is typed, Add suggests who might be here already, with that very name first.
 - **Settings** and **Team** are the owner's. Only an owner can correct a saved source, and the whole team can always see the correction.
 
 A second entry with the same name and the same phone or email is refused, and phones are compared by their last nine digits. A nickname, a difference in accents or an extension isn't noticed. If someone has two entries, an owner can set one aside from its page and name the one to keep, which takes the other's join, decline or request not to be called.
@@ -58,7 +58,7 @@ Open http://127.0.0.1:8081 and sign in with those, as the owner. List your sourc
 - *The list of expenses* (src/expenses.stet) has each one once, with its amount and days, who recorded it and when, and who voided it, when and why. Only an owner can read an expense.
 - *The call list* (src/call_list.stet) has everyone who is in the span's last days or whose day to call back has come, once each, and nobody else. It leaves out anyone who has joined, declined, asked not to be called or been set aside, even on their day to call back. Each of its two parts has the earliest first contact first, and each card has that person's own name, phone, email, days left and day to call back.
 - *Who waits.* Someone on the call list who has a day to call back is under "Called or waiting" before that day, and among those to call from then on. Someone with no day only waits if a call to them was logged today. That such a call always makes them wait is only tested.
-- *Add's suggestions* (src/directory.stet) only leave out someone with the very name that's typed if they show five others with that name, and then they say that there are more. Their order, the partial matches and how many more there are are only tested.
+- *Add's suggestions* (src/directory.stet) only leave out someone with the very name that's typed if they show five others with that name, and then they say that there are more. Their order, the partial matches, the number of others and which spellings are the very name are only tested.
 - *A search of Newcomers* (src/directory.stet) that has digits, and no letters or filter, matches everyone whose phone is the same for duplicates. Reading the query, sorting the matches into pages, leaving other people out, and the search for the entry to keep are only tested.
 - *The corrections* (src/corrections.stet, src/profile.stet) each appear once on the newcomer's page and once in the log, whoever on the team is asking, with its reason, its time, the name that's saved for its author, and every name that its two sources have had. Nobody on the team is refused the corrections, a newcomer's page or the call list.
 - *A newcomer's page* (src/profile.stet) has every line of their history and no other, and says that they count just as the comparison counts them. The order of those lines, which shows which call was the latest, is only tested.
@@ -68,19 +68,19 @@ Open http://127.0.0.1:8081 and sign in with those, as the owner. List your sourc
 - They take the studio's today, and who is an owner, as given. Working out today from the time zone is only tested, and so is who can make someone an owner.
 - They go by entries, and not by people. So the front desk can still put another person's name on an entry. And someone with two entries can still be called after asking not to be, if that request was never carried over to the kept one. A duplicate's day to call back is never carried over.
 - They trust Stet's store and sign-in, and say nothing of a call that panics.
-- The rules about changes don't reach back to what an earlier release saved, so a duplicate that it let in is still counted. A new release only checks, as it starts, that each newcomer's details and sources, and each expense's source, are there.
+- The rules about changes don't reach back to what an earlier release saved, so a duplicate that it let in is still counted, and a request not to be called that it saved on a set-aside entry stops no calls to the kept one. A new release only checks, as it starts, that each newcomer's details and sources, and each expense's source, are there.
 
 **Checked on every change, but not proved:** only an owner can set a colleague's name.
 
 **Also only tested:**
 - *Saving:* that a valid change is accepted and saves what was typed, what a refusal says, and that both histories name the other entry when one is kept.
-- *Screens:* the number beside Calls; the rest of a call's card, a newcomer's page and a source's page; the chart, search and spreadsheet; and that chosen dates survive in the address.
+- *Screens:* the number beside Calls; the rest of a call's card, a newcomer's page and a source's page; the chart, the rest of the search, and the spreadsheet; and that chosen dates survive in the address.
 - *Expenses:* reading and writing an amount; the limit on a reason for voiding; that an owner is never refused the list; and its order, sources and notes.
 - *Names:* that a source can't be given another's name, and that a correction's author keeps theirs.
 - *The team:* that only an owner manages it, and that waiting invitations are withdrawn just when an owner who can sign in is disabled or demoted.
 - *Privacy:* that outsiders learn nothing of a newcomer, nor the front desk of a colleague's address or of whether there's an expense.
 
-src/routes.tests plays generated days on the server and on a plain list, src/people.tests does so with changes to the team, and src/costs.tests with expenses. src/state.tests breaks each saved rule on purpose. The other scenes in src/ read the figures back from the page, and try out-of-date screens, people acting at once, lost replies and restarts. test/many_newcomers.py enters 3,000 people and 2,000 expenses into the built server, sets some duplicates aside, gives days to call back, recounts them and times the longest searches.
+src/routes.tests plays generated days on the server and on a plain list, src/people.tests does so with changes to the team, and src/costs.tests with expenses. src/state.tests breaks each saved rule on purpose. The other scenes in src/ read the figures back from the page, and try out-of-date screens, people acting at once, lost replies and restarts. test/many_newcomers.py enters 3,000 people and 2,000 expenses into the built server, sets some duplicates aside, gives days to call back, recounts them, searches them and times the longest searches.
 
 ## Reading the code
 

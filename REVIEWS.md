@@ -1,5 +1,7 @@
 # Reviews
 
+The five bugs below have since been fixed, and so has the request for no calls that landed on the wrong entry. One part is still open: a phone that has letters in it isn't found by its own text.
+
 ## 2027-01-08, at 6a7adc4
 I found three small bugs, none of them in the day to call back. I saw no lost data, panic or leak.
 
