@@ -258,7 +258,7 @@ test "each search finds a phone that Add refuses as a duplicate's, however they'
   set_time_limit(5m)
   play(() => {
     studio = open_studio()
-    ids = ["6 12 12 34 56", "7 12 12 34 56"].map(groups => {
+    ids = ["6 12 12 34 56", "6 12 12 34 57"].map(groups => {
       details = Details { name: "Bea", phone: saved.text(groups) }
       studio.ann.send(Server.newcomers.add(details, studio.flyer, days_ago(0), false))
     })
