@@ -127,6 +127,22 @@ test "an edit from a screen that's out of date doesn't undo a colleague's" {
   })
 }
 
+test "each dialog on a newcomer's page opens in the middle of the window" with test_tabs {
+  set_time_limit(2m)
+  test_tabs.browser_only()
+  play(() => {
+    studio = open_studio()
+    tab = studio.owner.open_tab("/newcomers/{studio.enter("Mia", studio.flyer, 3)}")
+    tab.resize(1280, 800)
+    for button in ["Log call", "Set aside…", "Edit details", "Correct source"] {
+      tab.click(button)
+      box = tab.bounding_box(css("dialog[open]"))
+      expect (box.x + box.width / 2.0 - 640.0).abs() < 10.0
+      tab.click("Cancel")
+    }
+  })
+}
+
 // ## Asking not to be called
 
 const no_calls_box = "They've asked not to be called"
