@@ -24,7 +24,8 @@ Open http://127.0.0.1:8081 and sign in with those, as the owner. List your sourc
 
     stet prove --thorough
     stet test --thorough --scripts
-    stet test --browser src/chart.tests --only scale   # This one needs Chromium's layout.
+    stet test --browser src/chart.tests --only scale   # These two need Chromium's layout.
+    stet test --browser src/newcomers.tests --only middle
 
 ## What's proved and what's tested
 

@@ -24,7 +24,7 @@ fieldset[name=code] { display: contents }
 /* A main column, with cards beside it where there's room. */
 .with-side { display: grid; grid-template-columns: minmax(0, 1fr); gap: 2rem; align-items: start; margin-top: 1.5rem }
 .with-side aside .card { gap: 0.6rem }
-.with-side aside .card > *, .correction p, .namesakes p { margin: 0 }
+.with-side aside .card > :not(dialog), .correction p, .namesakes p { margin: 0 }
 
 @media (min-width: 68rem) {
   .with-side { grid-template: auto 1fr / minmax(0, 1fr) 21rem; row-gap: 0 }
