@@ -1,8 +1,6 @@
 # Notes
 
-## Open questions for the owner
-- **Should Add suggest anyone for a name of two letters, such as Al or Bo?** It doesn't, since it waits for three bytes. So it gives no warning for such a person until more is typed.
-- **Should a phone that has letters, such as "555-010-2030 x12", be found by its own text?** It isn't, since only a search with no letters is read as a whole phone. Its digits alone find it.
+No question about the spec is open. README.md lists the limits.
 
 ## Rules that must always hold
 Who may see and do what:
@@ -24,15 +22,13 @@ The costs:
 - No cost includes spending or people newer than the span.
 
 The call list:
-- It has every undecided person who is nearing the end of the span, unless they've asked not to be called.
+- It has every undecided person who is nearing the end of the span, and nobody who has joined, declined or asked not to be called.
 - Nobody is on it twice, whether on one part or on both.
-- Nobody who has joined, declined or asked not to be called is on it.
 - Naming a kept entry leaves it off the list if either entry had joined, declined or asked not to be called, and never changes its source or first contact.
 - No new request not to be called is saved on an entry while it's set aside.
 - A day to call back changes no figure on Compare or Costs.
 
 The records:
-- Only an owner can correct a saved source.
 - A correction stays visible for good: what the source was, what it became, who changed it, when and why.
 - No newcomer or source is ever deleted, and a newcomer's history is never rewritten.
 - Add never shows a partial match while leaving out someone with the very name that's typed.
@@ -45,51 +41,40 @@ The records:
 - No expense is edited or deleted, or voided twice. Who recorded it and when stays visible for good, and so does who voided it, when and why.
 
 ## Other rules that a user would notice
-- Disabling an owner who can sign in, or making them front desk, withdraws every invitation that hasn't been accepted, whoever sent it. Undoing that restores none, and accepted accounts stay. No other change to an account withdraws anyone else's, even a change to an owner who is only invited or is already disabled.
-- That rule doesn't reach back to an owner who was disabled or made front desk under an earlier release.
-- Team tells the owner who made that change whose invitations were withdrawn, until they dismiss the notice or reload the page.
-- The span is 30 days and the notice for calls is 7, until the owner chooses others from 1 to 365. A new span applies to everyone who has ever been entered.
-- The front desk may see the comparison. They can also look at it with another span, which changes nothing for anyone else.
-- "Today" is the date in the studio's time zone, which is UTC until the owner chooses one. Choosing one changes no saved date, so someone entered that evening may be on day -1.
-- Names are the same if they differ only in case, spacing, unseen marks, or the style of an apostrophe or a hyphen, of which README.md lists the marks. i, I, ı and İ are one letter, and other accents count.
-- The front desk may change a newcomer's name. The history gives both names, and Corrections shows nothing.
-- A source can't be given another's name, though two that an earlier release let in both stay. A renamed source shows its former names. A retired one keeps its people, and isn't offered for new ones.
-- Two entries are duplicates if they have the same name and the same phone or email, and neither is set aside. A phone and an email are both optional. Duplicates that an earlier release let in can still be edited or set aside. To bring back an entry whose person has another, first set the other aside.
-- For duplicates, two phones are the same if their last nine digits are. A phone with fewer than nine only matches the very same digits.
-- Once three bytes of a name are typed, Add suggests up to five entries: those with the same name, and then the other matches, each with the latest first contact first. It says how many more there are, with a link to that search on Newcomers. It shows none while it waits for the answer.
-- There is no list of likely duplicates. Any that weren't refused are counted twice until the owner sets one aside.
-- Someone who comes back keeps their first contact and their source, so a join a year later is a late one.
-- Nobody is erased, for now. Their contact details can be blanked, but their history keeps earlier names and the notes from calls.
-- A search only reads its first 1,000 bytes.
-- A search that has digits and no letters also finds each phone that's the same for duplicates, however either is punctuated. That holds on Newcomers, where filters still apply, and for the entry to keep.
-- A date before the year 2000 is refused as a typing mistake.
-- Someone who declined can still join later. A saved date is never overwritten: remove it and record the right one. A person has at most one visit a day.
-- A correction needs a reason, may choose a retired source, and moves the person's figures to their new source.
-- A correction gives all of a renamed source's names, as in "Leaflet (formerly Flyer)". So do "Source" and "Source as entered" in the spreadsheet.
-- An entry that the owner has set aside is left out of the comparison and the call list, and its dates and source can't be changed until it's brought back.
-- While an entry is set aside, an edit that ticks "They've asked not to be called" is refused whole, with what to do instead. Its other details can be edited, and a tick that's there can stay or be cleared. Add marks it "Set aside".
-- In setting an entry aside, the owner may name the one that's kept, which has to be another that isn't set aside. That takes the duplicate's request not to be called, its decline if the kept entry is undecided, and its join if the kept entry has none. So it can take both a decline and a later join. Nothing else about it changes, and with no kept entry nothing is carried over.
-- The entry to keep is found by name, phone or email. The first 100 matches are offered, shortest name first, each with its phone, email, source, first contact, visits and status.
-- If the rules for dates refuse a date that would be taken, the whole step is refused, with that date and the reason. That includes a join that's earlier than the kept entry's decline.
-- Both histories name the other entry, as it was called then, and link to it. The kept one's has a line for each thing that it took. Bringing the duplicate back takes nothing away, so a join is then on both.
-- Things are only carried over as an entry is set aside. For one that's already aside, bring it back and set it aside again, or record them on the kept entry by hand.
-- A source with fewer than 10 people counted is marked "Few people", and listed after the rest. One is only called clearly ahead of another if their likely ranges (95%) don't meet. Shares are rounded to a whole percent, and of two sources with the same one, the one with more people counted comes first. The verdict only compares the first source with each of the others.
-- With up to 16 lines on the chart, each has a look of its own, and a dashed one has few people. The first 16 sources that were ever listed always keep their looks. A later one borrows a look that's spare, so its own can change as other lines come and go.
-- A call with any outcome may give a day to call back, from tomorrow to 60 days after the studio's today. Any other day is refused with the reason, and the call isn't saved. The call's line in the history gives the day.
-- A day to call back lists nobody who has joined, declined or asked not to be called, though it's saved and shown in their history. A kept entry doesn't take its duplicate's day.
-- Only a person's latest call counts. It replaces their day to call back, or clears it if it gives none. Nothing else does, so the day applies again if they're brought back, or if their join, decline or request not to be called is removed.
-- Someone who is nearing the end of their span is under "Called or waiting" before their day to call back. With no day, they're there from a call, even one with no answer, until midnight.
-- From their day to call back until another call is logged, someone is among those to call and in the number beside Calls, wherever they are in their span. That holds even if a change of time zone puts the call on that same day. Everyone else leaves the call list after their span's last day.
-- Both parts of the call list have the earliest first contact first. A card gives the day to call back, and after the span's last day says "Span over" in place of the days left.
-- With nobody to call, Calls says that everyone has been called only if someone on the second part has no day to call back.
-- A period between two dates includes both, starts in 2000 or later, and may end in the future but not before it starts. It picks people by first contact, so ages still run to today, and a join after its end can count. It's kept in the address, and is the last calendar month until other dates are chosen.
-- The periods that run back from today have no end, so spending on future days is too new in them.
-- An expense has a source, which may be retired, an amount, a first and a last day, and an optional note of up to 200 characters. It covers 1 to 366 days, none before 2000 or more than 366 days after today. Expenses that overlap add up.
-- An amount is from 0.01 to 1,000,000.00, with at most two decimals and no sign. If it has commas, they separate all its thousands, so "1000,000" and "0,500" are refused. ".5" is 0.50, and spaces around an amount are ignored.
-- Voiding needs a reason of up to 200 characters, though a longer one that an earlier release saved stays. An attempt on an expense that's already voided is refused, and says who did it.
-- Costs lists every expense, last recorded first, whatever the span and period. It gives all of a renamed source's names.
-- Each day of an expense gets an equal part, rounded down to the cent, and leftover cents go one each to its earliest days. A day in the period is counted just when someone first contacted that day would be, and is otherwise too new.
-- Costs has a row for each source with at least a cent in the period, whether that's counted or too new. One that counts nobody is marked "Few people", though Compare doesn't mark such a row.
-- Costs counts people as Compare does, but leaves out anyone whose first contact is before the earliest day of all their source's unvoided expenses, in the period or not. The row says how many of Compare's counted people that is. People who came after an expense ended still count. A row links to its source's page, which counts as Compare does.
-- A cost is counted spending divided by those counted, or by those who joined in time, to the nearest cent with halves up. With no counted spending it says so, and otherwise it says if there's nobody to divide by. The total adds up the rows' spending and people, and divides likewise.
-- On Costs, rows with a cost per member come first, cheapest as shown first, but those that count fewer than 10 people after the others. The rest follow, most counted spending first. Ties go to the source that was added first.
+The team and the settings:
+- **Withdrawn invitations.** Disabling an owner who can sign in, or making them front desk, withdraws every invitation that hasn't been accepted, whoever sent it, and undoing that restores none. No other change to an account withdraws anyone else's, even a change to an owner who is only invited or is already disabled. Team tells the owner who made the change whose were withdrawn, until they dismiss the notice or reload the page.
+- **The span** is 30 days and the notice for calls is 7, until an owner chooses others from 1 to 365. A new span applies to everyone who has ever been entered. Anyone can try another span on Compare, which changes nothing for anyone else.
+- **Today** is the date in the studio's time zone, which is UTC until an owner chooses one. Choosing one changes no saved date, so someone entered that evening may be on day -1.
+
+Newcomers and sources:
+- **Duplicates.** Two entries are duplicates if neither is set aside, and they have the same name, by README.md's rule, and the same phone or email. Both of those are optional. Two phones are the same if their last nine digits are, and one with fewer only matches the very same digits. To bring back an entry whose person has another, first set the other aside.
+- **Searches** read their first 1,000 bytes, and look in names, phones and emails. One that has digits and no letters also finds each phone that's the same for duplicates, however either is punctuated. On Newcomers, the filters still apply.
+- **Add suggests** up to five entries: those with the very name, and then the other matches, each with the latest first contact first. It marks any that's set aside, and says how many more there are, with a link to that search on Newcomers. It shows none while it waits for the answer.
+- **Dates.** One before the year 2000 is refused as a typing mistake. A saved date is never overwritten: remove it and record the right one. A person has at most one visit a day, and someone who declined can still join later. Someone who comes back keeps their first contact and their source, so a join a year later is a late one.
+- **A source** can't be given another's name. A retired one keeps its people, and isn't offered for new ones. A renamed one shows its former names, and a correction, the list of expenses and both of the spreadsheet's columns for sources give them all, as in "Leaflet (formerly Flyer)".
+- **A correction** needs a reason, may choose a retired source, and moves the person's figures to their new source.
+
+Setting an entry aside:
+- **While it's aside,** an entry is left out of the comparison and the call list, and its dates and source can't be changed. An edit that ticks "They've asked not to be called" is refused whole, with what to do instead. Its other details can be edited, and a tick that's there can stay or be cleared.
+- **The entry to keep** is optional, and has to be another that isn't set aside. The first 100 matches are offered, shortest name first, each with its phone, email, source, first contact, visits and status.
+- **What it takes** is the duplicate's request not to be called, its decline if the kept entry is undecided, and its join if the kept entry has none, so it can take both a decline and a later join. Nothing else about it changes. If the rules for dates refuse one of those dates, as they do a join before the kept entry's decline, the whole step is refused, with that date and the reason. Both histories name the other entry, as it was called then, and link to it, and the kept one's has a line for each thing that it took.
+- **That happens only as an entry is set aside.** For one that's already aside, bring it back and set it aside again, or record those things on the kept entry by hand.
+
+Calls:
+- **A day to call back** may be given by a call with any outcome, from tomorrow to 60 days after today. Any other day is refused with the reason, and the call isn't saved. The call's line in the history gives the day. Only the latest call counts, and it clears the day if it gives none. Nothing else does, so the day applies again if the entry is brought back, or if its join, decline or request not to be called is removed.
+- **Who is to call.** From their day to call back until another call is logged, someone is among those to call and in the number beside Calls, wherever they are in their span, and even if a change of time zone puts the call on that same day. Everyone else is only listed from the notice to their span's last day. They're under "Called or waiting" before their day to call back, or with no day, from any call until midnight.
+- **The screen.** Both parts have the earliest first contact first. A card gives the day to call back, and after the span's last day says "Span over" in place of the days left. With nobody to call, it says that everyone has been called only if someone on the second part has no day to call back.
+
+Compare:
+- **The order.** Shares are rounded to a whole percent, and the higher comes first, or on a tie the one with more people counted. Sources with fewer than 10 counted come after the rest. The verdict only compares the first source with each of the others, and calls it clearly ahead only if their likely ranges (95%) don't meet.
+- **The chart** dashes a line that has few people. The first 16 sources that were ever listed always keep their looks. A later one borrows a look that's spare, so its own can change as other lines come and go.
+- **A period** picks people by first contact, so ages still run to today, and a join after its end can count. It's kept in the address. One that runs back from today has no end, so spending on future days is too new in it. One between two dates includes both, starts in 2000 or later, and may end in the future but not before it starts. It's the last calendar month until other dates are chosen.
+
+Costs:
+- **An expense** has a source, which may be retired, an amount, a first and a last day, and an optional note of up to 200 characters. It covers 1 to 366 days, none before 2000 or more than 366 days after today. Expenses that overlap add up. Costs lists every one, last recorded first, whatever the span and period.
+- **An amount** is from 0.01 to 1,000,000.00, with at most two decimals and no sign. If it has commas, they separate all its thousands, so "1000,000" and "0,500" are refused. ".5" is 0.50, and spaces around an amount are ignored.
+- **Voiding** needs a reason of up to 200 characters. An attempt on an expense that's already voided is refused, and says who did it.
+- **Each day** of an expense gets an equal part, rounded down to the cent, and leftover cents go one each to its earliest days. A day in the period is counted just when someone first contacted that day would be, and is otherwise too new.
+- **The rows.** Each source with at least a cent in the period has one, whether that's counted or too new. It counts people as Compare does, but leaves out anyone whose first contact is before the earliest day of all the source's unvoided expenses, in the period or not, and says how many of Compare's counted people that is. It links to the source's page, which leaves out nobody. A row that counts nobody is marked "Few people", though Compare doesn't mark such a row.
+- **A cost** is counted spending divided by those counted, or by those who joined in time, to the nearest cent with halves up. With no counted spending it says so, and otherwise it says if there's nobody to divide by. The total adds up the rows' spending and people, and divides likewise.
+- **The order.** Rows with a cost per member come first, cheapest as shown first, but those that count fewer than 10 people after the others. The rest follow, most counted spending first. Ties go to the source that was added first.

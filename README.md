@@ -14,7 +14,7 @@ Names of newcomers and of sources are compared and searched without regard to ca
 - *Apostrophes:* ' (U+0027), ‘ (U+2018), ’ (U+2019), ʼ (U+02BC), ´ (U+00B4), \` (U+0060) and ′ (U+2032), and the Greek copies of ´ and \` (U+1FFD and U+1FEF).
 - *Hyphens:* - (U+002D), ‐ (U+2010), ‑ (U+2011), the en dash – (U+2013) and the em dash — (U+2014).
 
-NOTES.md has the exact rules, and the questions that the brief left open.
+NOTES.md has the exact rules.
 
 ## Starting it
 
@@ -82,6 +82,19 @@ Open http://127.0.0.1:8081 and sign in with those, as the owner. List your sourc
 - *Privacy:* that outsiders learn nothing of a newcomer, nor the front desk of a colleague's address or of whether there's an expense.
 
 src/routes.tests plays generated days on the server and on a plain list, src/people.tests does so with changes to the team, and src/costs.tests with expenses. src/state.tests breaks each saved rule on purpose. The other scenes in src/ read the figures back from the page, and try out-of-date screens, people acting at once, lost replies and restarts. test/many_newcomers.py enters 3,000 people and 2,000 expenses into the built server, sets some duplicates aside, gives days to call back, recounts them, searches them and times the longest searches.
+
+## Limits
+- **Some repeats get in.** A nickname or a missing accent makes a second person. So can a phone with an extension, a second number or a remark that has digits, or one of fewer than nine digits that's later given with its country or area code. Nothing lists likely duplicates, so they count twice until an owner sets one aside.
+- **Add's suggestions are easy to miss.** They wait for three bytes of a name, so "Al" suggests nobody. Someone entered as "Bea" isn't suggested for "Bea Stone", and on a phone the suggestions are below the form.
+- **A phone that has letters is found by its digits,** and not by its own text. For "555-010-2030 x12", search for 555-010-2030.
+- **Keeping one of two entries can misplace a join.** The kept entry's own join stands, even if it was late and the duplicate's was in time. Bringing the duplicate back takes nothing away, so a join that was carried over then counts on both.
+- **A promised call can be dropped with no warning.** A day to call back is saved but lists nobody who has joined, declined or asked not to be called, and a kept entry doesn't take its duplicate's day.
+- **The front desk can put another person's name on an entry,** which in effect gives that person its source. Only that entry's history shows it.
+- **Nobody is erased.** Contact details can be blanked, but the history keeps earlier names and the notes from calls.
+- **An old bill is shared among everyone who came later,** so a source whose bills stop being recorded looks cheaper and cheaper.
+- **The chart has 16 looks,** so with more lines than that, some repeat.
+- **Owners need watching.** One who is disabled keeps any second account that they had invited and accepted, so check Team when one leaves. Every owner whom ADMIN_EMAIL adds is called "Owner" and can't be renamed, so a correction or a voiding doesn't say which of them made it.
+- **New rules don't reach back.** What an earlier release saved stays, such as duplicates, which can still be edited or set aside, two sources with one name, a longer reason for voiding, or an invitation from an owner who had already gone. A request not to be called that it saved on a set-aside entry stops no calls to the kept one.
 
 ## Reading the code
 
