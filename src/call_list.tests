@@ -3,10 +3,8 @@ import tasks
 import test_tabs { BrowserTab, css }
 import server/scenarios { becomes_true, kill, start, wait }
 import ./comparison
-import ./corrections
 import ./costs
 import ./main { play }
-import ./profile
 import ./scenes { TestStudio, date, days_ago, open_studio }
 import ./studio { Timing }
 
@@ -21,11 +19,8 @@ test "the list has just the undecided who are nearing the end, most urgent first
     for days in [3, 20] { studio.record(visitor, :visited, days) }
     studio.record(studio.enter("Joiner", studio.flyer, 25), :joined, 1)
     studio.record(studio.enter("Decliner", studio.flyer, 25), :declined, 1)
-    studio.owner.send(
-      Server.corrections.set_aside(studio.enter("Twin", studio.flyer, 25), "Entered twice")
-    )
-    quiet = Details { name: "Quiet", wants_no_calls: true }
-    _ = studio.ann.send(Server.newcomers.add(quiet, studio.flyer, days_ago(25), false))
+    studio.set_aside(studio.enter("Twin", studio.flyer, 25))
+    _ = studio.enter("Quiet", studio.flyer, 25, wants_no_calls: true)
 
     tab = studio.ann.open_tab("/calls")
     expect tab.texts(css(".to-call .name")) == ["Aged 30", "Aged 29", "Aged 23"]
@@ -81,15 +76,13 @@ test "someone who was called is back on the list after the studio's midnight" {
     // It's just after 23:00 on February 28 in Hawaii.
     studio = open_studio()
     _ = studio.owner.send(Server.studio.set_zone(Edit.of(none, "Pacific/Honolulu")))
-    studio.ann.send(
-      Server.call_list.log_call(studio.enter("Mia", studio.flyer, 28), :no_answer, "")
-    )
+    studio.log_call(studio.enter("Mia", studio.flyer, 28), :no_answer)
     expect studio.ann.send(Server.call_list.current()).called_or_waiting.map(it => it.days_left)
       == [3]
     wait(1h)
     to_call = studio.ann.send(Server.call_list.current()).to_call
     expect to_call.map(it => it.days_left) == [2]
-    studio.ann.send(Server.call_list.log_call(to_call[0].id, :spoke, ""))
+    studio.log_call(to_call[0].id, :spoke)
     called = studio.ann.send(Server.call_list.current()).called_or_waiting
     expect called[0].last_call?.happening is some(:called(:spoke, _))
   })
@@ -99,8 +92,8 @@ test "a pasted blank isn't shown as a phone, an email or a note" with test_tabs 
   play(() => {
     studio = open_studio()
     pasted = Details { name: "Mia", phone: "\u{a0}", email: "\u{a0}", note: "\u{a0}" }
-    id = studio.ann.send(Server.newcomers.add(pasted, studio.flyer, days_ago(25), false))
-    studio.ann.send(Server.call_list.log_call(id, :no_answer, "\u{a0}"))
+    id = studio.enter_details(pasted, studio.flyer, 25)
+    studio.log_call(id, :no_answer, note: "\u{a0}")
     tab = studio.ann.open_tab("/calls")
     for address in ["/calls", "/newcomers/{id}"] {
       tab.visit(address)
@@ -161,9 +154,9 @@ test "each call's line in the history has its own day, whatever the outcome" wit
   play(() => {
     studio = open_studio()
     bea = enter_bea(studio)
-    studio.ann.send(Server.call_list.log_call(bea, :spoke, "After six", date(3, 3)))
-    studio.ann.send(Server.call_list.log_call(bea, :left_message, "", date(3, 5)))
-    studio.ann.send(Server.call_list.log_call(bea, :no_answer, "Rang twice"))
+    studio.log_call(bea, :spoke, note: "After six", call_back: date(3, 3))
+    studio.log_call(bea, :left_message, call_back: date(3, 5))
+    studio.log_call(bea, :no_answer, note: "Rang twice")
     expect studio.ann.open_tab("/newcomers/{bea}").texts(css(".history .note")) == [
       "No answer: Rang twice",
       "Left a message, to call back on Mar 5, 2027",
@@ -257,7 +250,7 @@ test "a day after the span brings someone back to the list, and changes no figur
     studio = open_studio()
     dev = enter_dev(studio)
     _ = studio.spend(studio.flyer, "90", date(1, 1), date(3, 31))
-    studio.ann.send(Server.call_list.log_call(dev, :spoke, "", date(3, 10)))
+    studio.log_call(dev, :spoke, call_back: date(3, 10))
     for day in 1..=10 {
       expect cards(studio).join("; ") == match day {
         1 => "Waiting: Dev, 1 day left, Call back on Mar 10"
@@ -276,7 +269,7 @@ test "a day after the span brings someone back to the list, and changes no figur
     (comparing, costing) =
       (Server.comparison.of_sources(none, :all_time), Server.costs.of_sources(none, :all_time))
     figures = (studio.owner.send(comparing), studio.owner.send(costing))
-    studio.ann.send(Server.call_list.log_call(dev, :spoke, ""))
+    studio.log_call(dev, :spoke)
     expect cards(studio) == []
     expect (studio.owner.send(comparing), studio.owner.send(costing)) == figures
   })
@@ -290,8 +283,8 @@ test "a second call replaces the day to call back, or clears it" with test_tabs 
   play(() => {
     studio = open_studio()
     bea = enter_bea(studio)
-    studio.ann.send(Server.call_list.log_call(bea, :spoke, "", date(3, 3)))
-    studio.ann.send(Server.call_list.log_call(bea, :spoke, "", second))
+    studio.log_call(bea, :spoke, call_back: date(3, 3))
+    studio.log_call(bea, :spoke, call_back: second)
     for _ in 0..days_waiting {
       expect cards(studio) is [only] and only.starts_with("Waiting: Bea")
       wait(24h)
@@ -307,7 +300,7 @@ test "days to call back outlast a restart, and the earliest first contact is sti
     studio = open_studio()
     _ = enter_bea(studio)
     for id in [enter_cal(studio), enter_dev(studio)] {
-      studio.ann.send(Server.call_list.log_call(id, :spoke, "", date(3, 4)))
+      studio.log_call(id, :spoke, call_back: date(3, 4))
     }
 
     kill()
@@ -327,15 +320,13 @@ test "a day to call back lists nobody who has decided, wants no calls or is set 
     ids = ["Joiner", "Decliner", "Quiet", "Aside", "Open"].map(
       it => studio.enter(it, studio.flyer, 5)
     )
-    for id in ids {
-      studio.ann.send(Server.call_list.log_call(id, :spoke, "", date(3, 2)))
-    }
+    for id in ids { studio.log_call(id, :spoke, call_back: date(3, 2)) }
 
     studio.record(ids[0], :joined, 0)
     studio.record(ids[1], :declined, 0)
-    quiet = Edit.of(Details { name: "Quiet" }, Details { name: "Quiet", wants_no_calls: true })
-    _ = studio.ann.send(Server.newcomers.update(ids[2], quiet))
-    studio.owner.send(Server.corrections.set_aside(ids[3], "A muddle"))
+    quiet = Details { name: "Quiet" }
+    _ = studio.edit_details(ids[2], quiet, Details { ..quiet, wants_no_calls: true })
+    studio.set_aside(ids[3])
     wait(24h)
     list = studio.ann.send(Server.call_list.current())
     expect list.to_call.map(it => it.details.name) == ["Open"] and list.called_or_waiting.is_empty()
@@ -346,7 +337,7 @@ test "someone is to call on their day, even if a new time zone puts their call o
   play(() => {
     studio = open_studio()
     _ = studio.owner.send(Server.studio.set_zone(Edit.of(none, "Pacific/Pago_Pago")))
-    studio.ann.send(Server.call_list.log_call(enter_bea(studio), :spoke, "", date(3, 1)))
+    studio.log_call(enter_bea(studio), :spoke, call_back: date(3, 1))
     _ = studio.owner.send(Server.studio.set_zone(Edit.of("Pacific/Pago_Pago", "Europe/Oslo")))
     expect studio.ann.send(Server.call_list.current()).to_call.map(it => it.details.name) == ["Bea"]
   })
@@ -360,7 +351,7 @@ test "of two calls that are logged at once, the later in the history gives the d
       2,
       i => both[i].send(Server.call_list.log_call(bea, :spoke, "", date(3, 3 + i))),
     )
-    lines = studio.ann.send(Server.profile.of(bea)).history
+    lines = studio.profile(bea).history
     waiting = studio.ann.send(Server.call_list.current()).called_or_waiting
     expect lines.size == 3 and waiting.size == 1
     expect lines[0].happening is :called_with_day(_, _, day) and waiting[0].call_back == day

@@ -9,22 +9,11 @@ import ./comparison
 import ./corrections
 import ./directory
 import ./main { play }
-import ./newcomers
 import ./people { invited }
-import ./profile
 import ./scenes { TestStudio, days_ago, open_studio }
 import ./studio
 
 with scenarios
-
-fn enter_uncalled(studio: TestStudio, name: Str, age: Int) -> Text {
-  details = Details { name, wants_no_calls: true }
-  studio.ann.send(Server.newcomers.add(details, studio.flyer, days_ago(age), false))
-}
-
-fn set_aside(studio: TestStudio, id: Str, kept_id: Text?) {
-  studio.owner.send(Server.corrections.set_aside(id, "Entered twice", kept_id))
-}
 
 fn to_call(studio: TestStudio) -> List<Text> {
   studio.ann.send(Server.call_list.current()).to_call.map(it => "{it.details.name}: {it.days_left}")
@@ -34,10 +23,10 @@ test "someone who asked for no calls on a duplicate isn't called, even if it's b
   play(() => {
     studio = open_studio()
     katherine = studio.enter("Katherine Lund", studio.flyer, 25)
-    kate = enter_uncalled(studio, "Kate Lund", 25)
-    set_aside(studio, kate, katherine)
+    kate = studio.enter("Kate Lund", studio.flyer, 25, wants_no_calls: true)
+    studio.set_aside(kate, keep: katherine)
     expect to_call(studio) == []
-    studio.owner.send(Server.corrections.bring_back(kate))
+    studio.bring_back(kate)
     expect to_call(studio) == []
   })
 }
@@ -52,7 +41,7 @@ test "a duplicate's join counts for the kept entry, unless that has its own" {
     mike = studio.enter("Mike Ray", studio.flyer, 38)
     studio.record(mike, :joined, mike_joined)
     if michael_joined is some(days) { studio.record(michael, :joined, days) }
-    set_aside(studio, mike, michael)
+    studio.set_aside(mike, keep: michael)
 
     rows = studio.ann.send(Server.comparison.of_sources(none, :all_time)).sources
     expect rows.map(it => it.name) == ["Radio", "Flyer"]
@@ -65,7 +54,7 @@ test "with no kept entry, nothing is carried over" {
   play(() => {
     studio = open_studio()
     _ = studio.enter("Katherine Lund", studio.flyer, 25)
-    set_aside(studio, enter_uncalled(studio, "Kate Lund", 25), none)
+    studio.set_aside(studio.enter("Kate Lund", studio.flyer, 25, wants_no_calls: true))
     expect to_call(studio) == ["Katherine Lund: 5"]
   })
 }
@@ -76,11 +65,11 @@ test "both histories name the other entry, and the kept one's shows just what it
     studio = open_studio()
     katherine = studio.enter("Katherine Lund", studio.radio, 25)
     for name in ["Kate Lund", "Katie Lund"] {
-      id = enter_uncalled(studio, name, 20)
+      id = studio.enter(name, studio.flyer, 20, wants_no_calls: true)
       studio.record(id, :visited, 15)
       studio.record(id, :declined, 10)
       studio.record(id, :joined, 5)
-      set_aside(studio, id, katherine)
+      studio.set_aside(id, keep: katherine)
     }
 
     tab = studio.ann.open_tab("/newcomers/{katherine}")
@@ -109,9 +98,9 @@ test "both histories name the other entry, and the kept one's shows just what it
 
 // Returns why the owner is refused, and checks that neither entry nor history has changed.
 fn why_refused(studio: TestStudio, id: Text, kept_id: Text) -> Text {
-  pages = [id, kept_id].map(it => studio.ann.send(Server.profile.of(it)))
-  set_aside(studio, id, kept_id) catch e {
-    expect [id, kept_id].map(it => studio.ann.send(Server.profile.of(it))) == pages
+  pages = [id, kept_id].map(it => studio.profile(it))
+  studio.set_aside(id, keep: kept_id) catch e {
+    expect [id, kept_id].map(it => studio.profile(it)) == pages
     return e.message
   }
 
@@ -122,12 +111,12 @@ test "a date before the kept entry's first contact refuses the whole step" {
   milestone = each(Milestone.joined, Milestone.declined)
   play(() => {
     studio = open_studio()
-    (sam, samuel) =
-      (studio.enter("Sam Oh", studio.radio, 20), enter_uncalled(studio, "Samuel Oh", 38))
+    sam = studio.enter("Sam Oh", studio.radio, 20)
+    samuel = studio.enter("Samuel Oh", studio.flyer, 38, wants_no_calls: true)
     studio.record(samuel, milestone, 25)
     expect why_refused(studio, samuel, sam)
       == "The kept entry can't be marked as {milestone.name} on Feb 4, 2027. That's before their first contact, on Feb 9, 2027."
-    set_aside(studio, sam, samuel)
+    studio.set_aside(sam, keep: samuel)
   })
 }
 
@@ -150,17 +139,15 @@ test "a join is refused if it's before the kept entry's decline, or hasn't come"
 test "only an owner can name a kept entry, and only another one that isn't set aside" {
   play(() => {
     studio = open_studio()
-    (sam, samuel) =
-      (studio.enter("Sam Oh", studio.radio, 20), enter_uncalled(studio, "Samuel Oh", 38))
+    sam = studio.enter("Sam Oh", studio.radio, 20)
+    samuel = studio.enter("Samuel Oh", studio.flyer, 38, wants_no_calls: true)
     expect studio.ann.send(Server.corrections.set_aside(samuel, "Entered twice", sam)) fails e
       and e.kind is :forbidden
-    expect set_aside(studio, samuel, "unknown") fails e and e.kind is :not_found
-    for id in [sam, samuel] {
-      expect studio.ann.send(Server.profile.of(id)).history.size == 1
-    }
+    expect studio.set_aside(samuel, keep: "unknown") fails e and e.kind is :not_found
+    for id in [sam, samuel] { expect studio.profile(id).history.size == 1 }
 
     expect why_refused(studio, samuel, samuel) == "Choose another entry to keep."
-    set_aside(TestStudio { ..studio, owner: invited("bob", :owner).0 }, sam, none)
+    (TestStudio { ..studio, owner: invited("bob", :owner).0 }).set_aside(sam)
     expect why_refused(studio, samuel, sam)
       == "Sam Oh has been set aside. Choose another entry to keep."
   })
@@ -171,7 +158,7 @@ test "if two owners each keep the entry that the other sets aside, one of them i
     studio = open_studio()
     owners = [studio.owner, invited("bob", :owner).0]
     ids = [
-      enter_uncalled(studio, "Sam Oh", 25),
+      studio.enter("Sam Oh", studio.flyer, 25, wants_no_calls: true),
       studio.enter_joiner("Samuel Oh", studio.radio, 25, 3),
     ]
     first = each(0..2)
@@ -181,7 +168,7 @@ test "if two owners each keep the entry that the other sets aside, one of them i
     })
 
     expect replies.count(reply => reply.status() == 200) == 1
-    left = ids.map(id => studio.ann.send(Server.profile.of(id))).filter(it => not it.is_set_aside)
+    left = ids.map(id => studio.profile(id)).filter(it => not it.is_set_aside)
     expect left is [kept] and kept.status is :joined and kept.details.wants_no_calls
   })
 }
@@ -204,11 +191,12 @@ test "the owner finds the entry to keep, and can tell namesakes apart" with test
     studio = open_studio()
     _ = studio.enter_joiner("Katherine Lund", studio.flyer, 90, 3)
     details = Details { name: "Katherine Lund", phone: "555 010 2030", email: "kl@example.com" }
-    _ = studio.ann.send(Server.newcomers.add(details, studio.radio, days_ago(25), true))
+    _ = studio.enter_details(details, studio.radio, 25, has_visited: true)
     _ = studio.enter("Mia", studio.flyer, 3)
-    set_aside(studio, studio.enter("Kay Lund", studio.flyer, 3), none)
+    studio.set_aside(studio.enter("Kay Lund", studio.flyer, 3))
 
-    tab = search_in_dialog(studio, enter_uncalled(studio, "Kate Lund", 25), "lund")
+    kate = studio.enter("Kate Lund", studio.flyer, 25, wants_no_calls: true)
+    tab = search_in_dialog(studio, kate, "lund")
     expect tab.texts(css("[role=option]")) == [
       "Katherine Lund · Flyer · first contact Dec 1, 2026 · 0 visits · Joined",
       "Katherine Lund · 555 010 2030 · kl@example.com · Radio · first contact Feb 4, 2027 · 1 visit · Undecided",
@@ -226,7 +214,8 @@ test "of two entries that are alike in every way, the one that's picked is kept"
   play(() => {
     studio = open_studio()
     ids = List.filled_by(2, _ => studio.enter("Jo Li", studio.flyer, 25))
-    tab = search_in_dialog(studio, enter_uncalled(studio, "Jo Li", 25), "jo")
+    duplicate = studio.enter("Jo Li", studio.flyer, 25, wants_no_calls: true)
+    tab = search_in_dialog(studio, duplicate, "jo")
     tab.click(css("[role=option]:nth-child({picked + 1})"))
     wait(1s)
     tab.click("Set aside")
@@ -251,23 +240,22 @@ test "the dialog says why it's refused, and a name that wasn't picked isn't igno
 
     tab.type(kept_field, "")
     tab.press_in("Why?", "enter")
-    expect tab.is_visible("Bring back")
-      and studio.ann.send(Server.profile.of(sam)).history.size == 1
+    expect tab.is_visible("Bring back") and studio.profile(sam).history.size == 1
   })
 }
 
 test "the owner is stopped if the entry that they picked has since been set aside" with test_tabs {
   play(() => {
     studio = open_studio()
-    (sam, samuel) =
-      (studio.enter("Sam Oh", studio.radio, 20), enter_uncalled(studio, "Samuel Oh", 38))
+    sam = studio.enter("Sam Oh", studio.radio, 20)
+    samuel = studio.enter("Samuel Oh", studio.flyer, 38, wants_no_calls: true)
     tab = search_in_dialog(studio, samuel, "sam")
     tab.click(css("[role=option]"))
-    set_aside(studio, sam, none)
+    studio.set_aside(sam)
     wait(5s)
     tab.click("Set aside")
     expect tab.is_visible("Sam Oh has been set aside. Choose another entry to keep.")
-    expect not studio.ann.send(Server.profile.of(samuel)).is_set_aside
+    expect not studio.profile(samuel).is_set_aside
   })
 }
 

@@ -3,17 +3,16 @@ import test_tabs { BrowserTab, css }
 import server/scenarios
 import ./main { play }
 import ./scenes { open_studio }
-import ./sources
 
 with scenarios, test_tabs
 
 test "sixteen lines among twenty sources each have a look of their own" {
   play(() => {
     studio = open_studio()
-    added = List.filled_by(18, i => studio.owner.send(Server.sources.add("Source {i}")))
+    added = List.filled_by(18, i => studio.add_source("Source {i}"))
     for number, source_id in [studio.flyer, studio.radio] + added {
       if number is 5 | 6 | 10 | 13 {
-        studio.owner.send(Server.sources.set_retired(source_id, true))
+        studio.retire(source_id)
       } else {
         for _ in 0..10 { _ = studio.enter("Someone", source_id, 40) }
       }
@@ -51,7 +50,7 @@ test "however the lines are spread among the sources, no two look alike" (lines:
       var source_id = ""
       for _ in 0..=line.empty_sources_before {
         name = "Source {names.size}"
-        source_id = studio.owner.send(Server.sources.add(name))
+        source_id = studio.add_source(name)
         names.push(name)
       }
 
@@ -81,7 +80,7 @@ test "the scale stays beside its lines, however tall the legend is" {
     studio = open_studio()
     tab = studio.ann.open_tab("/")
     for number in 0..16 {
-      _ = studio.enter("Someone", studio.owner.send(Server.sources.add("Source {number}")), 40)
+      _ = studio.enter("Someone", studio.add_source("Source {number}"), 40)
       if number % 5 != 0 { continue }
       tab.reload()
       for width in [1280, 390] {

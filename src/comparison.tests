@@ -3,16 +3,13 @@ import test_tabs { css }
 import server/scenarios { becomes_true, wait }
 import ../share/periods
 import ./account { signed_in }
-import ./corrections
 import ./main { play }
 import ./scenes { TestStudio, choose_dates, date, open_studio, table_rows }
-import ./sources
 
 with scenarios
 
-// Of all the people they've brought, the old flyer has had 3 of 4 join and the new radio advert 2
-// of
-// 4. At thirty days it's the other way round, with 1 of 4 against 1 of 2.
+// Of all the people they've brought, the old flyer has had 3 of 4 join, and the new radio advert
+// only 2 of 4. At thirty days it's the other way round, with 1 of 4 against 1 of 2.
 fn flyer_and_radio() -> TestStudio {
   studio = open_studio()
   _ = studio.enter_joiner("Al", studio.flyer, 200, 30)
@@ -56,7 +53,7 @@ test "the chart draws the same people, day by day" with test_tabs {
 test "a source's page lists the people behind its fraction" with test_tabs {
   play(() => {
     studio = flyer_and_radio()
-    _ = studio.owner.send(Server.sources.rename(studio.flyer, Edit.of("Flyer", "Leaflet")))
+    studio.rename(studio.flyer, "Flyer", "Leaflet")
     tab = studio.ann.open_tab("/?span=65&period=half_year")
     tab.click(css("a", text: "Leaflet"))
     expect tab.has_text(css("main > header"), "It used to be called Flyer.")
@@ -220,10 +217,8 @@ test "a correction moves a person, setting aside drops one, and retiring drops n
   play(() => {
     studio = flyer_and_radio()
     studio.correct(studio.enter_joiner("Ida", studio.flyer, 40, 5), studio.radio, "Misheard")
-    studio.owner.send(
-      Server.corrections.set_aside(studio.enter("Al", studio.radio, 50), "Entered twice")
-    )
-    studio.owner.send(Server.sources.set_retired(studio.flyer, true))
+    studio.set_aside(studio.enter("Al", studio.radio, 50))
+    studio.retire(studio.flyer)
     tab = studio.ann.open_tab("/")
     expect table_rows(tab, 3)
       == ["Radio Few people | 67% | 2 of 3", "Flyer Retired Few people | 25% | 1 of 4"]
@@ -237,7 +232,7 @@ test "a source is only called ahead when chance doesn't explain it" with test_ta
     _ = studio.enter_joiner("Lucky", studio.flyer, 40, 1)
     expect studio.ann.open_tab("/").has_text(css(".verdict"), "too early to rank")
     for (name, joins) in [("Search", 1), ("Friends", 9), ("Posters", 6)] {
-      source_id = studio.owner.send(Server.sources.add(name))
+      source_id = studio.add_source(name)
       for i in 0..10 {
         _ = studio.enter_joiner("Someone", source_id, 40, if i < joins { 5 } else { 35 })
       }
@@ -255,7 +250,7 @@ test "ranges that only touch are too close to call, and nine people are too few"
   play(() => {
     studio = open_studio()
     for (name, joins, people) in [("Search", 5, 11), ("Posters", 9, 9), ("Friends", 10, 10)] {
-      source_id = studio.owner.send(Server.sources.add(name))
+      source_id = studio.add_source(name)
       for i in 0..people {
         _ = studio.enter_joiner("Someone", source_id, 40, if i < joins { 5 } else { 35 })
       }
@@ -275,7 +270,7 @@ test "two sources aren't called close just because both are close to the best" w
   play(() => {
     studio = open_studio()
     for (name, joins, people) in [("Fair", 9, 10), ("Friends", 26, 30), ("Search", 13, 30)] {
-      source_id = studio.owner.send(Server.sources.add(name))
+      source_id = studio.add_source(name)
       for i in 0..people {
         _ = studio.enter_joiner("Someone", source_id, 40, if i < joins { 5 } else { 35 })
       }

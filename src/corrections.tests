@@ -35,7 +35,7 @@ test "a correction stays visible after it's reversed, set aside and restarted" w
     id = studio.enter("Mia", studio.flyer, 3)
     studio.correct(id, studio.radio, "Misheard")
     studio.correct(id, studio.flyer, "Right the first time")
-    studio.owner.send(Server.corrections.set_aside(id, "A test"))
+    studio.set_aside(id)
     kill()
     start([])
 
@@ -56,7 +56,7 @@ test "a correction still names an owner who has left, and follows a renamed sour
     id = studio.enter("Mia", studio.flyer, 3)
     (TestStudio { ..studio, owner: bo }).correct(id, studio.radio, "Misheard")
     _ = studio.owner.send(Server.people.set_disabled(bo_id, true))
-    _ = studio.owner.send(Server.sources.rename(studio.flyer, Edit.of("Flyer", "Leaflet")))
+    studio.rename(studio.flyer, "Flyer", "Leaflet")
 
     // These are the two calls that remove or replace a colleague's name.
     expect studio.owner.post_call(Server.people.withdraw(bo_id)).contains("in_use")
@@ -125,9 +125,9 @@ test "swapping two sources' names doesn't turn a correction around" with test_ta
   play(() => {
     studio = open_studio()
     studio.correct(studio.enter("Mia", studio.flyer, 3), studio.radio, "Misheard")
-    _ = studio.owner.send(Server.sources.rename(studio.flyer, Edit.of("Flyer", "Spare")))
-    _ = studio.owner.send(Server.sources.rename(studio.radio, Edit.of("Radio", "Flyer")))
-    _ = studio.owner.send(Server.sources.rename(studio.flyer, Edit.of("Spare", "Radio")))
+    studio.rename(studio.flyer, "Flyer", "Spare")
+    studio.rename(studio.radio, "Radio", "Flyer")
+    studio.rename(studio.flyer, "Spare", "Radio")
     expect table_rows(studio.ann.open_tab("/corrections"), 3)
       == ["Mia | Radio (formerly Flyer, Spare) | Flyer (formerly Radio)"]
   })
@@ -143,7 +143,7 @@ test "each correction still shows what its sources were called that day" (steps:
   play(() => {
     studio = open_studio()
     id = studio.enter("Mia", studio.flyer, 3)
-    source_ids = [studio.flyer, studio.radio, studio.owner.send(Server.sources.add("Fair"))]
+    source_ids = [studio.flyer, studio.radio, studio.add_source("Fair")]
     var names: List<sources.SourceName> = ["Flyer", "Radio", "Fair"]
     var current = 0, made = List<(Text, Text)>()
     for i, step in steps {

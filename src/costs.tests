@@ -1,7 +1,6 @@
 import test_tabs { BrowserTab, css }
 import server/scenarios { becomes_true, wait }
 import ../share/money
-import ./corrections
 import ./expenses
 import ./main { play }
 import ./people { invited }
@@ -139,10 +138,10 @@ test "the cheapest comes first, and the total follows a correction and a setting
   play(() => {
     (studio, day) = (open_studio(), date(1, 5))
     member = run_radio_campaign(studio)
-    web = studio.owner.send(Server.sources.add("Web"))
-    fair = studio.owner.send(Server.sources.add("Fair"))
-    friend = studio.owner.send(Server.sources.add("Friend"))
-    studio.owner.send(Server.sources.set_retired(fair, true))
+    web = studio.add_source("Web")
+    fair = studio.add_source("Fair")
+    friend = studio.add_source("Friend")
+    studio.retire(fair)
     _ = studio.spend(studio.flyer, "90.00", day, day)
     _ = studio.spend(web, "500.00", day, day)
     _ = studio.spend(fair, "250.00", day, day)
@@ -166,7 +165,7 @@ test "the cheapest comes first, and the total follows a correction and a setting
       "Radio | 300.00 | 300.00 | 2 of 11 | 27.27 | 150.00",
       "Flyer Few people | 90.00 | 0.00 | 2 of 3 | 30.00 | 45.00",
     ]
-    studio.owner.send(Server.corrections.set_aside(member, "Entered twice"))
+    studio.set_aside(member)
     tab.reload()
     expect shown_rows(tab)[2] == "Flyer Few people | 90.00 | 0.00 | 1 of 2 | 45.00 | 90.00"
     expect shown_total(tab) == "1,140.00 | 300.00 | 13 of 23 | 49.57 | 87.69"
@@ -186,7 +185,7 @@ test "ties go by the cost as it's shown, and then to the source that was added f
       ("Fair", "7", 0, 10),
     ]
     for (name, amount, members, others) in groups {
-      id = studio.owner.send(Server.sources.add(name))
+      id = studio.add_source(name)
       _ = studio.spend(id, amount, day, day)
       _ = enter_group(studio, members, id, day, joined: day)
       _ = enter_group(studio, others, id, day)
@@ -227,7 +226,7 @@ test "what the front desk is sent doesn't change with an expense, or with its vo
   play(() => {
     studio = open_studio()
     _ = enter_group(studio, 1, studio.radio, date(1, 1))
-    studio.owner.send(Server.sources.set_retired(studio.flyer, true))
+    studio.retire(studio.flyer)
     at_first = sent_to_ann(studio)
     for source_id in [studio.radio, studio.flyer] {
       id = studio.spend(source_id, "75", date(1, 5), date(1, 5))
@@ -278,7 +277,7 @@ test "the costs agree with a plain model" (bills: Bills, arrivals: People, choic
 }
 
 fn enter_all(studio: TestStudio, bills: [Bill], arrivals: [Person]) {
-  source_ids = [studio.flyer, studio.radio, studio.owner.send(Server.sources.add("Fair"))]
+  source_ids = [studio.flyer, studio.radio, studio.add_source("Fair")]
   for bill in bills {
     (first, last) = (days_ago(-bill.first), days_ago(-bill.first - bill.more_days))
     id = studio.spend(source_ids[bill.origin], money.text(bill.cents), first, last)
@@ -291,9 +290,7 @@ fn enter_all(studio: TestStudio, bills: [Bill], arrivals: [Person]) {
       studio.record(id, :joined, person.age - day)
     }
 
-    if person.is_aside {
-      studio.owner.send(Server.corrections.set_aside(id, "A muddle"))
-    }
+    if person.is_aside { studio.set_aside(id) }
   }
 }
 

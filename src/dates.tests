@@ -2,7 +2,6 @@ import tasks
 import test_tabs { css }
 import server/scenarios { wait }
 import ./main { play }
-import ./profile
 import ./scenes { days_ago, open_studio }
 
 with scenarios
@@ -80,7 +79,7 @@ test "if two people record a join at once, one date stands and the other person 
       tasks.map_index(2, i => desks[i].post_call(Server.dates.record(id, :joined, days_ago(i))))
     expect replies.count(reply => reply.contains("They already joined")) == 1
     winner = replies.find_where(reply => reply.status() == 200) else panic("both were refused")
-    expect studio.ann.send(Server.profile.of(id)).steps.map(step => step.day) == [days_ago(winner)]
+    expect studio.profile(id).steps.map(step => step.day) == [days_ago(winner)]
   })
 }
 

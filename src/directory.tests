@@ -1,20 +1,17 @@
 import test_tabs { BrowserTab, css }
 import server/scenarios { wait }
 import ../share/details { Details }
-import ./corrections
 import ./main { play }
-import ./newcomers
 import ./scenes { TestStudio, busy_studio, days_ago, open_studio, table_rows }
-import ./sources
 
 with scenarios
 
 fn three_newcomers() -> TestStudio {
   studio = open_studio()
   zoe = Details { name: "Zoë Hart", phone: "(555) 010-2030", email: "zh@example.com" }
-  _ = studio.ann.send(Server.newcomers.add(zoe, studio.flyer, days_ago(5), true))
+  _ = studio.enter_details(zoe, studio.flyer, 5, has_visited: true)
   studio.correct(studio.enter_joiner("Abe", studio.flyer, 9, 1), studio.radio, "Misheard")
-  studio.owner.send(Server.corrections.set_aside(studio.enter("Max", studio.flyer, 1), "A test"))
+  studio.set_aside(studio.enter("Max", studio.flyer, 1))
   studio
 }
 
@@ -57,7 +54,7 @@ test "an email address is found by its own text, even with a mark that's an apos
   play(() => {
     studio = open_studio()
     details = Details { name: "Sean", email: "o`brien@example.com" }
-    _ = studio.ann.send(Server.newcomers.add(details, studio.flyer, days_ago(0), false))
+    _ = studio.enter_details(details, studio.flyer, 0)
     expect studio.ann.send(Server.directory.page(Query { search: details.email })).total == 1
   })
 }
@@ -65,10 +62,10 @@ test "an email address is found by its own text, even with a mark that's an apos
 test "the longest search and filter that someone could need are read to their ends" {
   play(() => {
     studio = open_studio()
-    source_ids = List.filled_by(30, i => studio.owner.send(Server.sources.add("Source {i}")))
+    source_ids = List.filled_by(30, i => studio.add_source("Source {i}"))
     (name, email) = ("𠮷".repeat(80), "{"a".repeat(64)}@{"{"b".repeat(61)}.".repeat(3)}com")
     details = Details { name, phone: "5550102030", email }
-    _ = studio.ann.send(Server.newcomers.add(details, source_ids[29], days_ago(0), false))
+    _ = studio.enter_details(details, source_ids[29], 0)
 
     statuses = "status:joined,status:declined,status:set_aside,status:undecided"
     filter = "{source_ids.map(id => "source:{id}").join(",")},{statuses}"
@@ -107,7 +104,7 @@ test "a suggestion is marked just if it's set aside" with test_tabs {
   play(() => {
     studio = open_studio()
     (kit, kitty) = (studio.enter("Kit", studio.flyer, 25), studio.enter("Kitty", studio.flyer, 26))
-    studio.owner.send(Server.corrections.set_aside(kit, "Entered twice", kitty))
+    studio.set_aside(kit, keep: kitty)
     tab = studio.ann.open_tab("/add")
     tab.type("Name", "Kit")
     wait(1s)
@@ -179,21 +176,19 @@ test "the matches for half a name don't stay while the whole name is looked up" 
 
 // ## Searching by phone
 
-// Returns the ids of Bea, Beatrice, Cal and Dev.
-fn enter_with_phones(studio: TestStudio) -> List<Text> {
-  people = [
-    Details { name: "Bea", phone: "07700 900456" },
-    Details { name: "Beatrice", phone: "+44 7700 900456" },
-    Details { name: "Cal", phone: "07700 900457" },
-    Details { name: "Dev" },
-  ]
-  people.map(it => studio.ann.send(Server.newcomers.add(it, studio.flyer, days_ago(3), false)))
-}
+// Bea and Beatrice have one phone, and Cal's is a digit away from it.
+const with_phones: List<Details> = [
+  Details { name: "Bea", phone: "07700 900456" },
+  Details { name: "Beatrice", phone: "+44 7700 900456" },
+  Details { name: "Cal", phone: "07700 900457" },
+  Details { name: "Dev" },
+]
 
 test "Newcomers finds a phone with or without its country code, and still filters" with test_tabs {
   play(() => {
     studio = open_studio()
-    studio.record(enter_with_phones(studio)[0], :joined, 0)
+    ids = with_phones.map(it => studio.enter_details(it, studio.flyer, 3))
+    studio.record(ids[0], :joined, 0)
     tab = studio.ann.open_tab("/newcomers?sort=name")
     cases: List<(Text, Text)> = [
       ("+44 7700 900456", "Bea, Beatrice"),
@@ -221,7 +216,8 @@ test "the entry to keep is offered for the duplicate's own phone" with test_tabs
   (duplicate, phone, kept) = cases[each(0..2)]
   play(() => {
     studio = open_studio()
-    tab = studio.owner.open_tab("/newcomers/{enter_with_phones(studio)[duplicate]}")
+    ids = with_phones.map(it => studio.enter_details(it, studio.flyer, 3))
+    tab = studio.owner.open_tab("/newcomers/{ids[duplicate]}")
     tab.click("Set aside…")
     tab.type("Entry to keep (optional)", phone)
     wait(1s)
@@ -259,13 +255,11 @@ test "each search finds a phone that Add refuses as a duplicate's, however they'
   play(() => {
     studio = open_studio()
     ids = ["6 12 12 34 56", "6 12 12 34 57"].map(groups => {
-      details = Details { name: "Bea", phone: saved.text(groups) }
-      studio.ann.send(Server.newcomers.add(details, studio.flyer, days_ago(0), false))
+      studio.enter("Bea", studio.flyer, 0, phone: saved.text(groups))
     })
 
     search = typed.text("6 12 12 34 56")
-    again = Details { name: "Bea", phone: search }
-    expect studio.ann.send(Server.newcomers.add(again, studio.flyer, days_ago(0), false)) fails e
+    expect studio.enter("Bea", studio.flyer, 0, phone: search) fails e
       and e.message.contains("already")
     expect studio.ann.send(Server.directory.page(Query { search })).rows.map(it => it.id)
       == ids[..1]

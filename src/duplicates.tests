@@ -12,7 +12,6 @@ import ./directory
 import ./lead { Lead, Timeline }
 import ./main { play }
 import ./newcomers
-import ./profile
 import ./scenes { TestStudio, date, days_ago, open_studio }
 import ./source { Source }
 import ./sources
@@ -22,14 +21,10 @@ with scenarios
 const jo = Details { name: "Jo Li", phone: "5551234567", email: "jo@example.com" }
 const refusal = "Jo Li has already been entered, with the same phone or email."
 
-fn enter(studio: TestStudio, details: Details, source_id: Str) -> Text {
-  studio.ann.send(Server.newcomers.add(details, source_id, days_ago(3), false))
-}
-
 test "a namesake can't be given the first entry's phone" with test_tabs {
   play(() => {
     studio = open_studio()
-    _ = enter(studio, jo, studio.flyer)
+    _ = studio.enter_details(jo, studio.flyer, 3)
     id = studio.enter("Jo Li", studio.radio, 0)
     tab = studio.ann.open_tab("/newcomers/{id}")
     tab.click("Edit details")
@@ -37,7 +32,7 @@ test "a namesake can't be given the first entry's phone" with test_tabs {
     tab.click("Save")
     expect tab.is_visible(refusal)
 
-    saved = studio.ann.send(Server.profile.of(id))
+    saved = studio.profile(id)
     expect saved.details.phone == "" and saved.history.size == 1
   })
 }
@@ -52,55 +47,54 @@ test "an edit is refused just if it would make a duplicate" {
 
   play(() => {
     studio = open_studio()
-    first = enter(studio, jo, studio.flyer)
+    first = studio.enter_details(jo, studio.flyer, 3)
     for (entered, edited, is_refused) in cases {
-      editing =
-        Server.newcomers.update(enter(studio, entered, studio.radio), Edit.of(entered, edited))
+      id = studio.enter_details(entered, studio.radio, 3)
       if is_refused {
-        expect studio.ann.send(editing) fails e and e.message == refusal
+        expect studio.edit_details(id, entered, edited) fails e and e.message == refusal
       } else {
-        expect studio.ann.send(editing) == edited
+        expect studio.edit_details(id, entered, edited) == edited
       }
     }
 
     // Nobody is a duplicate of themselves.
     noted = Details { ..jo, note: "Likes yoga" }
-    expect studio.ann.send(Server.newcomers.update(first, Edit.of(jo, noted))) == noted
+    expect studio.edit_details(first, jo, noted) == noted
   })
 }
 
 test "an entry can't be brought back while the same person has another" with test_tabs {
   play(() => {
     studio = open_studio()
-    first = enter(studio, jo, studio.flyer)
-    studio.owner.send(Server.corrections.set_aside(first, "A muddle"))
-    second = enter(studio, jo, studio.radio)
+    first = studio.enter_details(jo, studio.flyer, 3)
+    studio.set_aside(first)
+    second = studio.enter_details(jo, studio.radio, 3)
     tab = studio.owner.open_tab("/newcomers/{first}")
     tab.click("Bring back")
     expect tab.has_text(css("body"), refusal)
-    expect studio.ann.send(Server.profile.of(first)).is_set_aside
+    expect studio.profile(first).is_set_aside
 
-    studio.owner.send(Server.corrections.set_aside(second, "Entered twice"))
+    studio.set_aside(second)
     tab.click("Bring back")
-    expect not studio.ann.send(Server.profile.of(first)).is_set_aside
+    expect not studio.profile(first).is_set_aside
   })
 }
 
 test "an entry that's set aside can be given anyone's details, but then stays aside" {
   play(() => {
     studio = open_studio()
-    (_, id) = (enter(studio, jo, studio.flyer), studio.enter("Jo", studio.radio, 0))
-    studio.owner.send(Server.corrections.set_aside(id, "Entered twice"))
-    expect studio.ann.send(Server.newcomers.update(id, Edit.of(Details { name: "Jo" }, jo))) == jo
-    expect studio.owner.send(Server.corrections.bring_back(id)) fails e and e.message == refusal
+    (_, id) = (studio.enter_details(jo, studio.flyer, 3), studio.enter("Jo", studio.radio, 0))
+    studio.set_aside(id)
+    expect studio.edit_details(id, Details { name: "Jo" }, jo) == jo
+    expect studio.bring_back(id) fails e and e.message == refusal
   })
 }
 
 test "if someone is entered, edited in and brought back all at once, one of those succeeds" {
   play(() => {
     studio = open_studio()
-    (bo, aside) = (joined("bo"), enter(studio, jo, studio.flyer))
-    studio.owner.send(Server.corrections.set_aside(aside, "A muddle"))
+    (bo, aside) = (joined("bo"), studio.enter_details(jo, studio.flyer, 3))
+    studio.set_aside(aside)
     namesake = studio.enter("Jo Li", studio.radio, 0)
     first = each(0..3)
     replies = tasks.map_index(3, i => match (first + i) % 3 {
@@ -120,16 +114,17 @@ test "a blank phone or email doesn't make namesakes the same person" {
     studio = open_studio()
     _ = studio.enter("Jo Li", studio.flyer, 0)
     pasted = Details { name: "Jo Li", phone: "\u{a0}", email: "\u{a0}" }
-    expect enter(studio, pasted, studio.radio) != enter(studio, pasted, studio.radio)
+    expect studio.enter_details(pasted, studio.radio, 3)
+      != studio.enter_details(pasted, studio.radio, 3)
   })
 }
 
 test "a stray space or a tablet's apostrophe doesn't make someone a new person" {
   play(() => {
     studio = open_studio()
-    _ = enter(studio, Details { ..jo, name: "Jo O'Hara" }, studio.flyer)
+    _ = studio.enter_details(Details { ..jo, name: "Jo O'Hara" }, studio.flyer, 3)
     for name in ["Jo  O'Hara", "Jo O’Hara"] {
-      expect enter(studio, Details { ..jo, name }, studio.radio) fails e
+      expect studio.enter_details(Details { ..jo, name }, studio.radio, 3) fails e
         and e.message.starts_with("Jo O'Hara has already been entered")
     }
   })
@@ -140,23 +135,20 @@ test "a country code doesn't make someone a new person" {
     studio = open_studio()
     (bare, abroad) =
       (Details { name: "Jo Li" }, Details { name: "Jo Li", phone: "+1 555 010 2030" })
-    aside = enter(studio, abroad, studio.radio)
-    studio.owner.send(Server.corrections.set_aside(aside, "A muddle"))
-    _ = enter(studio, Details { ..bare, phone: "555 010 2030" }, studio.flyer)
+    aside = studio.enter_details(abroad, studio.radio, 3)
+    studio.set_aside(aside)
+    _ = studio.enter_details(Details { ..bare, phone: "555 010 2030" }, studio.flyer, 3)
 
-    editing = Server.newcomers.update(enter(studio, bare, studio.radio), Edit.of(bare, abroad))
-    expect enter(studio, abroad, studio.radio) fails e and e.message == refusal
-    expect studio.ann.send(editing) fails e and e.message == refusal
-    expect studio.owner.send(Server.corrections.bring_back(aside)) fails e and e.message == refusal
-    _ = enter(studio, Details { ..bare, phone: "010 2030" }, studio.radio)
-    _ = enter(studio, Details { ..abroad, name: "Max Li" }, studio.radio)
+    namesake = studio.enter_details(bare, studio.radio, 3)
+    expect studio.enter_details(abroad, studio.radio, 3) fails e and e.message == refusal
+    expect studio.edit_details(namesake, bare, abroad) fails e and e.message == refusal
+    expect studio.bring_back(aside) fails e and e.message == refusal
+    _ = studio.enter_details(Details { ..bare, phone: "010 2030" }, studio.radio, 3)
+    _ = studio.enter_details(Details { ..abroad, name: "Max Li" }, studio.radio, 3)
 
-    _ = enter(studio, Details { name: "Zoë Hart", phone: "07700 900123" }, studio.flyer)
-    expect enter(
-      studio,
-      Details { name: "Zoë Hart", phone: "+44 7700 900123" },
-      studio.radio,
-    ) fails e and e.message.starts_with("Zoë Hart has already been entered")
+    _ = studio.enter("Zoë Hart", studio.flyer, 3, phone: "07700 900123")
+    expect studio.enter("Zoë Hart", studio.radio, 3, phone: "+44 7700 900123") fails e
+      and e.message.starts_with("Zoë Hart has already been entered")
   })
 }
 
@@ -173,15 +165,10 @@ test "another apostrophe, a dash or a Turkish capital doesn't make a new person,
   play(() => {
     studio = open_studio()
     for (saved, repeats) in people {
-      for name in [saved] + repeats {
-        details = Details { name, phone: "07700 900111" }
-        entering = Server.newcomers.add(details, studio.flyer, date(1, 10), false)
-        if name == saved {
-          _ = studio.ann.send(entering)
-        } else {
-          expect studio.ann.send(entering) fails e
-            and e.message.starts_with("{saved} has already been entered")
-        }
+      _ = studio.enter(saved, studio.flyer, 50, phone: "07700 900111")
+      for name in repeats {
+        expect studio.enter(name, studio.flyer, 50, phone: "07700 900111") fails e
+          and e.message.starts_with("{saved} has already been entered")
       }
     }
 

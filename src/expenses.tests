@@ -7,7 +7,6 @@ import ./costs
 import ./main { play }
 import ./people { invited }
 import ./scenes { date, open_studio, table_rows }
-import ./sources
 
 with scenarios
 
@@ -43,10 +42,10 @@ test "days past a limit are refused, with the reason" {
 test "an expense's source may be retired or renamed, but has to be on the list" {
   play(() => {
     studio = open_studio()
-    studio.owner.send(Server.sources.set_retired(studio.radio, true))
+    studio.retire(studio.radio)
     _ = studio.spend(studio.radio, "75", date(1, 1), date(1, 1))
     expect studio.spend("unknown", "75", date(1, 1), date(1, 1)) fails e and e.kind is :not_found
-    _ = studio.owner.send(Server.sources.rename(studio.radio, Edit.of("Radio", "Podcast")))
+    studio.rename(studio.radio, "Radio", "Podcast")
     expect studio.owner.send(Server.expenses.list()).map(it => it.source)
       == ["Podcast (formerly Radio)"]
   })
@@ -98,7 +97,7 @@ fn fill_in(tab: BrowserTab, amount: Str, note: Str = "", source: Str = "Radio") 
 test "Costs lists each expense, last recorded first, with who recorded it and when" with test_tabs {
   play(() => {
     studio = open_studio()
-    studio.owner.send(Server.sources.set_retired(studio.flyer, true))
+    studio.retire(studio.flyer)
     tab = invited("pat", :owner).0.open_tab("/")
     tab.click("Costs")
     expect tab.is_visible("No expense has been recorded yet.")

@@ -3,12 +3,9 @@ import unicode
 import extra/data_table { Query }
 import server/scenarios
 import ../share/details { Details }
-import ./corrections
 import ./directory
 import ./main { play }
-import ./newcomers
 import ./scenes { TestStudio, days_ago, open_studio }
-import ./sources
 
 // These ways of typing or pasting a name all read the same.
 table Gap  | typed: Str {
@@ -106,8 +103,8 @@ test "each route takes names for the same just if they read the same" (
   play(() => {
     studio = open_studio()
     saved = first.text("Zoë O'Hara-Li")
-    id = studio.ann.send(Server.newcomers.add(with_phone(saved), studio.flyer, days_ago(0), false))
-    _ = studio.owner.send(Server.sources.add(saved))
+    id = studio.enter_details(with_phone(saved), studio.flyer, 0)
+    _ = studio.add_source(saved)
 
     same = second.text("Zoë O'Hara-Li")
     expect studio.ann.send(Server.directory.page(Query { search: same })).rows.map(it => it.id)
@@ -123,20 +120,17 @@ test "each route takes names for the same just if they read the same" (
 type Route = enter | retype | bring_back | add_source | rename
 
 fn Route.give(self, studio: TestStudio, name: Str) {
-  owner = studio.owner
+  as_owner = TestStudio { ..studio, ann: studio.owner }  // Not even an owner may add a duplicate.
   match self {
-    :enter =>
-      _ = owner.send(Server.newcomers.add(with_phone(name), studio.radio, days_ago(0), false))
+    :enter => _ = as_owner.enter_details(with_phone(name), studio.radio, 0)
     :retype | :bring_back => {
       id = studio.enter("Mia", studio.flyer, 0)
-      if self is :bring_back { owner.send(Server.corrections.set_aside(id, "A muddle")) }
-      _ = owner.send(
-        Server.newcomers.update(id, Edit.of(Details { name: "Mia" }, with_phone(name)))
-      )
-      if self is :bring_back { owner.send(Server.corrections.bring_back(id)) }
+      if self is :bring_back { studio.set_aside(id) }
+      _ = as_owner.edit_details(id, Details { name: "Mia" }, with_phone(name))
+      if self is :bring_back { studio.bring_back(id) }
     }
-    :add_source => _ = owner.send(Server.sources.add(name))
-    :rename => _ = owner.send(Server.sources.rename(studio.radio, Edit.of("Radio", name)))
+    :add_source => _ = studio.add_source(name)
+    :rename => studio.rename(studio.radio, "Radio", name)
   }
 }
 

@@ -7,7 +7,6 @@ import ./corrections
 import ./main { play }
 import ./profile
 import ./scenes { days_ago, open_studio }
-import ./sources
 
 with scenarios
 
@@ -43,7 +42,7 @@ test "the front desk enters a newcomer, and mends their details" with test_tabs 
 test "a source that's retired isn't offered, and is refused from an old screen" with test_tabs {
   play(() => {
     studio = open_studio()
-    studio.owner.send(Server.sources.set_retired(studio.flyer, true))
+    studio.retire(studio.flyer)
     expect studio.ann.open_tab("/add").texts(css(".choices label")) == ["Radio"]
     expect studio.enter("Mia", studio.flyer, 0) fails e
       and e.message == "Flyer has been retired. Choose another source."
@@ -64,7 +63,7 @@ test "a first contact can't be tomorrow, or in a mistyped year" {
 test "nobody is entered twice, but namesakes and families are welcome" {
   play(() => {
     studio = open_studio()
-    _ = studio.ann.send(Server.newcomers.add(mia, studio.flyer, days_ago(3), false))
+    _ = studio.enter_details(mia, studio.flyer, 3)
     cases = [
       (Details { name: "mia park", phone: "(555) 010-2030" }, true),
       (Details { name: "Mia Park", email: "MIA@example.com" }, true),
@@ -72,8 +71,7 @@ test "nobody is entered twice, but namesakes and families are welcome" {
       (Details { ..mia, name: "Jun Park" }, false),
     ]
     for (details, is_refused) in cases {
-      again = Server.newcomers.add(details, studio.radio, days_ago(0), false)
-      expect (studio.ann.send(again) fails _) == is_refused
+      expect (studio.enter_details(details, studio.radio, 0) fails _) == is_refused
     }
   })
 }
@@ -81,10 +79,9 @@ test "nobody is entered twice, but namesakes and families are welcome" {
 test "someone whose entry was set aside can be entered afresh" {
   play(() => {
     studio = open_studio()
-    entering = Server.newcomers.add(mia, studio.flyer, days_ago(0), false)
-    id = studio.ann.send(entering)
-    studio.owner.send(Server.corrections.set_aside(id, "A muddle"))
-    expect studio.ann.send(entering) != id
+    id = studio.enter_details(mia, studio.flyer, 0)
+    studio.set_aside(id)
+    expect studio.enter_details(mia, studio.flyer, 0) != id
   })
 }
 
@@ -107,7 +104,7 @@ test "a newcomer is entered once, even if the call is sent again after a restart
     kill()
     start([])
     expect same_call.send(entering) == id
-    expect studio.ann.send(Server.profile.of(id)).details == mia
+    expect studio.profile(id).details == mia
     expect anonymous().send(Server.profile.of(id)) fails e and e.kind is :signed_out
   })
 }
@@ -115,14 +112,13 @@ test "a newcomer is entered once, even if the call is sent again after a restart
 test "an edit from a screen that's out of date doesn't undo a colleague's" {
   play(() => {
     studio = open_studio()
-    id = studio.ann.send(Server.newcomers.add(mia, studio.flyer, days_ago(0), false))
+    id = studio.enter_details(mia, studio.flyer, 0)
     _ = studio.owner.send(Server.newcomers.update(id, Edit.of(mia, Details {
       ..mia,
       wants_no_calls: true,
     })))
 
-    late = Edit.of(mia, Details { ..mia, note: "Likes yoga" })
-    expect studio.ann.send(Server.newcomers.update(id, late)) fails e
+    expect studio.edit_details(id, mia, Details { ..mia, note: "Likes yoga" }) fails e
       and e.code == "changed_elsewhere"
   })
 }
@@ -156,8 +152,8 @@ test "a request for no calls is refused on a duplicate, and works on the kept en
     studio = open_studio()
     (kit, katherine) =
       (studio.enter("Kit", studio.flyer, 25), studio.enter("Katherine", studio.flyer, 26))
-    studio.owner.send(Server.corrections.set_aside(kit, "Entered twice", katherine))
-    saved = studio.ann.send(Server.profile.of(kit))
+    studio.set_aside(kit, keep: katherine)
+    saved = studio.profile(kit)
 
     tab = studio.ann.open_tab("/newcomers/{kit}")
     tab.click("Edit details")
@@ -168,12 +164,11 @@ test "a request for no calls is refused on a duplicate, and works on the kept en
     ticking = Edit.of(saved.details, Details { ..saved.details, wants_no_calls: true })
     expect studio.owner.send(Server.newcomers.update(kit, ticking)) fails e
       and e.message == wrong_entry
-    expect studio.ann.send(Server.profile.of(kit)) == saved
+    expect studio.profile(kit) == saved
 
     tab.click(no_calls_box)
     tab.click("Save")
-    expect studio.ann.send(Server.profile.of(kit)).details
-      == Details { name: "Kit", phone: "07700 900111" }
+    expect studio.profile(kit).details == Details { name: "Kit", phone: "07700 900111" }
 
     expect studio.ann.send(Server.call_list.current()).to_call.map(it => it.id) == [katherine]
     tab.visit("/newcomers/{katherine}")
@@ -188,18 +183,17 @@ test "an entry that's set aside can keep its request for no calls or lose it, bu
   play(() => {
     studio = open_studio()
     entered = Details { name: "Max", wants_no_calls: true }
-    id = studio.ann.send(Server.newcomers.add(entered, studio.flyer, days_ago(3), false))
-    studio.owner.send(Server.corrections.set_aside(id, "A muddle"))
+    id = studio.enter_details(entered, studio.flyer, 3)
+    studio.set_aside(id)
 
     noted = Details { ..entered, note: "Likes yoga" }
     cleared = Details { ..noted, wants_no_calls: false }
-    expect studio.ann.send(Server.newcomers.update(id, Edit.of(entered, noted))) == noted
-    expect studio.ann.send(Server.newcomers.update(id, Edit.of(noted, cleared))) == cleared
+    expect studio.edit_details(id, entered, noted) == noted
+    expect studio.edit_details(id, noted, cleared) == cleared
 
-    ticking = Server.newcomers.update(id, Edit.of(cleared, noted))
-    expect studio.ann.send(ticking) fails e and e.message == wrong_entry
-    studio.owner.send(Server.corrections.bring_back(id))
-    expect studio.ann.send(ticking) == noted
+    expect studio.edit_details(id, cleared, noted) fails e and e.message == wrong_entry
+    studio.bring_back(id)
+    expect studio.edit_details(id, cleared, noted) == noted
   })
 }
 
@@ -216,7 +210,7 @@ test "a request for no calls that races with setting aside is carried over, or e
       studio.owner.post_call(Server.corrections.set_aside(kit, "Entered twice", katherine))
     })
 
-    is_taken = studio.ann.send(Server.profile.of(katherine)).details.wants_no_calls
+    is_taken = studio.profile(katherine).details.wants_no_calls
     expect is_taken == (replies[desk_turn].status() == 200)
     expect is_taken or replies[desk_turn].contains(wrong_entry)
   })

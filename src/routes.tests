@@ -64,11 +64,12 @@ fn Model.take_step(edit self, desk: TestStudio, step: Step) {
   match step {
     :enter(Arrival { typed, origin, age }) => {
       first_day = @today - age
-      entering = Server.newcomers.add(typed.details(), origin.id(desk), days_ago(-first_day), false)
+      (details, source_id) = (typed.details(), origin.id(desk))
       if @entries_of(typed) > 0 {
-        expect desk.ann.send(entering) fails e and e.kind is :invalid
+        expect desk.enter_details(details, source_id, -first_day) fails e and e.kind is :invalid
       } else {
-        @people.push(Person { id: desk.ann.send(entering), typed, origins: [origin], first_day })
+        id = desk.enter_details(details, source_id, -first_day)
+        @people.push(Person { id, typed, origins: [origin], first_day })
       }
     }
     :deed(choice, deed) => {
@@ -83,14 +84,13 @@ fn Model.take_step(edit self, desk: TestStudio, step: Step) {
     }
     :keep(kept_choice, duplicate_choice) => {
       (kept, duplicate) = (kept_choice % @people.size, duplicate_choice % @people.size)
-      keeping =
-        Server.corrections.set_aside(@people[duplicate].id, "Entered twice", @people[kept].id)
       if @people[kept].kept_over(@people[duplicate]) is some(changed) {
-        desk.owner.send(keeping)
+        desk.set_aside(@people[duplicate].id, keep: @people[kept].id)
         @people[kept] = changed
         @people[duplicate].is_aside = true
       } else {
-        expect desk.owner.send(keeping) fails e and e.kind is :invalid
+        expect desk.set_aside(@people[duplicate].id, keep: @people[kept].id) fails e
+          and e.kind is :invalid
       }
     }
     :set_span(extra_days) => {
@@ -113,16 +113,14 @@ fn Model.take_step(edit self, desk: TestStudio, step: Step) {
 fn send(desk: TestStudio, person: Person, deed: Deed, today: Int) {
   id = person.id
   match deed {
-    :retype(typed) => _ =
-      desk.ann.send(Server.newcomers.update(id, Edit.of(person.typed.details(), typed.details())))
+    :retype(typed) => _ = desk.edit_details(id, person.typed.details(), typed.details())
     :join => desk.record(id, :joined, -today)
     :decline => desk.record(id, :declined, -today)
-    :call => desk.ann.send(Server.call_list.log_call(id, :no_answer, ""))
-    :call_back(days) =>
-      desk.ann.send(Server.call_list.log_call(id, :spoke, "", days_ago(-today - days)))
+    :call => desk.log_call(id, :no_answer)
+    :call_back(days) => desk.log_call(id, :spoke, call_back: days_ago(-today - days))
     :correct => desk.correct(id, person.origin().other().id(desk), "Misheard")
-    :set_aside => desk.owner.send(Server.corrections.set_aside(id, "A muddle"))
-    :bring_back => desk.owner.send(Server.corrections.bring_back(id))
+    :set_aside => desk.set_aside(id)
+    :bring_back => desk.bring_back(id)
   }
 }
 

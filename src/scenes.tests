@@ -1,18 +1,19 @@
 // What the scenes share. Each begins on Monday, March 1, 2027.
-import calls { Seen }
+import calls { Edit, Seen }
 import random
 import test_tabs { BrowserTab, css }
 import time { Date }
 import server/scenarios { TestClient }
 import ../share/details { Details }
-import ../share/happenings { Milestone }
+import ../share/happenings { CallResult, Milestone }
 import ./account { joined, signed_in }
+import ./call_list
 import ./corrections
 import ./dates
 import ./expenses
 import ./newcomers
-import ./profile
-import ./sources
+import ./profile { Profile }
+import ./sources { SourceName }
 
 // A studio that has an owner, Ann at the front desk, and the ids of its two sources.
 pub data TestStudio { owner: TestClient, ann: TestClient, flyer: Text, radio: Text }
@@ -32,14 +33,28 @@ pub fn date(month: Int, day: Int, year: Int = 2027) -> Date {
   Date.of(year, month, day) else panic("there's no such day")
 }
 
-// Has Ann enter someone whose first contact was `age` days ago, and returns their id.
-pub fn TestStudio.enter(self, name: Str, source_id: Str, age: Int) -> Text {
-  @ann.send(Server.newcomers.add(Details { name }, source_id, days_ago(age), false))
+// ## What Ann does
+
+// Enters someone whose first contact was `age` days ago, and returns their id.
+pub fn TestStudio.enter(
+  self,
+  name: Str,
+  source_id: Str,
+  age: Int,
+  phone: Str = "",
+  wants_no_calls: Bool = false,
+) -> Text {
+  @enter_details(Details { name, phone, wants_no_calls }, source_id, age)
 }
 
-// Has Ann record something that happened `days` ago.
-pub fn TestStudio.record(self, id: Str, milestone: Milestone, days: Int) {
-  @ann.send(Server.dates.record(id, milestone, days_ago(days)))
+pub fn TestStudio.enter_details(
+  self,
+  details: Details,
+  source_id: Str,
+  age: Int,
+  has_visited: Bool = false,
+) -> Text {
+  @ann.send(Server.newcomers.add(details, source_id, days_ago(age), has_visited))
 }
 
 // Enters someone who is `age` days old, and who joined when they were `joined_on` days old.
@@ -49,15 +64,58 @@ pub fn TestStudio.enter_joiner(self, name: Str, source_id: Str, age: Int, joined
   id
 }
 
+// Records something that happened `days` ago.
+pub fn TestStudio.record(self, id: Str, milestone: Milestone, days: Int) {
+  @ann.send(Server.dates.record(id, milestone, days_ago(days)))
+}
+
+// Returns the details as they were saved.
+pub fn TestStudio.edit_details(self, id: Str, was: Details, edited: Details) -> Details {
+  @ann.send(Server.newcomers.update(id, Edit.of(was, edited)))
+}
+
+pub fn TestStudio.log_call(
+  self,
+  id: Str,
+  outcome: CallResult,
+  note: Str = "",
+  call_back: Date? = none,
+) {
+  @ann.send(Server.call_list.log_call(id, outcome, note, call_back))
+}
+
+pub fn TestStudio.profile(self, id: Str) -> Profile { @ann.send(Server.profile.of(id)) }
+
+// ## What the owner does
+
+// Returns the source's id.
+pub fn TestStudio.add_source(self, name: Str) -> Text { @owner.send(Server.sources.add(name)) }
+
+pub fn TestStudio.rename(self, source_id: Str, was: SourceName, name: SourceName) {
+  _ = @owner.send(Server.sources.rename(source_id, Edit.of(was, name)))
+}
+
+pub fn TestStudio.retire(self, source_id: Str) {
+  @owner.send(Server.sources.set_retired(source_id, true))
+}
+
 pub fn TestStudio.correct(self, id: Str, source_id: Str, reason: Str) {
   seen = Seen.of(@owner.send(Server.profile.of(id)).source)
   @owner.send(Server.corrections.correct_source(seen, source_id, reason))
 }
 
-// Has the owner record an expense, and returns its id.
+pub fn TestStudio.set_aside(self, id: Str, keep: Text? = none) {
+  @owner.send(Server.corrections.set_aside(id, "Entered twice", keep))
+}
+
+pub fn TestStudio.bring_back(self, id: Str) { @owner.send(Server.corrections.bring_back(id)) }
+
+// Records an expense, and returns its id.
 pub fn TestStudio.spend(self, source_id: Str, amount: Str, first: Date, last: Date) -> Text {
   @owner.send(Server.expenses.record(source_id, amount, first, last))
 }
+
+// ## On the screen
 
 pub fn choose_dates(tab: BrowserTab, first: Str, last: Str) {
   tab.type("First contact", "Between two dates")

@@ -1,18 +1,13 @@
-import calls { Edit }
 import server/scenarios { anonymous }
-import ./corrections
 import ./main { play }
 import ./scenes { TestStudio, open_studio }
-import ./sources
 
 test "only the owner can download the newcomers" with scenarios {
   play(() => {
     studio = open_studio()
     studio.correct(studio.enter_joiner("Mia", studio.flyer, 40, 31), studio.radio, "Misheard")
     studio.record(studio.enter("Noor", studio.flyer, 2), :declined, 1)
-    studio.owner.send(
-      Server.corrections.set_aside(studio.enter("Twin", studio.flyer, 2), "Entered twice")
-    )
+    studio.set_aside(studio.enter("Twin", studio.flyer, 2))
     sheet = studio.owner.get("/newcomers.csv")
     expect not sheet.contains("Twin")
     expect sheet.contains("Mia,,,Radio,Flyer,2027-01-20,0,,2027-02-20,joined late\r\n")
@@ -36,9 +31,9 @@ test "a correction doesn't read backward after its two sources swap names" with 
     _ = studio.enter("Noor", studio.flyer, 2)
     expect source_cells(studio) == [["Radio", "Flyer"], ["Flyer", "Flyer"]]
 
-    _ = studio.owner.send(Server.sources.rename(studio.flyer, Edit.of("Flyer", "X")))
-    _ = studio.owner.send(Server.sources.rename(studio.radio, Edit.of("Radio", "Flyer")))
-    _ = studio.owner.send(Server.sources.rename(studio.flyer, Edit.of("X", "Radio")))
+    studio.rename(studio.flyer, "Flyer", "X")
+    studio.rename(studio.radio, "Radio", "Flyer")
+    studio.rename(studio.flyer, "X", "Radio")
     expect source_cells(studio) == [
       ["Flyer (formerly Radio)", "Radio (formerly Flyer, X)"],
       ["Radio (formerly Flyer, X)", "Radio (formerly Flyer, X)"],
@@ -73,7 +68,7 @@ test "a row gives every name that its two sources have had, and no other" (chang
       }
 
       if had.any(names => names[0] == title) { continue }
-      _ = studio.owner.send(Server.sources.rename(ids[source], Edit.of(had[source][0], title)))
+      studio.rename(ids[source], had[source][0], title)
       had[source].insert(0, title)
     }
 
