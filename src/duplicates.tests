@@ -21,6 +21,45 @@ with scenarios
 const jo = Details { name: "Jo Li", phone: "5551234567", email: "jo@example.com" }
 const refusal = "Jo Li has already been entered, with the same phone or email."
 
+// ## Entering
+
+test "nobody is entered twice, but namesakes and families are welcome" {
+  play(() => {
+    studio = open_studio()
+    _ = studio.enter_details(jo, studio.flyer, 3)
+    cases = [
+      (Details { name: "jo li", phone: "(555) 123-4567" }, true),
+      (Details { name: "Jo Li", email: "JO@example.com" }, true),
+      (Details { name: "Jo Li", phone: "555 010 9999" }, false),
+      (Details { ..jo, name: "Jun Li" }, false),
+    ]
+    for (details, is_refused) in cases {
+      expect (studio.enter_details(details, studio.radio, 0) fails _) == is_refused
+    }
+  })
+}
+
+test "someone whose entry was set aside can be entered afresh" {
+  play(() => {
+    studio = open_studio()
+    id = studio.enter_details(jo, studio.flyer, 0)
+    studio.set_aside(id)
+    expect studio.enter_details(jo, studio.flyer, 0) != id
+  })
+}
+
+test "of three people who enter the same newcomer at once, one succeeds" {
+  play(() => {
+    studio = open_studio()
+    desks = [copy studio.ann, copy studio.owner, joined("bo")]
+    entering = Server.newcomers.add(jo, studio.flyer, days_ago(0), false)
+    replies = tasks.map_index(desks.size, i => desks[i].post_call(entering))
+    expect replies.count(reply => reply.status() == 200) == 1
+  })
+}
+
+// ## Editing and bringing back
+
 test "a namesake can't be given the first entry's phone" with test_tabs {
   play(() => {
     studio = open_studio()
@@ -108,6 +147,8 @@ test "if someone is entered, edited in and brought back all at once, one of thos
   })
 }
 
+// ## Who counts as the same person
+
 // A no-break space is blank, though `trim` leaves it.
 test "a blank phone or email doesn't make namesakes the same person" {
   play(() => {
@@ -116,17 +157,6 @@ test "a blank phone or email doesn't make namesakes the same person" {
     pasted = Details { name: "Jo Li", phone: "\u{a0}", email: "\u{a0}" }
     expect studio.enter_details(pasted, studio.radio, 3)
       != studio.enter_details(pasted, studio.radio, 3)
-  })
-}
-
-test "a stray space or a tablet's apostrophe doesn't make someone a new person" {
-  play(() => {
-    studio = open_studio()
-    _ = studio.enter_details(Details { ..jo, name: "Jo O'Hara" }, studio.flyer, 3)
-    for name in ["Jo  O'Hara", "Jo O’Hara"] {
-      expect studio.enter_details(Details { ..jo, name }, studio.radio, 3) fails e
-        and e.message.starts_with("Jo O'Hara has already been entered")
-    }
   })
 }
 
@@ -152,8 +182,9 @@ test "a country code doesn't make someone a new person" {
   })
 }
 
-test "another apostrophe, a dash or a Turkish capital doesn't make a new person, but an accent does" {
+test "spacing, punctuation or a Turkish capital doesn't make a new person, but an accent does" {
   people: List<(Text, List<Text>)> = [
+    ("Jo O'Hara", ["Jo  O'Hara", "Jo O’Hara"]),
     ("Sean O'Brien", ["Sean O´Brien", "Sean O`Brien", "Sean O′Brien"]),
     ("Anne-Marie", ["Anne–Marie", "Anne—Marie"]),
     ("Işık Yılmaz", ["IŞIK YILMAZ"]),
@@ -173,9 +204,11 @@ test "another apostrophe, a dash or a Turkish capital doesn't make a new person,
     }
 
     rows = studio.ann.send(Server.comparison.of_sources(none, :all_time)).sources
-    expect rows.filter(row => row.id == studio.flyer).map(row => row.tally.counted) == [6]
+    expect rows.filter(row => row.id == studio.flyer).map(row => row.tally.counted) == [7]
   })
 }
+
+// ## What an earlier release let in
 
 // No route can save these, so this test calls the exports on a State of its own.
 fn saved_by_an_earlier_release() -> State {

@@ -1,7 +1,6 @@
 import tasks
 import test_tabs { css }
 import server/scenarios { anonymous, kill, start, wait }
-import ./account { joined }
 import ./call_list
 import ./corrections
 import ./main { play }
@@ -57,41 +56,6 @@ test "a first contact can't be tomorrow, or in a mistyped year" {
       and e.message == "That day hasn't come yet."
     expect studio.enter("Mia", studio.flyer, 730_000) fails e
       and e.message.contains("Check the year")
-  })
-}
-
-test "nobody is entered twice, but namesakes and families are welcome" {
-  play(() => {
-    studio = open_studio()
-    _ = studio.enter_details(mia, studio.flyer, 3)
-    cases = [
-      (Details { name: "mia park", phone: "(555) 010-2030" }, true),
-      (Details { name: "Mia Park", email: "MIA@example.com" }, true),
-      (Details { name: "Mia Park", phone: "555 010 9999" }, false),
-      (Details { ..mia, name: "Jun Park" }, false),
-    ]
-    for (details, is_refused) in cases {
-      expect (studio.enter_details(details, studio.radio, 0) fails _) == is_refused
-    }
-  })
-}
-
-test "someone whose entry was set aside can be entered afresh" {
-  play(() => {
-    studio = open_studio()
-    id = studio.enter_details(mia, studio.flyer, 0)
-    studio.set_aside(id)
-    expect studio.enter_details(mia, studio.flyer, 0) != id
-  })
-}
-
-test "of three people who enter the same newcomer at once, one succeeds" {
-  play(() => {
-    studio = open_studio()
-    desks = [copy studio.ann, copy studio.owner, joined("bo")]
-    entering = Server.newcomers.add(mia, studio.flyer, days_ago(0), false)
-    replies = tasks.map_index(desks.size, i => desks[i].post_call(entering))
-    expect replies.count(reply => reply.status() == 200) == 1
   })
 }
 

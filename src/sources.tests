@@ -2,6 +2,7 @@ import test_tabs { css }
 import server/scenarios
 import ./account { joined, signed_in }
 import ./main { play }
+import ./scenes { open_studio }
 
 with scenarios
 
@@ -28,15 +29,23 @@ test "the owner adds, renames, retires and restores sources" with test_tabs {
 }
 
 test "two sources can't share a name, however it's typed" {
+  (saved, typed) = each(
+    ("Café poster", " CAFÉ poster"),
+    ("Café poster", "café poster"),
+    ("Didn't say", "Didn't  say"),
+    ("Didn't say", "Didn’t say"),
+    ("Friend's post", "Friend´s post"),
+  )
   play(() => {
-    owner = signed_in("owner")
-    _ = owner.send(Server.sources.add("Café poster"))
-    flyer = owner.send(Server.sources.add("Flyer"))
-    refusal = "There's already a source called Café poster."
-    expect owner.send(Server.sources.add(" CAFÉ poster")) fails e and e.message == refusal
-    expect owner.send(Server.sources.rename(flyer, Edit.of("Flyer", "café poster"))) fails e
-      and e.message == refusal
-    expect owner.send(Server.sources.rename(flyer, Edit.of("Flyer", "FLYER"))) == "FLYER"
+    studio = open_studio()
+    _ = studio.add_source(saved)
+    refusal = "There's already a source called {saved}."
+    expect studio.add_source(typed) fails e and e.message == refusal
+    expect studio.rename(studio.flyer, "Flyer", typed) fails e and e.message == refusal
+
+    // A source doesn't clash with itself.
+    expect studio.owner.send(Server.sources.rename(studio.flyer, Edit.of("Flyer", "FLYER")))
+      == "FLYER"
   })
 }
 
@@ -61,25 +70,5 @@ test "a source lists each name that it has had, even after it's named back and r
 
     owner.send(Server.sources.set_retired(id, true))
     expect joined("ann").send(Server.sources.list())[0].former_names == ["Flyer", "Leaflet"]
-  })
-}
-
-test "a stray space or a tablet's apostrophe doesn't make a new source" {
-  play(() => {
-    owner = signed_in("owner")
-    _ = owner.send(Server.sources.add("Didn't say"))
-    for name in ["Didn't  say", "Didn’t say"] {
-      expect owner.send(Server.sources.add(name)) fails e
-        and e.message == "There's already a source called Didn't say."
-    }
-  })
-}
-
-test "an accent that's typed for an apostrophe doesn't make a new source" {
-  play(() => {
-    owner = signed_in("owner")
-    _ = owner.send(Server.sources.add("Friend's post"))
-    expect owner.send(Server.sources.add("Friend´s post")) fails e
-      and e.message == "There's already a source called Friend's post."
   })
 }
