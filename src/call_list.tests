@@ -333,6 +333,21 @@ test "a day to call back lists nobody who has decided, wants no calls or is set 
   })
 }
 
+test "a day to call back applies again once a join is removed" with test_tabs {
+  play(() => {
+    studio = open_studio()
+    cal = enter_cal(studio)
+    studio.log_call(cal, :spoke, note: "After six", call_back: date(3, 2))
+    studio.record(cal, :joined, 0)
+    wait(24h)
+    expect cards(studio) == []
+    studio.ann.send(Server.dates.take_back(cal, :joined, date(3, 1)))
+    expect cards(studio) == ["To call: Cal, 24 days left, Call back on Mar 2"]
+    expect studio.ann.open_tab("/calls").texts(css(".last-call")) is [last_call]
+      and last_call.starts_with("Spoke to them: After six (")
+  })
+}
+
 test "someone is to call on their day, even if a new time zone puts their call on it" {
   play(() => {
     studio = open_studio()

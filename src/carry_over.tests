@@ -50,6 +50,24 @@ test "a duplicate's join counts for the kept entry, unless that has its own" {
   })
 }
 
+fn fractions(studio: TestStudio) -> List<Text> {
+  rows = studio.ann.send(Server.comparison.of_sources(none, :all_time)).sources
+  rows.map(it => "{it.name}: {it.tally.joined} of {it.tally.counted}")
+}
+
+test "a join that was carried over counts on both entries once the duplicate is brought back" {
+  play(() => {
+    studio = open_studio()
+    michael = studio.enter("Michael", studio.radio, 40)
+    mike = studio.enter_joiner("Mike", studio.flyer, 38, 18)
+    expect fractions(studio) == ["Flyer: 1 of 1", "Radio: 0 of 1"]
+    studio.set_aside(mike, keep: michael)
+    expect fractions(studio) == ["Radio: 1 of 1", "Flyer: 0 of 0"]
+    studio.bring_back(mike)
+    expect fractions(studio) == ["Flyer: 1 of 1", "Radio: 1 of 1"]
+  })
+}
+
 test "with no kept entry, nothing is carried over" {
   play(() => {
     studio = open_studio()

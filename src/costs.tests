@@ -198,6 +198,32 @@ test "ties go by the cost as it's shown, and then to the source that was added f
   })
 }
 
+test "both dialogs offer a retired source, and only Costs says that nobody is few" with test_tabs {
+  play(() => {
+    studio = open_studio()
+    mia = studio.enter("Mia", studio.radio, 50)
+    studio.retire(studio.flyer)
+    tab = studio.owner.open_tab("/newcomers/{mia}")
+    tab.click("Correct source")
+    expect tab.texts(css("dialog option")) == ["Choose…", "Radio", "Flyer (retired)"]
+    tab.type("The right source", "Flyer (retired)")
+    tab.type("Why?", "Misheard")
+    tab.click("Save correction")
+    tab.click("Costs")
+    tab.click("Record an expense")
+    expect tab.texts(css("dialog option")) == ["Choose a source…", "Radio", "Flyer (retired)"]
+
+    _ = studio.spend(studio.radio, "90.00", date(1, 1), date(1, 1))
+    _ = studio.spend(studio.flyer, "60.00", date(1, 1), date(1, 1))
+    expect table_rows(studio.ann.open_tab("/"), 3)
+      == ["Flyer Retired Few people | 0% | 0 of 1", "Radio | Nobody to count yet | –"]
+    expect shown_rows(studio.owner.open_tab("/costs")) == [
+      "Radio Few people | 90.00 | 0.00 | Nobody counted | Nobody counted | Nobody counted",
+      "Flyer Retired Few people | 60.00 | 0.00 | 0 of 1 | 60.00 | Nobody joined in time",
+    ]
+  })
+}
+
 test "an owner who has Costs open loses it on being made front desk" with test_tabs {
   play(() => {
     (studio, (bob, bob_id)) = (open_studio(), invited("bob", :owner))

@@ -76,6 +76,18 @@ test "the longest search and filter that someone could need are read to their en
   })
 }
 
+test "each search reads its first 1,000 bytes, and no more" {
+  (spaces, found) = each((998, 3), (997, 0))
+  play(() => {
+    studio = open_studio()
+    for name in ["Jo Park", "Jo Li", "Jo Parker"] { _ = studio.enter(name, studio.flyer, 3) }
+    search = "jo{" ".repeat(spaces)}zed"
+    expect studio.ann.send(Server.directory.page(Query { search })).total == found
+    expect studio.ann.send(Server.directory.suggest(search)).people.size == found
+    expect studio.owner.send(Server.directory.could_keep("", search)).size == found
+  })
+}
+
 test "the pages of a long list have each person once" {
   play(() => {
     owner = busy_studio()
@@ -116,6 +128,15 @@ fn suggested(tab: BrowserTab, typed: Str) -> List<Text> {
   tab.type("Name", typed)
   wait(1s)
   tab.texts(css(".namesakes p a"))
+}
+
+test "Add waits for three bytes of a name" with test_tabs {
+  play(() => {
+    studio = open_studio()
+    for name in ["Al", "Bø"] { _ = studio.enter(name, studio.flyer, 3) }
+    tab = studio.ann.open_tab("/add")
+    expect suggested(tab, "Al") == [] and suggested(tab, "Bø") == ["Bø"]
+  })
 }
 
 // All of these match "ann lee". Each has the age of their first contact.
@@ -206,6 +227,19 @@ test "Newcomers finds a phone with or without its country code, and still filter
 
     tab.visit("/newcomers?search=%2B44+7700+900456&filter=status:joined")
     expect table_rows(tab, 1) == ["Bea"]
+  })
+}
+
+test "a phone that has letters is found by its digits, and not by its own text" with test_tabs {
+  play(() => {
+    studio = open_studio()
+    _ = studio.enter("Gus", studio.flyer, 3, phone: "555-010-2030 x12")
+    tab = studio.ann.open_tab("/newcomers")
+    for search in ["555-010-2030", "555010203012", "Gus 2030", "555-010-2030 x12"] {
+      tab.type(css("input[type=search]"), search)
+      wait(1s)
+      expect tab.is_visible("Gus") == (search != "555-010-2030 x12")
+    }
   })
 }
 
