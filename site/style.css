@@ -18,7 +18,6 @@ h1, h2, .list > li, .withdrawn li { overflow-wrap: anywhere }
 .sign-in-again[open] { display: grid; gap: 1rem }
 .sign-in-again > .row { order: -1 }
 .sign-in-again::backdrop { background: var(--background) }
-fieldset[name=code] { display: contents }
 .note { white-space: pre-line; overflow-wrap: anywhere }
 
 /* A main column, with cards beside it where there's room. */
