@@ -1,5 +1,6 @@
 // What the front desk types about a newcomer. A form shows the message that follows each `where`.
 import email { Email }
+import ./phones { digits }
 
 pub type PersonName = Text
   where not it.is_blank() and it.char_count() <= 80, "Enter a name of up to 80 characters."
@@ -21,6 +22,3 @@ pub data Details {
   note: Note = "",
   wants_no_calls: Bool = false,
 }
-
-// Phone numbers are kept as they were typed, and compared by their digits.
-pub fn digits(phone: Str) -> List<u8> { phone.bytes.filter(byte => byte.is_digit()) }

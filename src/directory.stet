@@ -1,16 +1,15 @@
 // Everyone who has been entered, a page at a time.
 import fields
-import text_search
 import time { Date }
 import unicode
 import extra/data_table { Query, ServerPage }
 import extra/text_order
 import server/backend { User }
-import ../share/details { digits }
 import ../share/happenings { Status }
+import ../share/phones { are_one_number, digits }
 import ./access { Newcomer }
-import ./lead { Contact, are_one_number, phone_key }
 import ./names
+import ./search { Search }
 import ./state { State }
 
 pub data ListedNewcomer {
@@ -30,7 +29,7 @@ pub ListedNewcomer is fields.Fields
 export query page(user: User, db: State, query: Query) -> ServerPage<ListedNewcomer> {
   asked = shortened(query, db.sources.size())
   (source_ids, statuses) = (asked.filter_values("source"), asked.filter_values("status"))
-  found = matching(db, user, asked.search, source_ids, statuses)
+  found = matching(db, user, query.search, source_ids, statuses)
   var rows = found.map(it => listed(db, user, it))
   sort(edit rows, asked.order("-first_contact"))
   query.page_of(rows)
@@ -46,7 +45,7 @@ fn matching(
   // The search never denies knowing a phone that would be refused as a duplicate's.
   claim if succeeds and source_ids.is_empty() and statuses.is_empty() {
     every id: Text {
-      if has_phone(db, id, search) { result.any(it => it.id == id) }
+      if has_phone(db, id, search.first_bytes(1000)) { result.any(it => it.id == id) }
     }
   }
 
@@ -60,42 +59,13 @@ fn matching(
   filtered.filter(it => sought.finds(it.contact))
 }
 
-const longest_search = 1000  // In bytes, which is room for the longest name, email and phone.
-
-// Reading a huge query would tie up the server. This leaves room for a tick on every source and
-// status.
+// Reading a huge filter or order would tie up the server. This leaves room for a tick on every
+// source and status.
 fn shortened(query: Query, source_count: Int) -> Query {
   Query {
-    search: query.search.first_bytes(longest_search),
     filter: query.filter.first_bytes(100 * (source_count + 1)),
     sort: query.sort.first_bytes(100),
   }
-}
-
-// What was typed, as words and, if it has digits and no letters, as one whole phone.
-type Search { words: List<Text>, phone_key: List<u8>? }
-
-fn Search.new(typed: Str) -> Search {
-  is_phone = not digits(typed).is_empty() and not typed.chars.any(unicode.is_letter)
-  Search {
-    words: Query { search: names.key(typed) }.search_words(),
-    phone_key: if is_phone { phone_key(typed) } else { none },
-  }
-}
-
-fn Search.finds(self, contact: Contact) -> Bool {
-  if @words.is_empty() or (@phone_key is some(key) and key == phone_key(contact.phone)) {
-    return true
-  }
-
-  // The words come from a name's key, so the email has to be read in the same way.
-  text = text_search.fold(names.key("{contact.name} {contact.email}"))
-  @words.all(word => text.contains(word) or is_part_of_phone(word, contact.phone))
-}
-
-fn is_part_of_phone(word: Str, phone: Str) -> Bool {
-  word.bytes.all(byte => byte is '0'..='9' | '(' | ')' | '+' | '-' | '.')
-    and digits(phone).contains(digits(word))
 }
 
 fn listed(db: State, user: User, newcomer: Newcomer) -> ListedNewcomer {
@@ -144,7 +114,7 @@ export query suggest(user: User, db: State, name: Text) -> Suggestions {
     }
   }
 
-  sought = Search(name.first_bytes(longest_search))
+  sought = Search(name)
   everyone = access.newcomers_where(db, user, _ => true)
   latest_first = everyone.sorted_by(it => it.lead.dates.first_contact).reversed()
   key = names.key(name)
@@ -180,7 +150,7 @@ const most_candidates = 100  // A list to pick from draws all of its options.
 // The entries that could be kept if the entry `id` were set aside. The shortest names come first,
 // so that Al isn't crowded out by every Sally.
 export query could_keep(user: User, db: State, id: Text, search: Text) -> List<Candidate> {
-  sought = Search(search.first_bytes(longest_search))
+  sought = Search(search)
   var found = access.newcomers_where(db, user, lead => not lead.is_set_aside)
   found.retain(it => it.id != id and sought.finds(it.contact))
   found.sort_by(it => it.contact.name.size)

@@ -1,7 +1,8 @@
 // A newcomer, as they're saved. A Lead has what the figures need, and who they are is in a Contact.
 import time { Date }
-import ../share/details { EmailAddress, Note, PersonName, Phone, digits }
+import ../share/details { EmailAddress, Note, PersonName, Phone }
 import ../share/happenings { Happening, Status }
+import ../share/phones { are_one_number, digits }
 import ./names
 
 pub data Timeline {
@@ -87,28 +88,11 @@ pub fn Contact.is_same_person(self, other: Contact) -> Bool {
   spec share_email = have_emails and other.email.equals_no_case_ascii(@email)
   claim if share_phone or share_email { result == are_namesakes } else { not result }
 
-  same_phone = phone_key(@phone) == phone_key(other.phone)
+  same_phone = phones.key(@phone) == phones.key(other.phone)
     and not (@phone.is_blank() or other.phone.is_blank())
   same_email =
     @email.equals_no_case_ascii(other.email) and not (@email.is_blank() or other.email.is_blank())
   (same_phone or same_email) and names.key(@name) == names.key(other.name)
-}
-
-// The last nine digits, which leaves out a country code or the 0 that it replaces.
-pub fn phone_key(phone: Str) -> List<u8> {
-  var key = digits(phone)
-  if key.size > 9 { key.remove_range(0, key.size - 9) }
-  key
-}
-
-expect phone_key("06 12 34 56 78") == phone_key("+33 612345678")
-expect phone_key("612345678") == phone_key("+34 612345678")
-expect phone_key("612345678") != phone_key("712345678")
-expect phone_key("12345678") != phone_key("+47 12345678")
-
-pub spec fn are_one_number(one: [u8], other: [u8]) -> Bool {
-  if one.size < 9 or other.size < 9 { return one == other }
-  every back in 1..=9 { one[one.size - back] == other[other.size - back] }
 }
 
 // One line of a newcomer's history.
