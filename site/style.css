@@ -23,7 +23,7 @@ h1, h2, .list > li, .withdrawn li { overflow-wrap: anywhere }
 /* A main column, with cards beside it where there's room. */
 .with-side { display: grid; grid-template-columns: minmax(0, 1fr); gap: 2rem; align-items: start; margin-top: 1.5rem }
 .with-side aside .card { gap: 0.6rem }
-.with-side aside .card > :not(dialog), .correction p, .namesakes p { margin: 0 }
+.with-side aside .card > :not(dialog), .correction p, .suggestions p { margin: 0 }
 
 @media (min-width: 68rem) {
   .with-side { grid-template: auto 1fr / minmax(0, 1fr) 21rem; row-gap: 0 }
@@ -36,7 +36,7 @@ h1, h2, .list > li, .withdrawn li { overflow-wrap: anywhere }
 .segmented { flex-wrap: wrap; max-width: 100% }
 .dates { gap: 0 }
 .password-form { max-width: 28rem }
-.namesakes small { display: block }
+.suggestions small { display: block }
 .correction { padding-top: 0.6rem; border-top: 1px solid var(--border) }
 .pair { display: grid; grid-template-columns: repeat(auto-fill, minmax(14rem, 1fr)); gap: 1rem }
 
@@ -53,8 +53,8 @@ h1, h2, .list > li, .withdrawn li { overflow-wrap: anywhere }
 }
 
 /* The suggestions are drawn afresh for each letter, so they wait for a pause, or they'd flicker. */
-.namesakes { animation: namesakes-appear 0.1s 0.2s backwards }
-@keyframes namesakes-appear { from { opacity: 0 } }
+.suggestions { animation: suggestions-appear 0.1s 0.2s backwards }
+@keyframes suggestions-appear { from { opacity: 0 } }
 
 /* Each option is a long line, so that namesakes can be told apart. */
 dialog:has(.kept-entry) { width: 44rem }

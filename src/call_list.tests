@@ -104,7 +104,7 @@ test "a pasted blank isn't shown as a phone, an email or a note" with test_tabs 
     tab.visit("/add")
     tab.type("Name", "Mia")
     wait(1s)
-    expect tab.texts(css(".namesakes p")) == ["Mia Feb 4, 2027"]
+    expect tab.texts(css(".suggestions p")) == ["Mia Feb 4, 2027"]
   })
 }
 

@@ -22,7 +22,7 @@ view AddScreen() at "/add" in Shell {
   } else {
     <div class="with-side">
       <NewcomerForm offered={@offered} today={@current.today} typed_name={edit @typed_name}/>
-      if @typed_name.trim().size >= 3 { <Namesakes name={@typed_name}/> }
+      if @typed_name.trim().size >= 3 { <SuggestionList name={@typed_name}/> }
     </div>
   }
 }
@@ -72,12 +72,12 @@ view NewcomerForm(offered: List<ListedSource>, today: Date, edit typed_name: Tex
 }
 
 // Someone who phoned last week may not say so when they walk in.
-view Namesakes(name: Text) {
+view SuggestionList(name: Text) {
   // The last answer isn't kept on show, since the one for half a name may leave the person out.
   live found = Server.directory.suggest(name)
 
   if @found is some(found) and not found.people.is_empty() {
-    <div class="card stack namesakes" role="status">
+    <div class="card stack suggestions" role="status">
       <strong>"Could it be someone who's already here?"</strong>
       for person in found.people {
         <p>

@@ -3,7 +3,8 @@ import locale
 import extra/data_table { DataTable, FilterOption, Query }
 import ../../share/happenings { Status }
 import ../../src/account
-import ../../src/directory { ListedNewcomer }
+import ../../src/directory
+import ../../src/newcomer_table { ListedNewcomer }
 import ../../src/sources { ListedSource }
 import ./shell { Shell }
 import ./standings { StatusBadge, status_label }

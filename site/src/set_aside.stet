@@ -3,7 +3,8 @@ import locale
 import widgets/combobox
 import widgets/dialog
 import ../../src/corrections
-import ../../src/directory { Candidate }
+import ../../src/directory
+import ../../src/entry_to_keep { Candidate }
 import ./layout { Field }
 import ./standings { status_label }
 
