@@ -1,4 +1,5 @@
-// What `State.rules` asks about each change, given the State as it was before and after.
+// What `State.rules` asks about each change, given the State as it was before and after. The
+// sections are in the same order there.
 import time { Date }
 import server/private_rows { Reader }
 import server/saved_state { Tx }
@@ -7,28 +8,13 @@ import ./expense { Expense }
 import ./lead { Contact, Lead, Timeline }
 import ./state { State }
 
+// ## The settings
+
 pub fn same_settings(before: State, after: State) -> Bool {
   after.span == before.span and after.notice == before.notice and after.zone == before.zone
 }
 
-pub fn same_source_list(before: State, after: State) -> Bool {
-  after.sources.all_changes(before.sources, (_, _, _) => false)
-}
-
-pub fn no_source_corrected(before: State, after: State) -> Bool {
-  after.leads.all_changes(before.leads, (_, old_lead, new_lead) => {
-    was = old_lead else return true
-    new_lead is some(lead)
-      and lead.source_id() == was.source_id()
-      and lead.corrections.size == was.corrections.size
-  })
-}
-
-pub fn same_set_aside(before: State, after: State) -> Bool {
-  after.leads.all_changes(before.leads, (_, was, lead) => {
-    (lead?.is_set_aside else false) == (was?.is_set_aside else false)
-  })
-}
+// ## Rows that have to be there
 
 pub fn nothing_deleted(before: State, after: State) -> Bool {
   after.sources.all_changes(before.sources, (_, _, source) => source is not none)
@@ -46,6 +32,46 @@ pub fn rows_are_whole(before: State, after: State) -> Bool {
       and lead.corrections.all(
         it => after.sources.has(it.source_id) or was?.corrections.has(it) == true
       )
+  })
+}
+
+// ## Sources and corrections
+
+pub fn same_source_list(before: State, after: State) -> Bool {
+  after.sources.all_changes(before.sources, (_, _, _) => false)
+}
+
+// A source's former names are all those that it has had, in order, and no others.
+pub fn former_names_stay(before: State, after: State) -> Bool {
+  after.sources.all_changes(before.sources, (_, old_source, new_source) => {
+    source = new_source else return false
+    was = old_source else return source.former_names.is_empty()
+    if source.name == was.name { return source.former_names == was.former_names }
+    source.former_names == was.former_names + [was.name]
+  })
+}
+
+// A correction may choose a retired source, since that may be where someone really came from.
+pub fn sources_are_listed(before: State, after: State) -> Bool {
+  is_offered = after.leads.all_new_values(
+    before.leads,
+    lead => lead.entered_source_id,
+    id => after.sources.get(id) is some(source) and not source.is_retired,
+  )
+  is_offered
+    and after.leads.all_new_values(
+      before.leads,
+      lead => lead.source_id(),
+      id => after.sources.has(id),
+    )
+}
+
+pub fn no_source_corrected(before: State, after: State) -> Bool {
+  after.leads.all_changes(before.leads, (_, old_lead, new_lead) => {
+    was = old_lead else return true
+    new_lead is some(lead)
+      and lead.source_id() == was.source_id()
+      and lead.corrections.size == was.corrections.size
   })
 }
 
@@ -67,30 +93,7 @@ fn keeps_trail(was: Lead, lead: Lead, tx: Tx) -> Bool {
     and added.at == tx.now
 }
 
-// A correction may choose a retired source, since that may be where someone really came from.
-pub fn sources_are_listed(before: State, after: State) -> Bool {
-  is_offered = after.leads.all_new_values(
-    before.leads,
-    lead => lead.entered_source_id,
-    id => after.sources.get(id) is some(source) and not source.is_retired,
-  )
-  is_offered
-    and after.leads.all_new_values(
-      before.leads,
-      lead => lead.source_id(),
-      id => after.sources.has(id),
-    )
-}
-
-// A source's former names are all those that it has had, in order, and no others.
-pub fn former_names_stay(before: State, after: State) -> Bool {
-  after.sources.all_changes(before.sources, (_, old_source, new_source) => {
-    source = new_source else return false
-    was = old_source else return source.former_names.is_empty()
-    if source.name == was.name { return source.former_names == was.former_names }
-    source.former_names == was.former_names + [was.name]
-  })
-}
+// ## Dates
 
 // A new lead's dates are in order, and every change leaves them so.
 pub fn dates_are_in_order(before: State, after: State) -> Bool {
@@ -118,16 +121,25 @@ fn is_overwritten(was: Date?, day: Date?) -> Bool {
   was is not none and day is not none and day != was
 }
 
+// ## Setting aside
+
+pub fn same_entries_set_aside(before: State, after: State) -> Bool {
+  after.leads.all_changes(before.leads, (_, was, lead) => {
+    (lead?.is_set_aside else false) == (was?.is_set_aside else false)
+  })
+}
+
 // It can be brought back, but its dates and its source can't change until then.
-pub fn set_aside_stays(before: State, after: State) -> Bool {
+pub fn frozen_while_set_aside(before: State, after: State) -> Bool {
   after.leads.all_changes(before.leads, (_, old_lead, new_lead) => {
     (some(was), some(lead)) = (old_lead, new_lead) else return true
     not was.is_set_aside or (lead.dates == was.dates and lead.corrections == was.corrections)
   })
 }
 
-// The call list never looks at an entry that's set aside, so a request there would stop no calls.
-pub fn requests_stop_calls(before: State, after: State, reader: Reader) -> Bool {
+// The call list never looks at an entry that's set aside, so a request not to be called would stop
+// no calls there.
+pub fn no_new_request_while_set_aside(before: State, after: State, reader: Reader) -> Bool {
   after.contacts.all_changes(before.contacts, (id, old_row, new_row) => {
     had_asked = old_row is some(was) and was.read(reader)?.wants_no_calls == true
     has_asked = new_row is some(stored) and stored.read(reader)?.wants_no_calls == true
@@ -135,84 +147,7 @@ pub fn requests_stop_calls(before: State, after: State, reader: Reader) -> Bool 
   })
 }
 
-pub fn changes_are_noted(before: State, after: State) -> Bool {
-  after.leads.all_changes(before.leads, (id, was, lead) => {
-    (lead?.dates == was?.dates and lead?.is_set_aside == was?.is_set_aside)
-      or after.history.count_under(id) > before.history.count_under(id)
-  })
-}
-
-pub fn history_only_grows(before: State, after: State) -> Bool {
-  after.history.all_old_rows(before.history, _ => false)
-}
-
-pub fn history_is_signed(before: State, after: State, reader: Reader, tx: Tx) -> Bool {
-  after.history.all_changes(before.history, (_, _, new_line) => {
-    stored = new_line else return true
-    stored.read(reader) is some(line) and line.author_id == tx.user_id and line.at == tx.now
-  })
-}
-
-// A new name needs a line that gives both names, and any other edit a line of its own.
-pub fn edits_are_noted(before: State, after: State, reader: Reader) -> Bool {
-  after.contacts.all_changes(before.contacts, (id, old_row, new_row) => {
-    (some(old_contact), some(new_contact)) = (old_row, new_row) else return true
-    was = old_contact.read(reader) else return false
-    contact = new_contact.read(reader) else return false
-    same_details = (Contact { ..contact, name: was.name }) == was
-    only_stops_calls = contact == (Contact { ..was, wants_no_calls: true })
-    (contact.name == was.name
-        or adds_line(before, after, reader, id, :renamed(was.name, contact.name)))
-      and (same_details
-        or adds_line(before, after, reader, id, :details_changed)
-        or (only_stops_calls and adds_line(before, after, reader, id, :took_no_calls)))
-  })
-}
-
-fn adds_line(before: State, after: State, reader: Reader, id: Str, happening: Happening) -> Bool {
-  claim result == any key: (Text, Text) {
-    key.0 == id
-      and before.history.row(key) is none
-      and after.history.row(key) is some(stored)
-      and stored.read(reader)?.happening == happening
-  }
-
-  after.history.all().under(id).keys().any(key => {
-    not before.history.has(key)
-      and after.history.get(key) is some(stored)
-      and stored.read(reader)?.happening == happening
-  })
-}
-
-// Each new call sets the day to call back, or clears it, and nothing else changes that day.
-pub fn calls_give_the_day(before: State, after: State, reader: Reader, now: Moment) -> Bool {
-  follows_calls = after.history.all_changes(before.history, (key, _, new_line) => {
-    stored = new_line else return true
-    line = stored.read(reader) else return false
-    not line.happening.is_call() or after.leads.get(key.0)?.call_back == line.happening.call_back()
-  })
-
-  follows_calls and after.leads.all_changes(before.leads, (id, was, lead) => {
-    if lead?.call_back == was?.call_back { return true }
-    days_ahead = (lead?.call_back).map(day => time.days_between(before.today(now), day))
-    (days_ahead is none | some(1..=60)) and adds_call(before, after, reader, id)
-  })
-}
-
-fn adds_call(before: State, after: State, reader: Reader, id: Str) -> Bool {
-  claim result == any key: (Text, Text) {
-    key.0 == id
-      and before.history.row(key) is none
-      and after.history.row(key) is some(stored)
-      and stored.read(reader)?.happening.is_call() == true
-  }
-
-  after.history.all().under(id).keys().any(key => {
-    not before.history.has(key)
-      and after.history.get(key) is some(stored)
-      and stored.read(reader)?.happening.is_call() == true
-  })
-}
+// ## Duplicates
 
 // An entry can become a duplicate by starting to count, or by an edit while it counts. Two that
 // were already alike are let be.
@@ -261,6 +196,85 @@ fn active_contact(db: State, reader: Reader, id: Str) -> Contact? {
   stored = try db.contacts.get(id)
   if db.is_active(id) { stored.read(reader) } else { none }
 }
+
+// ## The history
+
+pub fn history_only_grows(before: State, after: State) -> Bool {
+  after.history.all_old_rows(before.history, _ => false)
+}
+
+pub fn history_is_signed(before: State, after: State, reader: Reader, tx: Tx) -> Bool {
+  after.history.all_changes(before.history, (_, _, new_line) => {
+    stored = new_line else return true
+    stored.read(reader) is some(line) and line.author_id == tx.user_id and line.at == tx.now
+  })
+}
+
+pub fn dates_and_setting_aside_are_noted(before: State, after: State) -> Bool {
+  after.leads.all_changes(before.leads, (id, was, lead) => {
+    (lead?.dates == was?.dates and lead?.is_set_aside == was?.is_set_aside)
+      or after.history.count_under(id) > before.history.count_under(id)
+  })
+}
+
+// A new name needs a line that gives both names, and any other edit a line of its own.
+pub fn details_are_noted(before: State, after: State, reader: Reader) -> Bool {
+  after.contacts.all_changes(before.contacts, (id, old_row, new_row) => {
+    (some(old_contact), some(new_contact)) = (old_row, new_row) else return true
+    was = old_contact.read(reader) else return false
+    contact = new_contact.read(reader) else return false
+    same_details = (Contact { ..contact, name: was.name }) == was
+    only_stops_calls = contact == (Contact { ..was, wants_no_calls: true })
+    (contact.name == was.name
+        or adds_line(before, after, reader, id, it => it == :renamed(was.name, contact.name)))
+      and (same_details
+        or adds_line(before, after, reader, id, it => it is :details_changed)
+        or (only_stops_calls and adds_line(before, after, reader, id, it => it is :took_no_calls)))
+  })
+}
+
+// Whether the change adds a line that's wanted to this newcomer's history.
+fn adds_line(
+  before: State,
+  after: State,
+  reader: Reader,
+  id: Str,
+  is_wanted: fn(Happening) -> Bool,
+) -> Bool {
+  claim result == any key: (Text, Text) {
+    key.0 == id
+      and before.history.row(key) is none
+      and after.history.row(key) is some(stored)
+      and stored.read(reader) is some(line)
+      and is_wanted(line.happening)
+  }
+
+  after.history.all().under(id).keys().any(key => {
+    not before.history.has(key)
+      and after.history.get(key) is some(stored)
+      and stored.read(reader) is some(line)
+      and is_wanted(line.happening)
+  })
+}
+
+// ## Calls
+
+// Each new call sets the day to call back, or clears it, and nothing else changes that day.
+pub fn calls_give_the_day(before: State, after: State, reader: Reader, now: Moment) -> Bool {
+  follows_calls = after.history.all_changes(before.history, (key, _, new_line) => {
+    stored = new_line else return true
+    line = stored.read(reader) else return false
+    not line.happening.is_call() or after.leads.get(key.0)?.call_back == line.happening.call_back()
+  })
+
+  follows_calls and after.leads.all_changes(before.leads, (id, was, lead) => {
+    if lead?.call_back == was?.call_back { return true }
+    days_ahead = (lead?.call_back).map(day => time.days_between(before.today(now), day))
+    (days_ahead is none | some(1..=60)) and adds_line(before, after, reader, id, it => it.is_call())
+  })
+}
+
+// ## Expenses
 
 pub fn same_expenses(before: State, after: State) -> Bool {
   after.expenses.all_changes(before.expenses, (_, _, _) => false)

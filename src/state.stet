@@ -123,96 +123,120 @@ pub State is saved_state.Stored {
     is_owner = tx.role >= Role.owner.rank()
     reader = private_rows.read_as(team)
 
+    // ## The team
+
     only_own_name = after.names.all_changes(before.names, (id, _, _) => id == tx.user_id)
     tx.guard_rule("only an owner can set someone else's name", is_owner or only_own_name)
 
-    kept_settings = tx.keeps_rule(
+    // ## The settings
+
+    kept_who_changes_settings = tx.keeps_rule(
       "only an owner can change the settings",
       is_owner or rules.same_settings(before, after),
     )
-    proved require kept_settings
+    proved require kept_who_changes_settings
 
-    kept_source_list = tx.keeps_rule(
+    // ## Rows that have to be there
+
+    kept_nothing_deleted =
+      tx.keeps_rule("no newcomer or source is deleted", rules.nothing_deleted(before, after))
+    proved require kept_nothing_deleted
+
+    // ## Sources and corrections
+
+    kept_who_lists_sources = tx.keeps_rule(
       "only an owner can change the list of sources",
       is_owner or rules.same_source_list(before, after),
     )
-    proved require kept_source_list
+    proved require kept_who_lists_sources
 
-    kept_source = tx.keeps_rule(
+    kept_former_names =
+      tx.keeps_rule("a source keeps its former names", rules.former_names_stay(before, after))
+    proved require kept_former_names
+
+    kept_sources_listed =
+      tx.keeps_rule("a newcomer's source is on the list", rules.sources_are_listed(before, after))
+    proved require kept_sources_listed
+
+    kept_who_corrects = tx.keeps_rule(
       "only an owner can correct a saved source",
       is_owner or rules.no_source_corrected(before, after),
     )
-    proved require kept_source
-
-    kept_counted = tx.keeps_rule(
-      "only an owner can set an entry aside",
-      is_owner or rules.same_set_aside(before, after),
-    )
-    proved require kept_counted
-
-    kept_rows =
-      tx.keeps_rule("no newcomer or source is deleted", rules.nothing_deleted(before, after))
-    proved require kept_rows
+    proved require kept_who_corrects
 
     kept_corrections =
       tx.keeps_rule("no correction is hidden or forged", rules.corrections_stay(before, after, tx))
     proved require kept_corrections
 
-    kept_listed =
-      tx.keeps_rule("a newcomer's source is on the list", rules.sources_are_listed(before, after))
-    proved require kept_listed
+    // ## Dates
 
-    kept_names =
-      tx.keeps_rule("a source keeps its former names", rules.former_names_stay(before, after))
-    proved require kept_names
-
-    kept_order = tx.keeps_rule(
+    kept_dates_in_order = tx.keeps_rule(
       "nothing happens before the first contact",
       rules.dates_are_in_order(before, after),
     )
-    proved require kept_order
+    proved require kept_dates_in_order
 
-    kept_past = tx.keeps_rule(
+    kept_dates_come = tx.keeps_rule(
       "no date is entered before it has come",
       rules.dates_have_come(before, after, tx.now),
     )
-    proved require kept_past
+    proved require kept_dates_come
 
     kept_decisions =
       tx.keeps_rule("a join or a decline isn't overwritten", rules.decisions_stand(before, after))
     proved require kept_decisions
 
-    kept_aside = tx.keeps_rule(
+    // ## Setting aside
+
+    kept_who_sets_aside = tx.keeps_rule(
+      "only an owner can set an entry aside",
+      is_owner or rules.same_entries_set_aside(before, after),
+    )
+    proved require kept_who_sets_aside
+
+    kept_frozen_while_aside = tx.keeps_rule(
       "an entry that's set aside stays as it is",
-      rules.set_aside_stays(before, after),
+      rules.frozen_while_set_aside(before, after),
     )
-    proved require kept_aside
+    proved require kept_frozen_while_aside
 
-    kept_requests = tx.keeps_rule(
+    kept_no_request_while_aside = tx.keeps_rule(
       "no new request for no calls is saved on an entry that's set aside",
-      rules.requests_stop_calls(before, after, reader),
+      rules.no_new_request_while_set_aside(before, after, reader),
     )
-    proved require kept_requests
+    proved require kept_no_request_while_aside
 
-    kept_noted =
-      tx.keeps_rule("the history misses no change of date", rules.changes_are_noted(before, after))
-    proved require kept_noted
+    // ## Duplicates
+
+    kept_no_duplicates =
+      tx.keeps_rule("nobody gets a second entry", rules.no_new_duplicates(before, after, reader))
+    proved require kept_no_duplicates
+
+    // ## The history
 
     kept_history =
       tx.keeps_rule("the history is never rewritten", rules.history_only_grows(before, after))
     proved require kept_history
 
-    kept_signed = tx.keeps_rule(
+    kept_history_signed = tx.keeps_rule(
       "a history line has its real author and time",
       rules.history_is_signed(before, after, reader, tx),
     )
-    proved require kept_signed
+    proved require kept_history_signed
 
-    kept_edits_noted = tx.keeps_rule(
-      "the history misses no change of name or details",
-      rules.edits_are_noted(before, after, reader),
+    kept_dates_noted = tx.keeps_rule(
+      "the history misses no change of date",
+      rules.dates_and_setting_aside_are_noted(before, after),
     )
-    proved require kept_edits_noted
+    proved require kept_dates_noted
+
+    kept_details_noted = tx.keeps_rule(
+      "the history misses no change of name or details",
+      rules.details_are_noted(before, after, reader),
+    )
+    proved require kept_details_noted
+
+    // ## Calls
 
     kept_call_back = tx.keeps_rule(
       "a day to call back is the one that the latest call gave",
@@ -220,15 +244,13 @@ pub State is saved_state.Stored {
     )
     proved require kept_call_back
 
-    kept_distinct =
-      tx.keeps_rule("nobody gets a second entry", rules.no_new_duplicates(before, after, reader))
-    proved require kept_distinct
+    // ## Expenses
 
-    kept_spending = tx.keeps_rule(
+    kept_who_spends = tx.keeps_rule(
       "only an owner can change spending",
       is_owner or rules.same_expenses(before, after),
     )
-    proved require kept_spending
+    proved require kept_who_spends
 
     kept_expenses = tx.keeps_rule(
       "an expense is only recorded and voided, each with its real author and time",
