@@ -32,9 +32,26 @@ pub type Happening =
 
 pub Happening is Json
 
-// Calls were being saved before they could give a day to call back, so they have two cases.
-pub fn Happening.is_call(self) -> Bool { self is :called(_, _) | :called_with_day(_, _, _) }
+// ## Calls
+// Calls were being saved before they could give a day to call back, so a Happening has two cases
+// for them. Other code deals in a Call.
 
-pub fn Happening.call_back(self) -> Date? {
-  if self is :called_with_day(_, _, day) { day } else { none }
+pub data Call { outcome: CallResult, note: Text, call_back: Date? }
+
+pub fn Call.happening(self) -> Happening {
+  claim result.call() == self
+
+  if @call_back is some(day) { :called_with_day(@outcome, @note, day) } else { :called(@outcome, @note) }
 }
+
+pub fn Happening.call(self) -> Call? {
+  claim (result is not none) == @is_call()
+
+  match self {
+    :called(outcome, note) => Call { outcome, note, call_back: none }
+    :called_with_day(outcome, note, day) => Call { outcome, note, call_back: day }
+    else => none
+  }
+}
+
+pub fn Happening.is_call(self) -> Bool { self is :called(_, _) | :called_with_day(_, _, _) }

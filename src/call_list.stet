@@ -4,7 +4,7 @@ import calls
 import time { Date }
 import server/backend { Now, Tx, User }
 import ../share/details { Details, Note }
-import ../share/happenings { CallResult }
+import ../share/happenings { Call, CallResult }
 import ../share/spans { Span }
 import ./access { Newcomer }
 import ./dates
@@ -156,13 +156,9 @@ export mutation log_call(
   claim has_same_figures(old db, db)
 
   lead = access.lead_to_change(db, user, id)
-  if call_back is some(day) {
-    check_call_back(day, db.today(tx.now))
-    history.note(edit db, edit tx, id, :called_with_day(outcome, note.trim(), day))
-  } else {
-    history.note(edit db, edit tx, id, :called(outcome, note.trim()))
-  }
-
+  if call_back is some(day) { check_call_back(day, db.today(tx.now)) }
+  call = Call { outcome, note: note.trim(), call_back }
+  history.note(edit db, edit tx, id, call.happening())
   db.leads.put(id, Lead { ..lead, call_back })
 }
 

@@ -264,7 +264,8 @@ pub fn calls_give_the_day(before: State, after: State, reader: Reader, now: Mome
   follows_calls = after.history.all_changes(before.history, (key, _, new_line) => {
     stored = new_line else return true
     line = stored.read(reader) else return false
-    not line.happening.is_call() or after.leads.get(key.0)?.call_back == line.happening.call_back()
+    call = line.happening.call() else return true
+    after.leads.get(key.0)?.call_back == call.call_back
   })
 
   follows_calls and after.leads.all_changes(before.leads, (id, was, lead) => {

@@ -2,11 +2,11 @@
 import icons { Icon }
 import locale
 import widgets/menus
-import ../../share/happenings { Happening, Milestone }
+import ../../share/happenings { Milestone }
 import ../../src/call_list { PersonToCall }
 import ./call_dialog { CallDialog }
 import ./contact_card { ContactLinks }
-import ./history_list
+import ./history_list { describe_call }
 import ./record_dialog { MilestoneIcon, RecordDialog, milestone_label }
 import ./shell { Shell }
 import ./standings { days }
@@ -93,10 +93,11 @@ view CallRow(person: PersonToCall, on.call, on.record: Milestone) {
         </p>
       }
       if not details.note.is_blank() { <p class="note">{details.note}</p> }
-      if person.last_call is some(call) {
+      if person.last_call is some(line) and line.happening.call() is some(call) {
+        // The day to call back has a line of its own, above.
         <p class="last-call note">
-          {history_list.describe(without_day(call.happening))} <small class="muted">
-            " ({call.author}, {locale.date_time(call.at, :month_and_day)})"
+          {describe_call(call, gives_day: false)} <small class="muted">
+            " ({line.author}, {locale.date_time(line.at, :month_and_day)})"
           </small>
         </p>
       }
@@ -114,11 +115,6 @@ view CallRow(person: PersonToCall, on.call, on.record: Milestone) {
       </menus.Menu>
     </div>
   </li>
-}
-
-// The card has a line of its own for the day to call back.
-fn without_day(call: Happening) -> Happening {
-  if call is :called_with_day(outcome, note, _) { :called(outcome, note) } else { call }
 }
 
 fn visits_in_words(person: PersonToCall) -> Text {

@@ -1,6 +1,6 @@
 // A newcomer's history, put into words.
 import locale
-import ../../share/happenings { CallResult, Happening, Milestone }
+import ../../share/happenings { Call, CallResult, Happening, Milestone }
 import ../../src/history { HistoryLine }
 
 pub view HistoryList(lines: List<HistoryLine>) {
@@ -22,7 +22,7 @@ pub view HistoryList(lines: List<HistoryLine>) {
   </section>
 }
 
-pub fn describe(happening: Happening) -> Text {
+fn describe(happening: Happening) -> Text {
   match happening {
     :entered(source_name) => "Entered, with the source {source_name}"
     :renamed(was, now) => "Changed the name from {was} to {now}"
@@ -31,9 +31,8 @@ pub fn describe(happening: Happening) -> Text {
       "Moved the first contact from {locale.date(was)} to {locale.date(now)}"
     :recorded(milestone, day) => "Recorded a {noun(milestone)} on {locale.date(day)}"
     :taken_back(milestone, day) => "Removed the {noun(milestone)} on {locale.date(day)}"
-    :called(outcome, note) => with_note(call_label(outcome), note)
-    :called_with_day(outcome, note, day) =>
-      with_note("{call_label(outcome)}, to call back on {locale.date(day)}", note)
+    :called(_, _) | :called_with_day(_, _, _) =>
+      describe_call(happening.call() else panic("both of those are calls"), gives_day: true)
     :set_aside(reason) => "Set this entry aside: {reason}"
     :restored => "Brought this entry back"
     :duplicate_of(kept) => "Marked this entry as a duplicate of {kept.name}"
@@ -43,8 +42,11 @@ pub fn describe(happening: Happening) -> Text {
   }
 }
 
-fn with_note(words: Str, note: Str) -> Text {
-  if note.is_blank() { words } else { "{words}: {note}" }
+pub fn describe_call(call: Call, gives_day: Bool) -> Text {
+  var words = Text(call_label(call.outcome))
+  if gives_day and call.call_back is some(day) { words.add(", to call back on {locale.date(day)}") }
+  if not call.note.is_blank() { words.add(": {call.note}") }
+  words
 }
 
 pub table noun(milestone: Milestone) -> Str {
