@@ -1,5 +1,4 @@
 // The sources side by side, each judged by its people at the same age.
-import calls
 import fields
 import time { Date }
 import server/backend { Now, User }
@@ -8,6 +7,7 @@ import ../share/spans { Span, Standing }
 import ./access
 import ./cohort { Tally }
 import ./lead { Lead }
+import ./scope { Scope, belongs_in, in_period, may_be_chosen }
 import ./shares { Share }
 import ./state { State }
 
@@ -38,7 +38,6 @@ pub data Comparison {
   corrected_people: Int,
 }
 
-// This uses the studio's span unless it's given another to try.
 export query of_sources(
   user: User,
   db: State,
@@ -65,10 +64,8 @@ export query of_sources(
     every lead in everyone { result.sources.count(row => row.id == lead.source_id()) == 1 }
   }
 
-  check_period(period)
-  (span, today) = (tried_span else db.span, db.today(now))
-  leads = access.leads(db, user).filter(lead => is_in(lead, period, today))
-  prove identical(leads[..], everyone)
+  scope = Scope(db, now, tried_span, period)
+  leads = scope.leads(db, user)
 
   // Everyone's source is on the list, and having someone keeps even a retired one in the table.
   prove if db.is_whole() {
@@ -79,27 +76,15 @@ export query of_sources(
     every lead in everyone { needs_row(db, lead.source_id(), everyone) }
   }
 
-  overall = cohort.tally(leads, span, today)
+  overall = cohort.tally(leads, scope.span, scope.today)
   Comparison {
-    span,
-    cutoff: today.plus_days(-span) else panic("today is far from the calendar's start"),
+    span: scope.span,
+    cutoff: scope.cutoff(),
     overall,
     overall_share: shares.of(overall.joined, overall.counted),
-    sources: best_first(by_source(db, user, leads, span, today)),
+    sources: best_first(by_source(db, user, leads, scope.span, scope.today)),
     corrected_people: leads.count(lead => not lead.corrections.is_empty()),
   }
-}
-
-pub fn check_period(period: Period) {
-  claim succeeds == may_be_chosen(period)
-
-  if period.problem() is some(reason) { fail calls.invalid(reason) }
-}
-
-pub fn is_in(lead: Lead, period: Period, today: Date) -> Bool {
-  claim result == belongs_in(lead, period, today)
-
-  not lead.is_set_aside and period.has(lead.dates.first_contact, today)
 }
 
 fn by_source(db: State, user: User, leads: [Lead], span: Span, today: Date) -> List<SourceFigures> {
@@ -208,12 +193,10 @@ export query people_from(
       and result.tally.joined == result.people.count(person => person.standing is :joined_in_time)
   }
 
-  check_period(period)
-  (span, today) = (tried_span else db.span, db.today(now))
-  found = access.newcomers_where(db, user, lead => {
-    lead.source_id() == source_id and is_in(lead, period, today)
-  })
-
+  scope = Scope(db, now, tried_span, period)
+  Scope { span, today, .. } = scope
+  found =
+    access.newcomers_where(db, user, lead => lead.source_id() == source_id and scope.has(lead))
   source = access.source(db, user, source_id)
   SourcePeople {
     name: source.name,
@@ -233,31 +216,6 @@ export query people_from(
 
 // ## What the comparison has to show
 // The only code that these share with the queries is `source_id`, which has a claim of its own.
-
-pub spec fn in_period(db: State, period: Period, today: Date) -> [Lead] {
-  db.leads.entries().map(entry => entry.1).filter(lead => belongs_in(lead, period, today))
-}
-
-spec fn belongs_in(lead: Lead, period: Period, today: Date) -> Bool {
-  not lead.is_set_aside and is_within(lead.dates.first_contact, period, today)
-}
-
-pub spec fn is_within(day: Date, period: Period, today: Date) -> Bool {
-  start = match period {
-    :between(first, last) => return first.day_number() <= day.day_number() <= last.day_number()
-    :all_time => some(day)
-    :year => today.plus_months(-12)
-    :half_year => today.plus_months(-6)
-    :quarter => today.plus_months(-3)
-  }
-
-  start is some(earliest) and earliest <= day
-}
-
-pub spec fn may_be_chosen(period: Period) -> Bool {
-  :between(first, last) = period else return true
-  first.year >= 2000 and first.day_number() <= last.day_number()
-}
 
 spec fn has_totals_of(shown: Comparison, leads: [Lead], today: Date) -> Bool {
   shown.cutoff.day_number() == today.day_number() - shown.span

@@ -10,6 +10,7 @@ import ./comparison
 import ./expense { Expense }
 import ./lead { Lead }
 import ./roles { Role }
+import ./scope { Scope, in_period, may_be_chosen }
 import ./spending
 import ./state { State }
 
@@ -46,7 +47,6 @@ pub data Costs {
   per_member: Int?,
 }
 
-// This uses the studio's span unless it's given another to try.
 export query of_sources(
   user: User,
   db: State,
@@ -56,8 +56,8 @@ export query of_sources(
 ) -> Costs {
   spec day = db.today(now)
   spec in_force = expenses_in_force(db)
-  spec everyone = comparison.in_period(db, period, day)
-  claim succeeds == (user.role >= Role.owner.rank() and comparison.may_be_chosen(period))
+  spec everyone = in_period(db, period, day)
+  claim succeeds == (user.role >= Role.owner.rank() and may_be_chosen(period))
   claim if succeeds {
     result.span == (tried_span else db.span)
       and result.cutoff.day_number() == day.day_number() - result.span
@@ -77,11 +77,8 @@ export query of_sources(
   claim if succeeds { has_its_total(result) }
 
   unvoided = unvoided_expenses(db, user)
-  comparison.check_period(period)
-  (span, today) = (tried_span else db.span, db.today(now))
-  leads = access.leads(db, user).filter(lead => comparison.is_in(lead, period, today))
-  prove identical(unvoided[..], in_force) and identical(leads[..], everyone)
-  rows = cheapest_first(by_source(db, user, unvoided, leads, span, period, today))
+  scope = Scope(db, now, tried_span, period)
+  rows = cheapest_first(by_source(db, user, unvoided, scope.leads(db, user), scope))
   total = Sums {
     counted_cents: rows.sum(row => row.sums.counted_cents),
     too_new_cents: rows.sum(row => row.sums.too_new_cents),
@@ -91,8 +88,8 @@ export query of_sources(
   }
 
   Costs {
-    span,
-    cutoff: today.plus_days(-span) else panic("today is far from the calendar's start"),
+    span: scope.span,
+    cutoff: scope.cutoff(),
     sources: rows,
     total,
     per_newcomer: cost(total.counted_cents, total.counted),
@@ -114,13 +111,15 @@ fn by_source(
   user: User,
   unvoided: [Expense],
   leads: [Lead],
-  span: Span,
-  period: Period,
-  today: Date,
+  scope: Scope,
 ) -> List<SourceCosts> {
-  claim every row in result { is_row_of(db, row, unvoided, leads, span, period, today) }
-  claim has_each_source_once(db, result, unvoided, span, period, today)
+  claim every row in result {
+    is_row_of(db, row, unvoided, leads, scope.span, scope.period, scope.today)
+  }
 
+  claim has_each_source_once(db, result, unvoided, scope.span, scope.period, scope.today)
+
+  Scope { span, period, today } = scope
   var rows = List<SourceCosts>()
   sources = access.sources(db, user)
   for number, id in sources.keys() {

@@ -3,9 +3,9 @@ import time { Date }
 import ../share/periods { Period }
 import ../share/spans { Span }
 import ./cohort
-import ./comparison
 import ./expense { Expense }
 import ./lead { Lead }
+import ./scope { Scope, is_within }
 
 // These are cents. `outside` is what falls on days outside the period.
 pub data Split { counted: Int = 0, too_new: Int = 0, outside: Int = 0 }
@@ -53,14 +53,13 @@ pub spec fn counted_cents(expense: Expense, span: Int, period: Period, today: Da
 
 pub spec fn too_new_cents(expense: Expense, span: Int, period: Period, today: Date) -> Int {
   expense.first_day.through(expense.last_day).sum(day => {
-    is_too_new =
-      comparison.is_within(day, period, today) and not is_counted(day, span, period, today)
+    is_too_new = is_within(day, period, today) and not is_counted(day, span, period, today)
     if is_too_new { part_on(expense, day) } else { 0 }
   })
 }
 
 spec fn is_counted(day: Date, span: Int, period: Period, today: Date) -> Bool {
-  comparison.is_within(day, period, today) and day.day_number() + span <= today.day_number()
+  is_within(day, period, today) and day.day_number() + span <= today.day_number()
 }
 
 spec fn part_on(expense: Expense, day: Date) -> Int {
@@ -74,5 +73,5 @@ pub proof fn days_count_as_people_do(lead: Lead, span: Span, period: Period, tod
   require not lead.is_set_aside
 
   claim is_counted(lead.dates.first_contact, span, period, today)
-    == (comparison.is_in(lead, period, today) and cohort.standing(lead, span, today).is_counted)
+    == ((Scope { span, period, today }).has(lead) and cohort.standing(lead, span, today).is_counted)
 }
