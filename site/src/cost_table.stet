@@ -2,7 +2,9 @@
 import extra/data_table
 import ../../share/money
 import ../../share/periods { Period }
+import ../../share/spans { Span }
 import ../../src/costs { Costs, SourceCosts, Sums }
+import ./source_parts { SourceLink }
 
 pub view CostTable(figures: Costs, period: Period) {
   live columns = [
@@ -20,10 +22,7 @@ pub view CostTable(figures: Costs, period: Period) {
     <data_table.Table table={@table} label="Costs by source">
       view cell(source, field) {
         match field {
-          "name" => <SourceName
-            source={source}
-            href="/sources/{source.id}?span={figures.span}&period={period.text()}"
-          />
+          "name" => <NameCell source={source} span={figures.span} period={period}/>
           "sums.counted_cents" => "{money.text(source.sums.counted_cents)}"
           "sums.too_new_cents" => "{money.text(source.sums.too_new_cents)}"
           "sums.joined" => <Fraction sums={source.sums}/>
@@ -37,11 +36,17 @@ pub view CostTable(figures: Costs, period: Period) {
   </section>
 }
 
-view SourceName(source: SourceCosts, href: Href) {
+// Unlike Compare, this marks a row that counts nobody as having few people.
+view NameCell(source: SourceCosts, span: Span, period: Period) {
   <div class="note">
-    <a class="row-link" href={href}>{source.name}</a>
-    if source.is_retired { " " <span class="badge">"Retired"</span> }
-    if not source.has_enough { " " <span class="badge warning">"Few people"</span> }
+    <SourceLink
+      id={source.id}
+      name={source.name}
+      is_retired={source.is_retired}
+      has_few_people={not source.has_enough}
+      span={span}
+      period={period}
+    />
     if source.sums.before_spending > 0 {
       <p class="muted left-out">
         "Leaves out {source.sums.before_spending} who came before any spending."

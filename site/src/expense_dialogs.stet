@@ -6,6 +6,7 @@ import ../../share/money
 import ../../src/expenses { ListedExpense }
 import ../../src/sources { ListedSource }
 import ./layout { Field }
+import ./source_parts { SourceField }
 
 pub view ExpenseDialog(offered: List<ListedSource>, on.close) {
   <dialog.Dialog aria-label="New expense" on.close={on.close()}>
@@ -17,17 +18,7 @@ pub view ExpenseDialog(offered: List<ListedSource>, on.close) {
       }
     >
       <h2>"New expense"</h2>
-      <label>
-        "Spent on"
-        <select name="source_id" required>
-          <option value="">"Choose a source…"</option>
-          for source in offered {
-            <option value={source.id}>
-              {source.name} if source.is_retired { " (retired)" }
-            </option>
-          }
-        </select>
-      </label>
+      <SourceField label="Spent on" prompt="Choose a source…" offered={offered}/>
 
       // A phone's decimal keypad may have a comma and no point, so this doesn't ask for it.
       <Field label="Amount" name="amount" required autocomplete="off"/>

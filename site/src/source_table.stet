@@ -1,8 +1,9 @@
 // Each source's share, with the counts behind it.
 import extra/data_table
 import ../../share/periods { Period }
-import ../../src/comparison { Comparison, SourceFigures }
+import ../../src/comparison { Comparison }
 import ../../src/shares { Share }
+import ./source_parts { SourceLink }
 
 pub view SourceTable(compared: Comparison, period: Period) {
   live columns = [
@@ -18,10 +19,16 @@ pub view SourceTable(compared: Comparison, period: Period) {
   <data_table.Table table={@table} label="Sources">
     view cell(source, field) {
       match (field, source.share) {
-        ("name", _) => <SourceName
-          source={source}
-          href="/sources/{source.id}?span={compared.span}&period={period.text()}"
-        />
+        ("name", _) => <span>
+          <SourceLink
+            id={source.id}
+            name={source.name}
+            is_retired={source.is_retired}
+            has_few_people={source.share is not none and not source.has_enough}
+            span={compared.span}
+            period={period}
+          />
+        </span>
         ("share.percent", some(share)) => <ShareBar share={share} is_faint={not source.has_enough}/>
         ("share.percent", none) => <span class="muted">"Nobody to count yet"</span>
         ("tally.counted", some(_)) => "{source.tally.joined} of {source.tally.counted}"
@@ -32,16 +39,6 @@ pub view SourceTable(compared: Comparison, period: Period) {
     }
   </data_table.Table>
   if @table.page_count > 1 { <data_table.Footer table={@table}/> }
-}
-
-view SourceName(source: SourceFigures, href: Href) {
-  <span>
-    <a class="row-link" href={href}>{source.name}</a>
-    if source.is_retired { " " <span class="badge">"Retired"</span> }
-    if source.share is not none and not source.has_enough {
-      " " <span class="badge warning">"Few people"</span>
-    }
-  </span>
 }
 
 view ShareBar(share: Share, is_faint: Bool) {
