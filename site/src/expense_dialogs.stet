@@ -6,7 +6,7 @@ import ../../share/money
 import ../../src/expenses { ListedExpense }
 import ../../src/sources { ListedSource }
 import ./layout { Field }
-import ./source_parts { SourceField }
+import ./source_parts { SourceOptions }
 
 pub view ExpenseDialog(offered: List<ListedSource>, on.close) {
   <dialog.Dialog aria-label="New expense" on.close={on.close()}>
@@ -18,7 +18,13 @@ pub view ExpenseDialog(offered: List<ListedSource>, on.close) {
       }
     >
       <h2>"New expense"</h2>
-      <SourceField label="Spent on" prompt="Choose a source…" offered={offered}/>
+      <label>
+        "Spent on"
+        <select name="source_id" required>
+          <option value="">"Choose a source…"</option>
+          <SourceOptions offered={offered}/>
+        </select>
+      </label>
 
       // A phone's decimal keypad may have a comma and no point, so this doesn't ask for it.
       <Field label="Amount" name="amount" required autocomplete="off"/>

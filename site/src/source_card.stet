@@ -6,7 +6,7 @@ import ../../src/corrections { SavedSource, ShownCorrection }
 import ../../src/profile { Profile }
 import ../../src/sources
 import ./layout { Field }
-import ./source_parts { SourceField }
+import ./source_parts { SourceOptions }
 
 pub view SourceCard(person: Profile) {
   live decision = calls.deciding_on(person.source)
@@ -55,7 +55,13 @@ view CorrectionDialog(person: Profile, seen: Seen<SavedSource>, on.close) {
       <p class="muted">
         "The whole team will always be able to see that it was {person.source_name}, and why you changed it."
       </p>
-      <SourceField label="The right source" prompt="Choose…" offered={@listed else []}/>
+      <label>
+        "The right source"
+        <select name="source_id" required>
+          <option value="">"Choose…"</option>
+          <SourceOptions offered={@listed else []}/>
+        </select>
+      </label>
       <Field label="Why?" name="reason" required autocomplete="off"/>
       <footer>
         <button type="button" on.click={on.close()}>"Cancel"</button>

@@ -17,17 +17,11 @@ pub view SourceLink(
   if has_few_people { " " <span class="badge warning">"Few people"</span> }
 }
 
-// A form's `source_id`. It offers retired sources too, since these forms are about the past.
-pub view SourceField(label: Str, prompt: Str, offered: List<ListedSource>) {
-  <label>
-    {label}
-    <select name="source_id" required>
-      <option value="">{prompt}</option>
-      for source in offered {
-        <option value={source.id}>
-          {source.name} if source.is_retired { " (retired)" }
-        </option>
-      }
-    </select>
-  </label>
+// The options of a select. Retired sources are offered too, for forms that are about the past.
+pub view SourceOptions(offered: List<ListedSource>) {
+  for source in offered {
+    <option value={source.id}>
+      {source.name} if source.is_retired { " (retired)" }
+    </option>
+  }
 }
