@@ -41,7 +41,11 @@ pub data Call { outcome: CallResult, note: Text, call_back: Date? }
 pub fn Call.happening(self) -> Happening {
   claim result.call() == self
 
-  if @call_back is some(day) { :called_with_day(@outcome, @note, day) } else { :called(@outcome, @note) }
+  if @call_back is some(day) {
+    :called_with_day(@outcome, @note, day)
+  } else {
+    :called(@outcome, @note)
+  }
 }
 
 pub fn Happening.call(self) -> Call? {

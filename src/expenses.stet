@@ -71,6 +71,7 @@ export mutation void(user: User, edit db: State, edit tx: Tx, id: Text, reason: 
     fail calls.invalid("{account.name_of(db, earlier.author_id)} has already voided this expense.")
   }
 
+  prove not reason.trim().is_blank()  // The saved rule asks this of what's kept.
   saved.voiding = Voiding { reason: reason.trim(), author_id: tx.user_id, at: tx.now }
   db.expenses.put(id, access.for_the_owners(saved))
 }
