@@ -42,7 +42,7 @@ The records:
 
 ## Other rules that a user would notice
 The team and the settings:
-- **Withdrawn invitations.** Disabling an owner who can sign in, or making them front desk, withdraws every invitation that hasn't been accepted, whoever sent it, and undoing that restores none. No other change to an account withdraws anyone else's, even a change to an owner who is only invited or is already disabled. Team tells the owner who made the change whose were withdrawn, until they dismiss the notice or reload the page.
+- **Removing an owner.** Any owner can disable another or make them front desk. Doing that to one who can sign in withdraws every invitation that hasn't been accepted, whoever sent it, and undoing that restores none. No other change to an account withdraws anyone else's, even a change to an owner who is only invited or is already disabled. Team tells the owner who made the change whose were withdrawn, until they dismiss the notice or reload the page.
 - **The span** is 30 days and the notice for calls is 7, until an owner chooses others from 1 to 365. A new span applies to everyone who has ever been entered. Anyone can try another span on Compare, which changes nothing for anyone else.
 - **Today** is the date in the studio's time zone, which is UTC until an owner chooses one. Choosing one changes no saved date, so someone entered that evening may be on day -1.
 
@@ -56,7 +56,7 @@ Newcomers and sources:
 
 Setting an entry aside:
 - **While it's aside,** an entry is left out of the comparison and the call list, and its dates and source can't be changed. An edit that ticks "They've asked not to be called" is refused whole, with what to do instead. Its other details can be edited, and a tick that's there can stay or be cleared.
-- **The entry to keep** is optional, and has to be another that isn't set aside. The first 100 matches are offered, shortest name first, each with its phone, email, source, first contact, visits and status.
+- **The entry to keep** has to be another that isn't set aside. It's optional, and with none, nothing is carried over. The first 100 matches are offered, shortest name first, each with its phone, email, source, first contact, visits and status.
 - **What it takes** is the duplicate's request not to be called, its decline if the kept entry is undecided, and its join if the kept entry has none, so it can take both a decline and a later join. Nothing else about it changes. If the rules for dates refuse one of those dates, as they do a join before the kept entry's decline, the whole step is refused, with that date and the reason. Both histories name the other entry, as it was called then, and link to it, and the kept one's has a line for each thing that it took.
 - **That happens only as an entry is set aside.** For one that's already aside, bring it back and set it aside again, or record those things on the kept entry by hand.
 
@@ -66,7 +66,7 @@ Calls:
 - **The screen.** Both parts have the earliest first contact first. A card gives the day to call back, and after the span's last day says "Span over" in place of the days left. With nobody to call, it says that everyone has been called only if someone on the second part has no day to call back.
 
 Compare:
-- **The order.** Shares are rounded to a whole percent, and the higher comes first, or on a tie the one with more people counted. Sources with fewer than 10 counted come after the rest. The verdict only compares the first source with each of the others, and calls it clearly ahead only if their likely ranges (95%) don't meet.
+- **The order.** Shares are rounded to a whole percent, and the higher comes first, or on a tie the one with more people counted. Sources with fewer than 10 counted are marked "Few people", and come after the rest. The verdict only compares the first source with each of the others, and calls it clearly ahead only if their likely ranges (95%) don't meet.
 - **The chart** dashes a line that has few people. The first 16 sources that were ever listed always keep their looks. A later one borrows a look that's spare, so its own can change as other lines come and go.
 - **A period** picks people by first contact, so ages still run to today, and a join after its end can count. It's kept in the address. One that runs back from today has no end, so spending on future days is too new in it. One between two dates includes both, starts in 2000 or later, and may end in the future but not before it starts. It's the last calendar month until other dates are chosen.
 
@@ -75,6 +75,6 @@ Costs:
 - **An amount** is from 0.01 to 1,000,000.00, with at most two decimals and no sign. If it has commas, they separate all its thousands, so "1000,000" and "0,500" are refused. ".5" is 0.50, and spaces around an amount are ignored.
 - **Voiding** needs a reason of up to 200 characters. An attempt on an expense that's already voided is refused, and says who did it.
 - **Each day** of an expense gets an equal part, rounded down to the cent, and leftover cents go one each to its earliest days. A day in the period is counted just when someone first contacted that day would be, and is otherwise too new.
-- **The rows.** Each source with at least a cent in the period has one, whether that's counted or too new. It counts people as Compare does, but leaves out anyone whose first contact is before the earliest day of all the source's unvoided expenses, in the period or not, and says how many of Compare's counted people that is. It links to the source's page, which leaves out nobody. A row that counts nobody is marked "Few people", though Compare doesn't mark such a row.
+- **The rows.** Each source with at least a cent in the period has one, whether that's counted or too new. It counts people as Compare does, but leaves out anyone whose first contact is before the earliest day of all the source's unvoided expenses, in the period or not, and says how many of Compare's counted people that is. It links to the source's page, which counts as Compare does. A row that counts nobody is marked "Few people", though Compare doesn't mark such a row.
 - **A cost** is counted spending divided by those counted, or by those who joined in time, to the nearest cent with halves up. With no counted spending it says so, and otherwise it says if there's nobody to divide by. The total adds up the rows' spending and people, and divides likewise.
 - **The order.** Rows with a cost per member come first, cheapest as shown first, but those that count fewer than 10 people after the others. The rest follow, most counted spending first. Ties go to the source that was added first.

@@ -38,6 +38,46 @@ test "a new source and an old one are compared at the same age" with test_tabs {
   })
 }
 
+test "the example in README.md gives the figures that it shows" with test_tabs {
+  // Where a day is none, the form's own is left, which is today.
+  people: List<(Text, Text, Text?, Bool, Text?)> = [
+    ("Ada", "Flyer", "2025-01-06", true, "2025-01-20"),
+    ("Ben", "Flyer", "2025-01-06", true, "2025-03-03"),
+    ("Cleo", "Flyer", "2025-02-03", false, none),
+    ("Dev", "Radio", "2025-06-02", true, "2025-06-09"),
+    ("Eli", "Radio", "2025-06-02", false, none),
+    ("Fay", "Radio", none, true, none),
+  ]
+
+  play(() => {
+    tab = signed_in("owner").open_tab("/")
+    tab.click("Settings")
+    for source in ["Flyer", "Radio"] {
+      tab.type("New source", source)
+      tab.click("Add source")
+    }
+
+    for (name, source, first_contact, has_joined, joined) in people {
+      tab.click("Add")
+      tab.type("Name", name)
+      tab.click(source)
+      if first_contact is some(day) { tab.type("First contact", day) }
+      tab.click("Save newcomer")
+      if not has_joined { continue }
+      tab.click("Record join")
+      if joined is some(day) { tab.type("On which day?", day) }
+      tab.click("Save")
+    }
+
+    tab.click("Compare")
+    expect tab.is_visible("Who joins within 30 days?")
+    expect table_rows(tab, 6) == [
+      "Radio Few people | 50% | 1 of 2 | 9–91% | 0 | 1",
+      "Flyer Few people | 33% | 1 of 3 | 6–79% | 1 | 0",
+    ]
+  })
+}
+
 test "the chart draws the same people, day by day" with test_tabs {
   play(() => {
     // At four days, Gus and Eve have joined on days 1 and 3, out of the radio's three.
